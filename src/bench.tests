@@ -1,0 +1,52 @@
+// A slow, plain machine for tests to hold switches on. It spreads current from wire to wire until
+// nothing changes, and calls none of the code that it checks.
+import ./circuit { Suspect }
+import ./grid { Line, Position }
+
+pub fn at(row: Line, column: Line) -> Position { Position { row, column } }
+
+pub fn full_grid(rows: Line, columns: Line) -> List<Position> {
+  var all = List<Position>()
+  for row in 1..=rows {
+    for column in 1..=columns { all.push(at(row, column)) }
+  }
+
+  all
+}
+
+// What the machine reports, row by row.
+pub fn scan(truth: Suspect, held: [Position]) -> List<Position> {
+  var reported = List<Position>()
+  for driven in 1..=16 {
+    var live_columns = Set<Line>(), live_rows = Set<Line>()
+    live_columns.add(driven)
+    loop {
+      live_before = live_columns.size + live_rows.size
+      for switch in held {
+        passes_forward = truth != :reversed(switch)
+        passes_backward = truth == :reversed(switch) or truth == :shorted(switch)
+        if passes_forward and live_columns.has(switch.column) { live_rows.add(switch.row) }
+        if passes_backward and live_rows.has(switch.row) { live_columns.add(switch.column) }
+      }
+
+      if live_columns.size + live_rows.size == live_before { break }
+    }
+
+    for row in live_rows { reported.push(at(row, driven)) }
+  }
+
+  reported.sorted_by(switch => (switch.row, switch.column))
+}
+
+// Everything that could be true of a machine with these switches.
+pub fn truths(fitted: [Position]) -> List<Suspect> {
+  var all: List<Suspect> = [:healthy]
+  for switch in fitted { all += [:shorted(switch), :reversed(switch)] }
+  all
+}
+
+pub fn subsets(switches: [Position]) -> List<List<Position>> {
+  var all: List<List<Position>> = [[]]
+  for switch in switches { all += all.map(subset => subset + [switch]) }
+  all
+}

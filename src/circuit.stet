@@ -1,0 +1,93 @@
+// What a machine registers while some switches are held.
+//
+// It sends current down one column at a time, and registers a switch in that column for each row
+// that the current reaches. `carries_current` says that in terms of wires and paths, and
+// `registered` is proved to give the same answer.
+import ./grid { Line, Position, Switches, max_lines }
+
+part proofs/circuit
+
+// One explanation of a machine's behavior, in which at most one diode has failed.
+pub type Suspect = healthy | shorted(Position) | reversed(Position)
+
+pub fn Suspect.diode(self) -> Position? {
+  match self {
+    :healthy => none
+    :shorted(at) | :reversed(at) => at
+  }
+}
+
+pub type Wire = row(Line) | column(Line)
+
+// Whether current can cross one switch. A sound diode only lets it go from the column to the row.
+pub spec fn conducts(suspect: Suspect, held: Switches, from: Wire, to: Wire) -> Bool {
+  match (from, to) {
+    (:column(column), :row(row)) => {
+      at = Position { row, column }
+      held.has(at) and suspect != :reversed(at)
+    }
+    (:row(row), :column(column)) => {
+      at = Position { row, column }
+      held.has(at) and (suspect == :shorted(at) or suspect == :reversed(at))
+    }
+    else => false
+  }
+}
+
+// Whether current follows this path, of any length, from a position's column to its row.
+pub spec fn carries_current(suspect: Suspect, held: Switches, path: [Wire], at: Position) -> Bool {
+  path.size > 0
+    and path[0] == :column(at.column)
+    and path[path.size - 1] == :row(at.row)
+    and every i in 1..path.size { conducts(suspect, held, path[i - 1], path[i]) }
+}
+
+// Current can only leave a row through the failed diode. So there's one kind of roundabout path:
+// from a column into that diode's row, backward through it, and on to a row that's held in its
+// column. That row then registers all that's held in the diode's row.
+pub fn registered(suspect: Suspect, held: Switches) -> Switches {
+  claim every at: Position { result.has(at) == has_short_path(suspect, held, at) }
+
+  // A healthy grid never produces a phantom, and never misses a switch.
+  claim if suspect is :healthy { result == held }
+
+  diode = suspect.diode() else return held
+  if not held.has(diode) { return held }
+
+  var seen = held
+  for row in 1..max_lines + 1 {
+    invariant every at: Position {
+      seen.has(at) == (held.has(at) or at.row < row and has_detour(held, diode, at))
+    }
+
+    if held.has(Position { ..diode, row }) { seen.merge_row(from: diode.row, into: row) }
+  }
+
+  if suspect is :reversed(_) { seen.remove(diode) }
+  seen
+}
+
+// Whether a path of one switch or of three leads from a position's column to its row.
+pub spec fn has_short_path(suspect: Suspect, held: Switches, at: Position) -> Bool {
+  suspect != :reversed(at)
+    and (held.has(at) or suspect.diode() is some(diode) and has_detour(held, diode, at))
+}
+
+pub spec fn has_detour(held: Switches, diode: Position, at: Position) -> Bool {
+  held.has(Position { row: diode.row, column: at.column })
+    and held.has(diode)
+    and held.has(Position { row: at.row, column: diode.column })
+}
+
+// A switch registers exactly when some path carries current from its column to its row.
+pub proof fn follows_every_path(suspect: Suspect, held: Switches, at: Position) {
+  claim registered(suspect, held).has(at)
+    == any path: List<Wire> { carries_current(suspect, held, path, at) }
+
+  if has_short_path(suspect, held, at) { short_path_carries_current(suspect, held, at) }
+  prove every path: List<Wire> {
+    if carries_current(suspect, held, path, at) { has_short_path(suspect, held, at) }
+  } by {
+    stays_in_reach(suspect, held, path, at, path.size - 1)
+  }
+}

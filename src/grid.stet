@@ -1,0 +1,89 @@
+// Positions in a machine's grid, and sets of them.
+
+// The most rows or columns that a grid has. Real machines have 8 by 8, 8 by 10 or 4 by 16.
+pub const max_lines = 16
+
+// A row's or a column's number. They start at 1, as in a machine's manual.
+pub type Line = Int where 1 <= it <= max_lines
+
+pub data Position { row: Line, column: Line }
+
+// A set of switches, by position. Each row is one word, in which column 1 is the lowest bit.
+pub data Switches { words: [u16; max_lines] = [0; max_lines] }
+
+pub fn Switches.of(positions: [Position]) -> Switches {
+  claim every at: Position { result.has(at) == positions.has(at) }
+
+  var set = Switches {}
+  for at in positions { set.add(at) }
+  set
+}
+
+pub fn Switches.has(self, at: Position) -> Bool { has_column(@words[at.row - 1], at.column) }
+
+// Lists them row by row.
+pub fn Switches.list(self) -> List<Position> {
+  claim every at: Position { result.has(at) == @has(at) }
+
+  var found = List<Position>()
+  for row in 1..max_lines + 1 {
+    invariant every at: Position { found.has(at) == (@has(at) and at.row < row) }
+
+    for column in 1..max_lines + 1 {
+      invariant every at: Position {
+        found.has(at) == (@has(at) and (at.row < row or at.row == row and at.column < column))
+      }
+
+      if @has(Position { row, column }) { found.push(Position { row, column }) }
+    }
+  }
+
+  found
+}
+
+pub fn Switches.add(edit self, added: Position) {
+  claim every at: Position { @has(at) == ((old self).has(at) or at == added) }
+
+  @words[added.row - 1] |= bit(added.column)
+}
+
+pub fn Switches.remove(edit self, removed: Position) {
+  claim every at: Position { @has(at) == ((old self).has(at) and at != removed) }
+
+  @words[removed.row - 1] &= ~bit(removed.column)
+}
+
+// Gives the row `into` each column that the row `from` has.
+pub fn Switches.merge_row(edit self, from: Line, into: Line) {
+  claim every at: Position {
+    @has(at)
+      == ((old self).has(at) or at.row == into and (old self).has(Position { ..at, row: from }))
+  }
+
+  @words[into - 1] |= @words[from - 1]
+}
+
+fn bit(column: Line) -> u16 { u16(1) << (column - 1) }
+
+fn has_column(word: u16, column: Line) -> Bool { (word & bit(column)) != 0 }
+
+pub proof fn same_members_are_equal(a: Switches, b: Switches) {
+  claim if every at: Position { a.has(at) == b.has(at) } { a == b }
+
+  if every at: Position { a.has(at) == b.has(at) } {
+    prove every i in 0..max_lines { a.words[i] == b.words[i] } by {
+      column = differing_column(a.words[i], b.words[i])
+      prove a.has(Position { row: i + 1, column }) == b.has(Position { row: i + 1, column })
+    }
+  }
+}
+
+spec fn differing_column(a: u16, b: u16) -> Line {
+  claim a == b or has_column(a, result) != has_column(b, result)
+
+  for column in 1..max_lines {
+    if has_column(a, column) != has_column(b, column) { return column }
+  }
+
+  max_lines
+}

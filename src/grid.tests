@@ -1,0 +1,18 @@
+test "a set lists each of its positions once, row by row" (positions: List<Position>) {
+  var expected = positions.sorted_by(at => (at.row, at.column))
+  expected.dedup()
+  expect Switches.of(positions).list() == expected
+}
+
+test "removing a position leaves the others" (positions: List<Position>, removed: Position) {
+  var set = Switches.of(positions + [removed])
+  set.remove(removed)
+  expect set == Switches.of(positions.filter(at => at != removed))
+}
+
+test "a merged row keeps its own columns too" {
+  (first, last) = (Position { row: 1, column: 1 }, Position { row: 16, column: 16 })
+  var set = Switches.of([first, last])
+  set.merge_row(from: 16, into: 1)
+  expect set.list() == [first, Position { row: 1, column: 16 }, last]
+}
