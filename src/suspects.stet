@@ -1,0 +1,52 @@
+// Which single faults fit a machine's tests.
+import ./circuit { Suspect, registered }
+import ./grid { Switches }
+
+// What an apprentice held, and what the machine reported.
+pub data Test { held: Switches, registered: Switches }
+
+// Only a switch that's fitted has a diode to fail.
+pub spec fn is_possible(suspect: Suspect, fitted: Switches) -> Bool {
+  match suspect {
+    :healthy => true
+    :shorted(at) | :reversed(at) => fitted.has(at)
+  }
+}
+
+// A healthy grid comes first, and then the faults, row by row.
+pub fn remaining(fitted: Switches, tests: [Test]) -> List<Suspect> {
+  // Every remaining suspect reproduces exactly the switches reported in every test.
+  claim every suspect in result {
+    is_possible(suspect, fitted)
+      and every test in tests { registered(suspect, test.held) == test.registered }
+  }
+
+  // The real fault is never ruled out.
+  claim every truth: Suspect {
+    if is_possible(truth, fitted)
+        and every test in tests { registered(truth, test.held) == test.registered } {
+      result.has(truth)
+    }
+  }
+
+  possible(fitted).filter(suspect => {
+    tests.all(test => registered(suspect, test.held) == test.registered)
+  })
+}
+
+fn possible(fitted: Switches) -> List<Suspect> {
+  claim every suspect: Suspect { result.has(suspect) == is_possible(suspect, fitted) }
+
+  var all: List<Suspect> = [:healthy]
+  diodes = fitted.list()
+  for done, at in diodes {
+    invariant every suspect: Suspect {
+      all.has(suspect) == (suspect.diode() is not some(diode) or diodes[..done].has(diode))
+    }
+
+    all.push(:shorted(at))
+    all.push(:reversed(at))
+  }
+
+  all
+}
