@@ -21,6 +21,12 @@ pub fn Switches.of(positions: [Position]) -> Switches {
 
 pub fn Switches.has(self, at: Position) -> Bool { has_column(@words[at.row - 1], at.column) }
 
+pub spec fn Switches.is_within(self, others: Switches) -> Bool {
+  every at: Position {
+    if @has(at) { others.has(at) }
+  }
+}
+
 // Lists them row by row.
 pub fn Switches.list(self) -> List<Position> {
   claim every at: Position { result.has(at) == @has(at) }

@@ -1,0 +1,47 @@
+import ./bench { at }
+import ./suspects { Test }
+
+data Search { tests: Int, remaining: List<Suspect> }
+
+// Carries out each proposal on the bench, until there are no more.
+fn search(fitted: [Position], truth: Suspect) -> Search {
+  var tests = List<Test>(), remaining = suspects.remaining(Switches.of(fitted), [])
+  while next_hold(Switches.of(fitted), remaining) is some(hold) {
+    expect Set.of(hold).size == hold.size
+    tests.push(Test { held: Switches.of(hold), registered: Switches.of(bench.scan(truth, hold)) })
+    fewer = suspects.remaining(Switches.of(fitted), tests)
+    expect fewer.size < remaining.size
+    remaining = fewer
+  }
+
+  Search { tests: tests.size, remaining }
+}
+
+test "on every small grid, the search leaves just what no hold can tell from the truth" {
+  for fitted in bench.subsets(bench.full_grid(2, 3)) {
+    (truths, holds) = (bench.truths(fitted), bench.subsets(fitted))
+    behavior = Map.of(truths, truth => (truth, holds.map(hold => bench.scan(truth, hold))))
+    for truth in truths {
+      expect search(fitted, truth).remaining
+        == truths.filter(other => behavior.get(other) == behavior.get(truth))
+    }
+  }
+}
+
+test "a full grid takes at most one test for each switch" {
+  truth = each(bench.truths([at(1, 1), at(4, 6), at(8, 8)]))
+  found = search(bench.full_grid(8, 8), truth)
+  expect found.remaining == [truth] and found.tests <= 64
+}
+
+test "a switch that's alone in its row is held by itself" {
+  fitted = Switches.of([at(1, 1), at(2, 1)])
+  expect next_hold(fitted, [:healthy, :reversed(at(2, 1))]) == some([at(2, 1)])
+  expect next_hold(fitted, [:healthy, :shorted(at(2, 1))]) is none
+}
+
+test "nothing is proposed for one suspect, or for none" {
+  fitted = Switches.of(bench.full_grid(2, 2))
+  expect next_hold(fitted, [:shorted(at(1, 1))]) is none
+  expect next_hold(fitted, []) is none
+}
