@@ -5,7 +5,7 @@ import json { Json }
 import keys
 import sql { Row }
 import server/auth
-import server/http { Staff }
+import server/http { SignedIn, Staff }
 import server/row_ids { Id }
 import server/tables
 
@@ -56,6 +56,24 @@ pub Machines is row_ids.Table {
   fn column() -> row_ids.Column { Machines.whole().ids_in("id") }
 }
 
+pub type FittedSwitches {}
+
+FittedSwitches is tables.Shared {
+  name = "switch"
+  fixed = ["machine_id", "row_no", "column_no"]
+}
+
+// ## Who may do what
+// Everyone in the workshop sees every machine, and only a restorer changes one.
+
 pub fn editable_accounts(_: Restorer) -> sql.Writable<Accounts, sql.Everyone> { Accounts.rows() }
 
+pub fn machines(_: SignedIn<Text>) -> sql.Rows<Machines> { Machines.rows().read_only() }
+
 pub fn editable_machines(_: Restorer) -> sql.Writable<Machines, sql.Everyone> { Machines.rows() }
+
+pub fn switches(_: SignedIn<Text>) -> sql.Rows<FittedSwitches> { FittedSwitches.rows().read_only() }
+
+pub fn editable_switches(_: Restorer) -> sql.Writable<FittedSwitches, sql.Everyone> {
+  FittedSwitches.rows()
+}

@@ -32,5 +32,16 @@ pub Migrations is db.Schema {
           columns integer not null check (columns between 1 and 16))
         """,
     ),
+    db.step(
+      "create_switch",
+      """
+        create table switch (
+          machine_id bigint not null references machine on delete cascade,
+          row_no integer not null check (row_no between 1 and 16),
+          column_no integer not null check (column_no between 1 and 16),
+          name text not null,
+          primary key (machine_id, row_no, column_no))
+        """,
+    ),
   ]
 }

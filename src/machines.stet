@@ -1,24 +1,108 @@
-// A restorer records each machine's grid.
+// A restorer records each machine's grid. It never changes, since the tests were logged against it.
+import error
 import json { Json }
 import sql { Row }
-import server/db { Tx }
-import server/http { Created }
+import server/db { Page, Tx }
+import server/http { Created, SignedIn }
+import server/owned
 import server/row
 import server/row_ids { Id }
 import server/verbs { Verbs }
 import ./access { Machines, Restorer }
+import ./grid { Line, Position, Switches }
 
-pub fn add_routes(edit router: http.Router<Text>) { router.change("POST /machines", add_machine) }
+pub fn add_routes(edit router: http.Router<Text>) {
+  // That's room for the largest grid, with every character of every name escaped.
+  router.with(http.Options { max_body: 512 << 10 }, group => {
+    group.change("POST /machines", add_machine)
+  })
 
-type Name = Text where 1 <= it.char_count() <= 100
-type Line = Int where 1 <= it <= 16
+  router.read("GET /machines", list_machines)
+  router.query("GET /machines/:id", load)
+  router.change("DELETE /machines/:id", delete_machine)
+}
 
-data NewMachine is Json { name: Name, rows: Line, columns: Line }
-data Machine is Json, Row { id: Id<Machines>, name: Text, rows: Line, columns: Line }
+pub type Name = Text
+  where not it.is_blank() and it.char_count() <= 100, "must have 1 to 100 characters"
+
+pub data Switch is Json { row: Line, column: Line, name: Name }
+
+Switch is Row {
+  row as "row_no"
+  column as "column_no"
+}
+
+pub fn Switch.position(self) -> Position { Position { row: @row, column: @column } }
+
+pub data Machine is Json {
+  id: Id<Machines>,
+  name: Name,
+  rows: Line,
+  columns: Line,
+  switches: List<Switch>,
+}
+
+// The switches are deleted with the machine, so its id stands for them too.
+Machine is row_ids.Searchable { skip switches }
+
+pub fn Machine.fitted(self) -> Switches { Switches.of(@switches.map(switch => switch.position())) }
+
+data NewMachine is Json { name: Name, rows: Line, columns: Line, switches: List<Switch> }
+
+fn NewMachine.check(self) {
+  if @switches.is_empty() {
+    fail error.bad_request("A machine needs a switch.", code: "no_switches")
+  }
+
+  var taken = Switches {}
+  for switch in @switches {
+    if switch.row > @rows or switch.column > @columns { fail outside_grid(switch.position()) }
+    if taken.has(switch.position()) {
+      fail error.bad_request(
+        "Row {switch.row}, column {switch.column} has two switches.",
+        code: "duplicate_switch",
+      )
+    }
+
+    taken.add(switch.position())
+  }
+}
+
+pub fn outside_grid(at: Position) -> error.Error {
+  error.bad_request("Row {at.row}, column {at.column} is outside the grid.", code: "outside_grid")
+}
+
+data SwitchRow is Row { machine_id: Id<Machines>, switch: Switch }
 
 fn add_machine(restorer: Restorer, edit tx: Tx, new: NewMachine) -> Created<Machine> {
-  Created(row.required(tx.execute_one<Machine>("""
+  new.check()
+  id = row.required(tx.execute_one<Id<Machines>>("""
     insert into {access.editable_machines(restorer)} (name, rows, columns)
-    values ({new.name}, {new.rows}, {new.columns}) returning *
-    """)))
+    values ({new.name}, {new.rows}, {new.columns}) returning id
+    """))
+  switches = new.switches.sorted_by(switch => (switch.row, switch.column))
+  _ = tx.insert_all(
+    access.editable_switches(restorer),
+    switches.map(switch => SwitchRow { machine_id: id, switch }),
+  )
+  Created(Machine { id, name: new.name, rows: new.rows, columns: new.columns, switches })
+}
+
+data Summary is Json, Row { id: Id<Machines>, name: Name, rows: Line, columns: Line }
+
+fn list_machines(caller: SignedIn<Text>, paging: owned.Wanted<100>) -> Page<Summary> {
+  db.page<Summary>(access.machines(caller), "id", paging.page())
+}
+
+// Fails with 404 if there's no such machine.
+pub fn load(caller: SignedIn<Text>, edit tx: Tx, id: Id<Machines>) -> Machine {
+  found = error.found(tx.find<Summary>(access.machines(caller), id))
+  switches = tx.all<Switch>(
+    "select * from {access.switches(caller)} where machine_id = {id} order by row_no, column_no"
+  )
+  Machine { id, name: found.name, rows: found.rows, columns: found.columns, switches }
+}
+
+fn delete_machine(restorer: Restorer, edit tx: Tx, id: Id<Machines>) {
+  tx.must_change("delete from {access.editable_machines(restorer)} where id = {id}")
 }
