@@ -5,7 +5,7 @@ import json { Json }
 import keys
 import sql { Row }
 import server/auth
-import server/http { SignedIn, Staff }
+import server/http { MaybeStaff, SignedIn, Staff }
 import server/row_ids { Id }
 import server/tables
 
@@ -39,6 +39,10 @@ pub fn sign_in(request: http.SignInRequest, admin_token: keys.Key) -> auth.SignI
   })
 }
 
+pub fn account_id(caller: SignedIn<Text>) -> Int {
+  caller.id.to_int() else panic("sign_in only returns an account's number")
+}
+
 // ## Tables
 
 pub type Accounts {}
@@ -63,8 +67,15 @@ FittedSwitches is tables.Shared {
   fixed = ["machine_id", "row_no", "column_no"]
 }
 
+pub type Tests {}
+
+Tests is tables.Shared {
+  name = "test"
+  fixed = ["machine_id", "logged_by", "held", "registered"]
+}
+
 // ## Who may do what
-// Everyone in the workshop sees every machine, and only a restorer changes one.
+// Everyone in the workshop sees every machine and test. Only a restorer changes a machine.
 
 pub fn editable_accounts(_: Restorer) -> sql.Writable<Accounts, sql.Everyone> { Accounts.rows() }
 
@@ -76,4 +87,15 @@ pub fn switches(_: SignedIn<Text>) -> sql.Rows<FittedSwitches> { FittedSwitches.
 
 pub fn editable_switches(_: Restorer) -> sql.Writable<FittedSwitches, sql.Everyone> {
   FittedSwitches.rows()
+}
+
+pub fn tests(_: SignedIn<Text>) -> sql.Rows<Tests> { Tests.rows().read_only() }
+
+pub fn own_tests(caller: SignedIn<Text>) -> sql.Writable<Tests, sql.Everyone> {
+  Tests.rows().restrict_to("logged_by = {account_id(caller)}")
+}
+
+// A restorer may withdraw anyone's test, and an apprentice only their own.
+pub fn withdrawable_tests(user: MaybeStaff<Text>) -> sql.Writable<Tests, sql.Everyone> {
+  if user.staff is none { own_tests(user.caller) } else { Tests.rows() }
 }

@@ -1,5 +1,6 @@
 // The tables.
 import server/db
+import server/db_rules
 import server/idempotency_sql
 
 pub type Migrations {}
@@ -42,6 +43,27 @@ pub Migrations is db.Schema {
           name text not null,
           primary key (machine_id, row_no, column_no))
         """,
+    ),
+    // `held` and `registered` are each a grid.Words.
+    db.step(
+      "create_test",
+      """
+        create table test (
+          id bigserial primary key,
+          machine_id bigint not null references machine on delete cascade,
+          logged_by bigint not null references account,
+          logged_at timestamptz not null default now(),
+          held integer[] not null check (cardinality(held) = 16),
+          registered integer[] not null check (cardinality(registered) = 16));
+        create index test_by_machine on test (machine_id, id)
+        """,
+    ),
+    // A diagnosis reads all of a machine's tests. Clearing the largest grid takes 256.
+    db_rules.always(
+      "logbook_has_room",
+      "machine",
+      "(select count(*) from test where machine_id = machine.id) <= 1000",
+      message: "A machine keeps at most 1,000 tests. Withdraw some first.",
     ),
   ]
 }

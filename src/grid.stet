@@ -1,4 +1,5 @@
 // Positions in a machine's grid, and sets of them.
+import json { Json }
 
 // The most rows or columns that a grid has. Real machines have 8 by 8, 8 by 10 or 4 by 16.
 pub const max_lines = 16
@@ -6,10 +7,13 @@ pub const max_lines = 16
 // A row's or a column's number. They start at 1, as in a machine's manual.
 pub type Line = Int where 1 <= it <= max_lines
 
-pub data Position { row: Line, column: Line }
+pub data Position is Json { row: Line, column: Line }
 
-// A set of switches, by position. Each row is one word, in which column 1 is the lowest bit.
-pub data Switches { words: [u16; max_lines] = [0; max_lines] }
+// A word for each row, in which column 1 is the lowest bit. The database stores sets in this form.
+pub type Words = [u16; max_lines]
+
+// A set of switches, by position.
+pub data Switches { words: Words = [0; max_lines] }
 
 pub fn Switches.of(positions: [Position]) -> Switches {
   claim every at: Position { result.has(at) == positions.has(at) }

@@ -1,8 +1,9 @@
 // These tests run the real server beside an empty database, on a simulated network and clock.
 import json
 import keys { FakeKeys }
+import tasks
 import server/db { Schema }
-import server/scenarios { TestClient, anonymous, as_user }
+import server/scenarios { Reply, TestClient, anonymous, as_user }
 import server/test_db
 import ./bench { at }
 import ./grid { Position }
@@ -99,5 +100,102 @@ test "a grid that can't be wired is refused" {
     }
 
     expect restorer().get("/machines").int_at("items.size") == 0
+  })
+}
+
+// ## The logbook
+
+fn log(client: TestClient, machine: Str, held: [Position], registered: [Position]) -> Reply {
+  client.post(
+    "{machine}/tests",
+    json.object().put("held", held).put("registered", registered).finish(),
+  )
+}
+
+fn count_tests(machine: Str) -> Int { restorer().get("{machine}/tests").int_at("items.size") }
+
+test "a test is kept as two sets, under its machine and its author" {
+  with_server(() => {
+    (ann, fitted) = (add_apprentice("ann"), [at(1, 2), at(3, 1)])
+    (machine, other) = (add_machine(fitted), add_machine(fitted))
+    added = log(ann, machine, [at(3, 1), at(1, 2), at(3, 1)], [at(3, 4)])
+    expect added.status() == 201 and added.int_at("logged_by") == 2
+    expect added.json_at("held") == `[{"row":1,"column":2},{"row":3,"column":1}]`
+    expect added.json_at("registered") == `[{"row":3,"column":4}]`
+
+    expect add_apprentice("bo").get("{machine}/tests").json_at("items.0") == added.body
+    expect count_tests(other) == 0
+    expect restorer().delete(machine).status() == 204
+    expect ann.get("{machine}/tests").status() == 404 and log(ann, machine, [], []).status() == 404
+  })
+}
+
+test "a test that the machine couldn't have had is refused" {
+  with_server(() => {
+    (ann, machine) = (add_apprentice("ann"), add_machine([at(1, 1)]))
+    for (held, registered, problem) in [
+      (at(1, 2), at(1, 1), "no_such_switch"),
+      (at(1, 1), at(4, 1), "outside_grid"),
+      (at(1, 1), at(1, 5), "outside_grid"),
+    ] {
+      reply = log(ann, machine, [held], [registered])
+      expect reply.status() == 400 and reply.contains(problem)
+    }
+
+    // Leaving the list out mustn't be taken to mean that nothing registered.
+    expect ann.post("{machine}/tests", `{"held":[{"row":1,"column":1}]}`).status() == 400
+    expect count_tests(machine) == 0
+  })
+}
+
+test "a test is withdrawn only by its author or a restorer" {
+  with_server(() => {
+    (ann, bo) = (add_apprentice("ann"), add_apprentice("bo"))
+    (machine, other) = (add_machine([at(1, 1)]), add_machine([at(1, 1)]))
+    for _ in 0..2 { _ = log(ann, machine, [], []) }
+
+    expect bo.delete("{machine}/tests/1").status() == 404
+    expect ann.delete("{other}/tests/1").status() == 404
+    expect ann.delete("{machine}/tests/1").status() == 204 and count_tests(machine) == 1
+    expect restorer().delete("{machine}/tests/2").status() == 204 and count_tests(machine) == 0
+  })
+}
+
+test "a test that's sent again under its key counts once, whatever fails" {
+  set_time_limit(5m)
+  with_server(() => {
+    ann = add_apprentice("ann").with_header("idempotency-key", "first try")
+    machine = add_machine([at(1, 1)])
+    _ = simulate(() => log(ann, machine, [at(1, 1)], []))
+    expect log(ann, machine, [at(1, 1)], []).status() == 201
+    expect count_tests(machine) == 1
+  })
+}
+
+test "apprentices who log at the same time all have their tests kept" {
+  with_server(() => {
+    fitted = bench.full_grid(1, 3)
+    (people, machine) = (["ann", "bo", "cy"].map(name => add_apprentice(name)), add_machine(fitted))
+    replies = tasks.map_index(3, i => log(people[i], machine, [fitted[i]], [fitted[i]]))
+    listed = restorer().get("{machine}/tests")
+    expect listed.int_at("items.size") == 3
+    expect replies.all(reply => reply.status() == 201 and listed.body.contains(reply.body))
+  })
+}
+
+test "of two apprentices who race for a logbook's last line, one is refused" {
+  with_server(() => {
+    (people, machine) = ([add_apprentice("ann"), add_apprentice("bo")], add_machine([at(1, 1)]))
+    _ = log(people[0], machine, [], [])
+    with db.Pool = db.new_pool(), db.Db = test_db.of_scene() {
+      _ = db.execute("""
+        insert into test (machine_id, logged_by, held, registered)
+        select machine_id, logged_by, held, registered from test, generate_series(1, 998)
+        """)
+    }
+
+    statuses = tasks.map_index(2, i => log(people[i], machine, [], []).status())
+    expect statuses.has(201) and statuses.has(409)
+    expect log(people[0], add_machine([at(1, 1)]), [], []).status() == 201
   })
 }

@@ -1,0 +1,92 @@
+// Apprentices log which switches they held, and which registered.
+import error
+import json { Json }
+import sql { Row }
+import server/db { Page, Tx }
+import server/http { Created, MaybeStaff, SignedIn }
+import server/owned
+import server/row
+import server/row_ids { Id }
+import server/verbs { Verbs }
+import ./access { Machines }
+import ./grid { Position, Switches, Words }
+import ./machines { Machine }
+import ./suspects { Test }
+
+pub fn add_routes(edit router: http.Router<Text>) {
+  router.change("POST /machines/:id/tests", log_test)
+  router.query("GET /machines/:id/tests", list_tests)
+  router.change("DELETE /machines/:id/tests/:test_id", withdraw_test)
+}
+
+data EntryRow is Row { id: Int, logged_by: Int, logged_at: Moment, held: Words, registered: Words }
+
+data Entry is Json {
+  id: Int,
+  logged_by: Int,
+  logged_at: Moment,
+  held: List<Position>,
+  registered: List<Position>,
+}
+
+fn EntryRow.entry(self) -> Entry {
+  Entry {
+    id: @id,
+    logged_by: @logged_by,
+    logged_at: @logged_at,
+    held: Switches { words: @held }.list(),
+    registered: Switches { words: @registered }.list(),
+  }
+}
+
+data NewTest is Json { held: List<Position>, registered: List<Position> }
+
+// Only a fitted switch can be held, but a phantom can show anywhere in the grid.
+fn NewTest.checked(self, machine: Machine) -> Test {
+  fitted = machine.fitted()
+  if @held.first_where(at => not fitted.has(at)) is some(at) {
+    fail error.bad_request(
+      "Row {at.row}, column {at.column} has no switch to hold.",
+      code: "no_such_switch",
+    )
+  }
+
+  if @registered.first_where(at => at.row > machine.rows or at.column > machine.columns)
+      is some(at) {
+    fail machines.outside_grid(at)
+  }
+
+  Test { held: Switches.of(@held), registered: Switches.of(@registered) }
+}
+
+// A test that no suspect explains is kept too, since the mistake may be in an earlier one.
+fn log_test(caller: SignedIn<Text>, edit tx: Tx, id: Id<Machines>, new: NewTest) -> Created<Entry> {
+  test = new.checked(machines.load(caller, edit tx, id))
+  held = test.held.words.map(word => Int(word))
+  registered = test.registered.words.map(word => Int(word))
+  added = row.required(tx.execute_one<EntryRow>("""
+    insert into {access.own_tests(caller)} (machine_id, logged_by, held, registered)
+    values ({id}, {access.account_id(caller)}, {held}::int4[], {registered}::int4[])
+    returning *
+    """))
+  Created(added.entry())
+}
+
+fn list_tests(
+  caller: SignedIn<Text>,
+  edit tx: Tx,
+  id: Id<Machines>,
+  paging: owned.Wanted<100>,
+) -> Page<Entry> {
+  machine = machines.load(caller, edit tx, id)
+  page =
+    tx.page<EntryRow>(access.tests(caller).where("machine_id = {machine.id}"), "id", paging.page())
+  Page { items: page.items.map(stored => stored.entry()), next: page.next }
+}
+
+// Another apprentice's test gets 404.
+fn withdraw_test(user: MaybeStaff<Text>, edit tx: Tx, id: Id<Machines>, test_id: Int) {
+  tx.must_change(
+    "delete from {access.withdrawable_tests(user)} where machine_id = {id} and id = {test_id}"
+  )
+}
