@@ -29,14 +29,25 @@ data Entry is Json {
   registered: List<Position>,
 }
 
+fn EntryRow.test(self) -> Test {
+  Test { held: Switches { words: @held }, registered: Switches { words: @registered } }
+}
+
 fn EntryRow.entry(self) -> Entry {
+  test = @test()
   Entry {
     id: @id,
     logged_by: @logged_by,
     logged_at: @logged_at,
-    held: Switches { words: @held }.list(),
-    registered: Switches { words: @registered }.list(),
+    held: test.held.list(),
+    registered: test.registered.list(),
   }
+}
+
+// All of a machine's tests, oldest first.
+pub fn load(caller: SignedIn<Text>, edit tx: Tx, id: Id<Machines>) -> List<Test> {
+  tx.all<EntryRow>("select * from {access.tests(caller)} where machine_id = {id} order by id")
+    .map(stored => stored.test())
 }
 
 data NewTest is Json { held: List<Position>, registered: List<Position> }

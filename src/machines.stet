@@ -47,6 +47,10 @@ Machine is row_ids.Searchable { skip switches }
 
 pub fn Machine.fitted(self) -> Switches { Switches.of(@switches.map(switch => switch.position())) }
 
+pub fn Machine.switch_at(self, at: Position) -> Switch {
+  @switches.first_where(switch => switch.position() == at) else panic("no switch is fitted there")
+}
+
 data NewMachine is Json { name: Name, rows: Line, columns: Line, switches: List<Switch> }
 
 fn NewMachine.check(self) {

@@ -13,11 +13,13 @@ import ./accounts
 import ./database
 import ./logbook
 import ./machines
+import ./report
 
 fn add_routes(edit router: http.Router<Text>) {
   accounts.add_routes(edit router)
   machines.add_routes(edit router)
   logbook.add_routes(edit router)
+  report.add_routes(edit router)
   router.health("/healthz", () => true)
 }
 

@@ -3,9 +3,10 @@ import json
 import keys { FakeKeys }
 import tasks
 import server/db { Schema }
-import server/scenarios { Reply, TestClient, anonymous, as_user }
+import server/scenarios { Reply, TestClient, anonymous, as_user, kill, start }
 import server/test_db
 import ./bench { at }
+import ./circuit { Suspect }
 import ./grid { Position }
 
 with scenarios
@@ -197,5 +198,73 @@ test "of two apprentices who race for a logbook's last line, one is refused" {
     statuses = tasks.map_index(2, i => log(people[i], machine, [], []).status())
     expect statuses.has(201) and statuses.has(409)
     expect log(people[0], add_machine([at(1, 1)]), [], []).status() == 201
+  })
+}
+
+// ## Diagnoses
+
+fn diagnosis_of(machine: Str) -> Reply { restorer().get("{machine}/diagnosis") }
+
+// Carries out each proposed test on the bench, and returns the last diagnosis.
+fn follow_proposals(machine: Str, truth: Suspect) -> Reply {
+  var latest = diagnosis_of(machine)
+  while latest.text_at("verdict") == "keep_testing" {
+    held = json.decode<List<Position>>(latest.json_at("next_test.hold"))
+    reported = bench.scan(truth, held)
+    expect log(restorer(), machine, held, reported).status() == 201
+
+    // What happened is one of the several outcomes that were foretold.
+    next = diagnosis_of(machine)
+    outcome =
+      json.object().put("registered", reported).put("suspects_left", next.int_at("suspects.size"))
+    expect latest.int_at("next_test.outcomes.size") >= 2
+    expect latest.json_at("next_test.outcomes").contains(outcome.finish())
+    latest = next
+  }
+
+  expect latest.json_at("next_test") == "null"
+  latest
+}
+
+test "following the proposals finds the failed diode" {
+  with_server(() => {
+    for (truth, kind) in [
+      (Suspect.shorted(at(2, 4)), "shorted"),
+      (Suspect.reversed(at(2, 4)), "reversed"),
+    ] {
+      last = follow_proposals(add_machine(bench.full_grid(3, 4)), truth)
+      expect last.text_at("verdict") == "found"
+      expect last.json_at("suspects")
+        == `[{"kind":"` + kind + `","row":2,"column":4,"name":"Target 2-4"}]`
+    }
+  })
+}
+
+test "a healthy machine has no diode blamed, and keeps a short that can't show as a suspect" {
+  with_server(() => {
+    square = follow_proposals(add_machine(bench.full_grid(2, 2)), :healthy)
+    expect square.text_at("verdict") == "no_fault_shows"
+    expect square.json_at("suspects") == `[{"kind":"healthy"}]`
+
+    lone = follow_proposals(add_machine([at(3, 1)]), :healthy)
+    expect lone.text_at("verdict") == "no_fault_shows"
+    expect lone.json_at("suspects")
+      == `[{"kind":"healthy"},{"kind":"shorted","row":3,"column":1,"name":"Target 3-1"}]`
+  })
+}
+
+test "tests that disagree fit nothing, even after a restart, until one is withdrawn" {
+  with_server(() => {
+    (ann, machine) = (add_apprentice("ann"), add_machine([at(1, 1)]))
+    _ = log(ann, machine, [at(1, 1)], [at(1, 1)])
+    _ = log(ann, machine, [at(1, 1)], [])
+    kill()
+    start([])
+    expect diagnosis_of(machine).text_at("verdict") == "nothing_fits"
+    expect diagnosis_of(machine).int_at("tests") == 2
+
+    expect ann.delete("{machine}/tests/1").status() == 204
+    expect ann.get("{machine}/diagnosis").text_at("verdict") == "found"
+    expect diagnosis_of("/machines/2").status() == 404
   })
 }

@@ -72,7 +72,12 @@ fn tells_apart(remaining: [Suspect], held: Switches) -> Bool {
 
 // How many suspects would remain after this test, summed over which of them is the truth.
 fn confusion(remaining: [Suspect], held: Switches) -> Int {
+  outcomes(remaining, held).values().sum(count => count * count)
+}
+
+// Each set of switches that could register, with how many of the suspects predict it.
+pub fn outcomes(remaining: [Suspect], held: Switches) -> Map<Switches, Int> {
   var counts = Map<Switches, Int>()
   for suspect in remaining { counts.increment(registered(suspect, held)) }
-  counts.values().sum(count => count * count)
+  counts
 }

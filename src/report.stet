@@ -1,0 +1,63 @@
+// The route that shows a diagnosis. None is stored, so it always follows from the tests as they
+// are.
+import json { Json }
+import server/db
+import server/http { SignedIn }
+import server/row_ids { Id }
+import server/verbs { Verbs }
+import ./access { Machines }
+import ./circuit { Suspect }
+import ./diagnosis { Verdict }
+import ./grid { Position, Switches }
+import ./logbook
+import ./machines { Machine, Switch }
+import ./planner
+import ./suspects { Test }
+
+pub fn add_routes(edit router: http.Router<Text>) {
+  router.read("GET /machines/:id/diagnosis", show_report)
+}
+
+data Report { verdict: Verdict, tests: Int, suspects: List<NamedSuspect>, next_test: Proposal? }
+Report is Json { writes_null = true }
+
+type NamedSuspect = healthy | shorted(Switch) | reversed(Switch)
+NamedSuspect is Json { tag = :member("kind") }
+
+data Proposal { hold: List<Switch>, outcomes: List<Outcome> }
+data Outcome { registered: List<Position>, suspects_left: Int }
+
+// This isn't a `query`, so that it doesn't hold a database connection while it computes.
+fn show_report(caller: SignedIn<Text>, request: http.Request, id: Id<Machines>) -> Report {
+  (machine, tests) = db.snapshot(tx => {
+    (machines.load(caller, edit tx, id), logbook.load(caller, edit tx, id))
+  })
+
+  request.compute(() => report(machine, tests))
+}
+
+fn report(machine: Machine, tests: [Test]) -> Report {
+  found = diagnosis.diagnose(machine.fitted(), tests)
+  Report {
+    verdict: found.verdict,
+    tests: tests.size,
+    suspects: found.remaining.map(suspect => named(machine, suspect)),
+    next_test: found.next_hold.map(hold => proposal(machine, found.remaining, hold)),
+  }
+}
+
+fn named(machine: Machine, suspect: Suspect) -> NamedSuspect {
+  match suspect {
+    :healthy => :healthy
+    :shorted(at) => :shorted(machine.switch_at(at))
+    :reversed(at) => :reversed(machine.switch_at(at))
+  }
+}
+
+fn proposal(machine: Machine, remaining: [Suspect], hold: [Position]) -> Proposal {
+  Proposal {
+    hold: hold.map(at => machine.switch_at(at)),
+    outcomes: planner.outcomes(remaining, Switches.of(hold))
+      .map((seen, count) => Outcome { registered: seen.list(), suspects_left: count }),
+  }
+}
