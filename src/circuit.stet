@@ -67,6 +67,11 @@ pub fn registered(suspect: Suspect, held: Switches) -> Switches {
   seen
 }
 
+// The switches that stray current crosses, in order, from a phantom's column to its row.
+pub fn stray_path(diode: Position, phantom: Position) -> List<Position> {
+  [Position { ..diode, column: phantom.column }, diode, Position { ..diode, row: phantom.row }]
+}
+
 // Whether a path of one switch or of three leads from a position's column to its row.
 pub spec fn has_short_path(suspect: Suspect, held: Switches, at: Position) -> Bool {
   suspect != :reversed(at)

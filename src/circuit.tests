@@ -25,3 +25,16 @@ test "a held fault on the largest grid matches the bench" (diode: Position, othe
   held = others.list() + [diode]
   for truth in bench.truths([diode]) { expect seen(truth, held) == bench.scan(truth, held) }
 }
+
+test "a stray path is held, and causes its phantom with no other switch" {
+  fitted = bench.full_grid(3, 3)
+  for truth in bench.truths(fitted) {
+    diode = truth.diode() else continue
+    for held in bench.subsets(fitted) {
+      for phantom in bench.scan(truth, held).filter(reported => not held.has(reported)) {
+        path = stray_path(diode, phantom)
+        expect path.all(step => held.has(step)) and bench.scan(truth, path).has(phantom)
+      }
+    }
+  }
+}

@@ -15,6 +15,10 @@ pub Verdict is Json
 
 pub data Diagnosis { verdict: Verdict, remaining: List<Suspect>, next_hold: List<Position>? }
 
+pub fn Diagnosis.failed_diode(self) -> Position? {
+  if @verdict is :found { @remaining[0].diode() } else { none }
+}
+
 pub fn diagnose(fitted: Switches, tests: [Test]) -> Diagnosis {
   claim result.remaining == suspects.remaining(fitted, tests)
   claim result.next_hold == planner.next_hold(fitted, result.remaining)

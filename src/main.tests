@@ -268,3 +268,17 @@ test "tests that disagree fit nothing, even after a restart, until one is withdr
     expect diagnosis_of("/machines/2").status() == 404
   })
 }
+
+test "a phantom is traced once, even where no switch is fitted" {
+  with_server(() => {
+    held = [at(1, 2), at(1, 4), at(3, 2)]
+    machine = add_machine(held)
+    for _ in 0..2 { _ = log(restorer(), machine, held, held + [at(3, 4)]) }
+
+    found = diagnosis_of(machine)
+    expect found.int_at("phantoms.size") == 1
+    expect found.json_at("phantoms.0.at") == `{"row":3,"column":4}`
+    expect json.decode<List<Position>>(found.json_at("phantoms.0.through"))
+      == [at(1, 4), at(1, 2), at(3, 2)]
+  })
+}

@@ -18,7 +18,14 @@ pub fn add_routes(edit router: http.Router<Text>) {
   router.read("GET /machines/:id/diagnosis", show_report)
 }
 
-data Report { verdict: Verdict, tests: Int, suspects: List<NamedSuspect>, next_test: Proposal? }
+data Report {
+  verdict: Verdict,
+  tests: Int,
+  suspects: List<NamedSuspect>,
+  next_test: Proposal?,
+  phantoms: List<Trace>,
+}
+
 Report is Json { writes_null = true }
 
 type NamedSuspect = healthy | shorted(Switch) | reversed(Switch)
@@ -26,6 +33,8 @@ NamedSuspect is Json { tag = :member("kind") }
 
 data Proposal { hold: List<Switch>, outcomes: List<Outcome> }
 data Outcome { registered: List<Position>, suspects_left: Int }
+
+data Trace { at: Position, through: List<Switch> }
 
 // This isn't a `query`, so that it doesn't hold a database connection while it computes.
 fn show_report(caller: SignedIn<Text>, request: http.Request, id: Id<Machines>) -> Report {
@@ -43,6 +52,7 @@ fn report(machine: Machine, tests: [Test]) -> Report {
     tests: tests.size,
     suspects: found.remaining.map(suspect => named(machine, suspect)),
     next_test: found.next_hold.map(hold => proposal(machine, found.remaining, hold)),
+    phantoms: if found.failed_diode() is some(diode) { traces(machine, diode, tests) } else { [] },
   }
 }
 
@@ -60,4 +70,10 @@ fn proposal(machine: Machine, remaining: [Suspect], hold: [Position]) -> Proposa
     outcomes: planner.outcomes(remaining, Switches.of(hold))
       .map((seen, count) => Outcome { registered: seen.list(), suspects_left: count }),
   }
+}
+
+fn traces(machine: Machine, diode: Position, tests: [Test]) -> List<Trace> {
+  suspects.phantoms(tests).map(at => {
+    Trace { at, through: circuit.stray_path(diode, at).map(step => machine.switch_at(step)) }
+  })
 }

@@ -1,9 +1,21 @@
 // Which single faults fit a machine's tests.
 import ./circuit { Suspect, registered }
-import ./grid { Switches }
+import ./grid { Position, Switches }
 
 // What an apprentice held, and what the machine reported.
 pub data Test { held: Switches, registered: Switches }
+
+// Each position that registered in some test without being held.
+pub fn phantoms(tests: [Test]) -> List<Position> {
+  var all = Switches {}
+  for test in tests {
+    for at in test.registered.list() {
+      if not test.held.has(at) { all.add(at) }
+    }
+  }
+
+  all.list()
+}
 
 // Only a switch that's fitted has a diode to fail.
 pub spec fn is_possible(suspect: Suspect, fitted: Switches) -> Bool {

@@ -1,5 +1,4 @@
 import ./bench { at }
-import ./grid { Position }
 
 fn logged(held: [Position], reported: [Position]) -> Test {
   Test { held: Switches.of(held), registered: Switches.of(reported) }
