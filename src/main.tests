@@ -282,3 +282,14 @@ test "a phantom is traced once, even where no switch is fitted" {
       == [at(1, 4), at(1, 2), at(3, 2)]
   })
 }
+
+test "a proposal holds three switches, unless more can be held" {
+  with_server(() => {
+    path = "{add_machine(bench.full_grid(3, 4))}/diagnosis"
+    expect restorer().get(path).int_at("next_test.hold.size") == 3
+    expect restorer().get("{path}?max_held=5").int_at("next_test.hold.size") == 5
+    for bad in [2, 17] {
+      expect restorer().get("{path}?max_held={bad}").status() == 400
+    }
+  })
+}

@@ -5,8 +5,11 @@ import ./suspects { is_possible }
 
 part proofs/planner
 
+// How many switches may be held at once. It takes three to make a phantom.
+pub type MaxHeld = Int where 3 <= it <= 16
+
 // Returns none if no test can tell any two of the suspects apart.
-pub fn next_hold(fitted: Switches, remaining: [Suspect]) -> List<Position>? {
+pub fn next_hold(fitted: Switches, remaining: [Suspect], max_held: MaxHeld) -> List<Position>? {
   proved require every suspect in remaining { is_possible(suspect, fitted) }
 
   // A proposed test has different outcomes for at least two remaining suspects.
@@ -20,23 +23,22 @@ pub fn next_hold(fitted: Switches, remaining: [Suspect]) -> List<Position>? {
 
   // It can be carried out.
   claim if result is some(hold) {
-    hold.size <= 3 and every at in hold { fitted.has(at) }
+    hold.size <= max_held and every at in hold { fitted.has(at) }
   }
 
   // Testing only stops when no hold, however large, would teach anything.
   claim if result is none { are_alike(remaining, fitted) }
 
-  choices = fitted.list()
-  useful = remaining
-    .filter_map(suspect => suspect.diode())
-    .map(diode => probe(diode, choices))
-    .filter(hold => tells_apart(remaining, Switches.of(hold)))
-  if useful.is_empty() {
+  diodes = Switches.of(remaining.filter_map(suspect => suspect.diode()))
+
+  // A switch that's still suspected comes first, since holding it tests its diode too.
+  choices = fitted.list().sorted_by(at => not diodes.has(at))
+  best = best_probe(remaining, choices) else {
     proof probes_are_enough(fitted, choices, remaining)
     return none
   }
 
-  useful.min_by(hold => confusion(remaining, Switches.of(hold)))
+  widened(best, remaining, diodes.list(), choices, max_held)
 }
 
 // Whether these suspects register the same switches, whichever of the fitted ones are held.
@@ -48,6 +50,66 @@ pub spec fn are_alike(remaining: [Suspect], fitted: Switches) -> Bool {
       }
     }
   }
+}
+
+fn best_probe(remaining: [Suspect], choices: [Position]) -> List<Position>? {
+  claim if result is some(hold) {
+    tells_apart(remaining, Switches.of(hold)) and any suspect in remaining {
+      suspect.diode() is some(diode) and hold == probe(diode, choices)
+    }
+  }
+
+  claim if result is none {
+    every suspect in remaining {
+      if suspect.diode() is some(diode) {
+        not tells_apart(remaining, Switches.of(probe(diode, choices)))
+      }
+    }
+  }
+
+  remaining
+    .filter_map(suspect => suspect.diode())
+    .map(diode => probe(diode, choices))
+    .filter(hold => tells_apart(remaining, Switches.of(hold)))
+    .min_by(hold => confusion(remaining, Switches.of(hold)))
+}
+
+// Joins more probes to a hold while they fit and help, first the one that adds the fewest switches.
+fn widened(
+  take start: List<Position>,
+  remaining: [Suspect],
+  diodes: [Position],
+  choices: [Position],
+  max_held: MaxHeld,
+) -> List<Position> {
+  proved require start.size <= max_held, every at in start { choices.has(at) }
+  proved require every at in diodes { choices.has(at) }
+  proved require tells_apart(remaining, Switches.of(start))
+  claim result.size <= max_held and every at in result { choices.has(at) }
+  claim tells_apart(remaining, Switches.of(result))
+
+  var hold = start
+  while hold.size < max_held {
+    invariant hold.size <= max_held and every at in hold { choices.has(at) }
+    invariant tells_apart(remaining, Switches.of(hold))
+
+    to_beat = confusion(remaining, Switches.of(hold))
+    hold = diodes
+        .map(diode => with_probe(hold, diode, choices))
+        .filter(wider => wider.size <= max_held and tells_apart(remaining, Switches.of(wider)))
+        .filter(wider => confusion(remaining, Switches.of(wider)) < to_beat)
+        .min_by(wider => (wider.size, confusion(remaining, Switches.of(wider))))
+      else break
+  }
+
+  hold
+}
+
+// The probe reuses switches that are held already, where it can.
+fn with_probe(hold: [Position], diode: Position, choices: [Position]) -> List<Position> {
+  claim every at in result { at == diode or hold.has(at) or choices.has(at) }
+
+  hold + probe(diode, hold + choices).filter(at => not hold.has(at))
 }
 
 // The fewest switches that show up any fault of one diode: its own, and the first of `choices` in

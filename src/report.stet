@@ -11,12 +11,14 @@ import ./diagnosis { Verdict }
 import ./grid { Position, Switches }
 import ./logbook
 import ./machines { Machine, Switch }
-import ./planner
+import ./planner { MaxHeld }
 import ./suspects { Test }
 
 pub fn add_routes(edit router: http.Router<Text>) {
   router.read("GET /machines/:id/diagnosis", show_report)
 }
+
+data Options is http.Query { max_held: MaxHeld = 3 }
 
 data Report {
   verdict: Verdict,
@@ -37,16 +39,21 @@ data Outcome { registered: List<Position>, suspects_left: Int }
 data Trace { at: Position, through: List<Switch> }
 
 // This isn't a `query`, so that it doesn't hold a database connection while it computes.
-fn show_report(caller: SignedIn<Text>, request: http.Request, id: Id<Machines>) -> Report {
+fn show_report(
+  caller: SignedIn<Text>,
+  request: http.Request,
+  id: Id<Machines>,
+  options: Options,
+) -> Report {
   (machine, tests) = db.snapshot(tx => {
     (machines.load(caller, edit tx, id), logbook.load(caller, edit tx, id))
   })
 
-  request.compute(() => report(machine, tests))
+  request.compute(() => report(machine, tests, options.max_held))
 }
 
-fn report(machine: Machine, tests: [Test]) -> Report {
-  found = diagnosis.diagnose(machine.fitted(), tests)
+fn report(machine: Machine, tests: [Test], max_held: MaxHeld) -> Report {
+  found = diagnosis.diagnose(machine.fitted(), tests, max_held)
   Report {
     verdict: found.verdict,
     tests: tests.size,
