@@ -77,6 +77,8 @@ Tests is tables.Shared {
 // ## Who may do what
 // Everyone in the workshop sees every machine and test. Only a restorer changes a machine.
 
+pub fn accounts(_: SignedIn<Text>) -> sql.Rows<Accounts> { Accounts.rows().read_only() }
+
 pub fn editable_accounts(_: Restorer) -> sql.Writable<Accounts, sql.Everyone> { Accounts.rows() }
 
 pub fn machines(_: SignedIn<Text>) -> sql.Rows<Machines> { Machines.rows().read_only() }

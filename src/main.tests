@@ -2,7 +2,9 @@
 import json
 import keys { FakeKeys }
 import tasks
+import server/access_test { Customer }
 import server/db { Schema }
+import server/request_search
 import server/scenarios { Reply, TestClient, anonymous, as_user, kill, start }
 import server/test_db
 import ./bench { at }
@@ -40,6 +42,13 @@ test "only a restorer hands out tokens, and a new token ends the last one" {
     expect ann.post("/accounts/2/token", "").status() == 403
     expect restorer().post("/accounts/2/token", "").status() == 201
     expect ann.post("/accounts/2/token", "").status() == 401
+  })
+}
+
+test "the list of accounts has names and roles, and no tokens" {
+  with_server(() => {
+    expect add_apprentice("ann").get("/accounts").json_at("items")
+      == `[{"id":1,"name":"admin","role":"restorer"},{"id":2,"name":"ann","role":"apprentice"}]`
   })
 }
 
@@ -292,4 +301,36 @@ test "a proposal holds three switches, unless more can be held" {
       expect restorer().get("{path}?max_held={bad}").status() == 400
     }
   })
+}
+
+// ## Every route
+// These two tests find the routes by themselves, including any that are added later.
+
+fn set_up_apprentice(name: Str) -> Customer {
+  (apprentice, machine) = (add_apprentice(name), add_machine(bench.full_grid(2, 2)))
+  _ = log(restorer(), machine, [at(1, 2)], [at(1, 2)])
+  id = log(apprentice, machine, [at(1, 1)], [at(1, 1)]).int_at("logged_by")
+  mistake = log(apprentice, machine, [at(1, 1)], []).int_at("id")
+  _ = apprentice.delete("{machine}/tests/{mistake}")
+  Customer {
+    people: [apprentice],
+    staff: [restorer()],
+    staff_only: ["POST /accounts/*", "POST /machines", "DELETE /machines/:id"],
+    never_changes: [
+      ([apprentice], "select account::text from account"),
+      ([apprentice], "select * from machine"),
+      ([apprentice], "select * from switch"),
+      ([apprentice], "select * from test where logged_by <> {id}"),
+    ],
+  }
+}
+
+test "no route lets an apprentice change anything but their own tests" {
+  set_time_limit(5m)
+  access_test.run(with_server, set_up_apprentice, [:shared("/*")], read_rows: test_db.rows)
+}
+
+test "no request makes the server panic or answer 500" (seed: request_search.Seed) {
+  set_time_limit(5m)
+  request_search.run(with_server, seed, set_up_apprentice)
 }
