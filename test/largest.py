@@ -1,0 +1,77 @@
+#!/usr/bin/env python3
+"""Runs the built server on the largest grid, with a full logbook that four people write at once."""
+import json
+import os
+import subprocess
+import time
+import urllib.error
+import urllib.request
+from concurrent.futures import ThreadPoolExecutor
+
+TOKEN = "the-admin-token-for-this-script"
+GRID = [{"row": row, "column": column} for row in range(1, 17) for column in range(1, 17)]
+
+
+def call(method, path, body=None, status=200):
+    request = urllib.request.Request(
+        os.environ["URL"] + path,
+        method=method,
+        data=None if body is None else json.dumps(body).encode(),
+        headers={"authorization": f"Bearer {TOKEN}", "content-type": "application/json"},
+    )
+    try:
+        reply = urllib.request.urlopen(request, timeout=60)
+    except urllib.error.HTTPError as refusal:
+        reply = refusal
+    text = reply.read()
+    assert reply.status == status, (method, path, reply.status, text[:200])
+    return json.loads(text) if text else None
+
+
+def timed(method, path, body=None, status=200):
+    started = time.monotonic()
+    reply = call(method, path, body, status)
+    print(f"{method} {path}: {(time.monotonic() - started) * 1000:.0f} ms")
+    return reply
+
+
+def wait_until_up(server):
+    for _ in range(600):
+        assert server.poll() is None, "the server stopped"
+        try:
+            return call("GET", "/machines")
+        except OSError:
+            time.sleep(0.1)
+    raise TimeoutError("the server didn't start")
+
+
+def check_largest_machine():
+    name = "\U0001F3B0" * 100  # JSON escapes each of these as 12 bytes.
+    switches = [{**at, "name": name} for at in GRID]
+    machine = {"name": name, "rows": 16, "columns": 16, "switches": switches}
+    path = f"/machines/{timed('POST', '/machines', machine, 201)['id']}"
+    assert timed("GET", path)["switches"] == switches
+
+    report = timed("GET", f"{path}/diagnosis?max_held=16")
+    assert len(report["suspects"]) == 513 and len(report["next_test"]["hold"]) == 16
+
+    # Holding every switch hides every short, so each of those is tried against all the tests.
+    test = {"held": GRID, "registered": GRID}
+    with ThreadPoolExecutor(4) as people:
+        list(people.map(lambda _: call("POST", f"{path}/tests", test, 201), range(1000)))
+    timed("POST", f"{path}/tests", test, 409)
+    assert [entry["held"] for entry in timed("GET", f"{path}/tests")["items"]] == [GRID] * 100
+
+    report = timed("GET", f"{path}/diagnosis?max_held=16")
+    assert report["tests"] == 1000 and len(report["suspects"]) == 257
+    assert len(report["next_test"]["outcomes"]) >= 2
+    timed("DELETE", path, status=204)
+
+
+server = subprocess.Popen([os.environ["PROGRAM"]], env={**os.environ, "ADMIN_TOKEN": TOKEN})
+try:
+    wait_until_up(server)
+    check_largest_machine()
+finally:
+    server.terminate()
+    server.wait()
