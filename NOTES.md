@@ -8,9 +8,19 @@
 
 ## Rules that must always hold
 1. Every remaining suspect reproduces exactly the set of switches reported in every test.
-2. The fault that my machine really has is never ruled out, as long as the tests are logged truly.
+2. If my machine has one shorted or reversed diode, that fault is never ruled out, as long as the tests are logged truly.
 3. A healthy grid never produces a phantom.
 4. A proposed test always has different outcomes for at least two remaining suspects.
 5. I can carry out any proposed test: it asks only for switches that the machine has, and for no more than I can hold.
 6. I'm never told to stop testing while some test could still tell two suspects apart.
 7. A test that I've logged counts once, and no other apprentice can take it away.
+
+## Other rules
+- Rows and columns count from 1. A sound diode passes current from its column to its row. For a machine that's wired the other way, the suspects and proposals are the same, and only a phantom's path is listed backward.
+- A machine has at least one switch, and at most one at each position. Its name and its switches' names have 1 to 100 characters, aren't blank, and needn't be unique.
+- A machine can't be edited. To correct its grid, or to start again after a repair, record it as a new machine.
+- `held` and `registered` are sets, so order and repeats don't matter. Both have to be sent, and either may be empty. `registered` is all that the machine showed, including the held switches.
+- `held` is every switch that was closed, including one that rests closed or has a ball on it.
+- A test that no suspect explains is still kept, since the mistake may be in an earlier one.
+- An apprentice who tries to withdraw someone else's test gets 404.
+- Accounts aren't deleted. To lock someone out, issue a new token for them and discard it. `ADMIN_TOKEN` always works, until the setting is changed.
