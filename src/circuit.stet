@@ -90,6 +90,8 @@ pub proof fn follows_every_path(suspect: Suspect, held: Switches, at: Position) 
     == any path: List<Wire> { carries_current(suspect, held, path, at) }
 
   if has_short_path(suspect, held, at) { short_path_carries_current(suspect, held, at) }
+
+  // No longer path gets anywhere that a short one doesn't.
   prove every path: List<Wire> {
     if carries_current(suspect, held, path, at) { has_short_path(suspect, held, at) }
   } by {

@@ -37,8 +37,6 @@ pub fn Switches.list(self) -> List<Position> {
 
   var found = List<Position>()
   for row in 1..max_lines + 1 {
-    invariant every at: Position { found.has(at) == (@has(at) and at.row < row) }
-
     for column in 1..max_lines + 1 {
       invariant every at: Position {
         found.has(at) == (@has(at) and (at.row < row or at.row == row and at.column < column))

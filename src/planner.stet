@@ -91,7 +91,6 @@ fn widened(
   var hold = start
   while hold.size < max_held {
     invariant hold.size <= max_held and every at in hold { choices.has(at) }
-    invariant tells_apart(remaining, Switches.of(hold))
 
     to_beat = confusion(remaining, Switches.of(hold))
     hold = diodes

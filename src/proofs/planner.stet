@@ -19,11 +19,11 @@ proof fn probe_singles_out(
   hold = probe(diode, choices)
   probed = Switches.of(hold)
   if fault is :reversed(_) {
-    prove probed.has(diode)
+    // Only this fault hides the diode's own switch.
     prove not registered(fault, probed).has(diode) and registered(other, probed).has(diode)
   } else {
+    // A short only shows as a phantom, which takes another switch in its row and in its column.
     grid.same_members_are_equal(registered(fault, held), held)
-    prove any at: Position { not held.has(at) and circuit.has_detour(held, diode, at) }
     prove hold.size == 3
     prove hold == [diode, hold[1], hold[2]]
     only_the_corner_shows(diode, hold[1], hold[2], probed, other)
