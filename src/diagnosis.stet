@@ -2,8 +2,8 @@
 import json { Json }
 import ./circuit { Suspect }
 import ./grid { Position, Switches }
-import ./planner { MaxHeld }
-import ./suspects { Test }
+import ./planner { MaxHeld, never_shows }
+import ./suspects { Test, fits }
 
 pub type Verdict =
   | keep_testing
@@ -19,6 +19,10 @@ pub fn Diagnosis.failed_diode(self) -> Position? {
   if @verdict is :found { @remaining[0].diode() } else { none }
 }
 
+spec fn is_only_fit(only: Suspect, fitted: Switches, tests: [Test]) -> Bool {
+  every suspect: Suspect { fits(suspect, fitted, tests) == (suspect == only) }
+}
+
 pub fn diagnose(fitted: Switches, tests: [Test], max_held: MaxHeld) -> Diagnosis {
   claim result.remaining == suspects.remaining(fitted, tests)
   claim result.next_hold == planner.next_hold(fitted, result.remaining, max_held)
@@ -26,6 +30,26 @@ pub fn diagnose(fitted: Switches, tests: [Test], max_held: MaxHeld) -> Diagnosis
 
   // Nobody is sent to replace a diode while there's another explanation.
   claim if result.verdict is :found { result.remaining is [only] and only != :healthy }
+
+  // A fault that's the only explanation is always found.
+  claim every fault: Suspect {
+    if fault != :healthy and is_only_fit(fault, fitted, tests) { result.verdict is :found }
+  }
+
+  // The logbook is doubted exactly when nothing explains it.
+  claim (result.verdict is :nothing_fits)
+    == every suspect: Suspect { not fits(suspect, fitted, tests) }
+
+  // A machine is never passed if a test has shown a phantom or missed a switch.
+  claim if result.verdict is :no_fault_shows
+      and every test in tests { test.held.is_within(fitted) } {
+    every test in tests { test.registered == test.held }
+  }
+
+  // Nor is it passed while it may have a fault that some hold would show.
+  claim if result.verdict is :no_fault_shows {
+    every suspect in result.remaining { never_shows(suspect, fitted) }
+  }
 
   remaining = suspects.remaining(fitted, tests)
   next_hold = planner.next_hold(fitted, remaining, max_held)

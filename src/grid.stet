@@ -34,10 +34,12 @@ pub spec fn Switches.is_within(self, others: Switches) -> Bool {
 // Lists them row by row.
 pub fn Switches.list(self) -> List<Position> {
   claim every at: Position { result.has(at) == @has(at) }
+  claim result.all_distinct(at => at)
 
   var found = List<Position>()
   for row in 1..max_lines + 1 {
     for column in 1..max_lines + 1 {
+      invariant found.all_distinct(at => at)
       invariant every at: Position {
         found.has(at) == (@has(at) and (at.row < row or at.row == row and at.column < column))
       }

@@ -29,6 +29,13 @@ pub fn next_hold(fitted: Switches, remaining: [Suspect], max_held: MaxHeld) -> L
   // Testing only stops when no hold, however large, would teach anything.
   claim if result is none { are_alike(remaining, fitted) }
 
+  // Two suspects are only alike if neither does any harm.
+  claim if result is none {
+    every a in remaining {
+      every b in remaining { a == b or never_shows(a, fitted) }
+    }
+  }
+
   diodes = Switches.of(remaining.filter_map(suspect => suspect.diode()))
 
   // A switch that's still suspected comes first, since holding it tests its diode too.
@@ -50,6 +57,36 @@ pub spec fn are_alike(remaining: [Suspect], fitted: Switches) -> Bool {
       }
     }
   }
+}
+
+// Whether the machine registers just what's held, whichever of the fitted switches that is.
+pub spec fn never_shows(suspect: Suspect, fitted: Switches) -> Bool {
+  every held: Switches {
+    if held.is_within(fitted) { registered(suspect, held) == held }
+  }
+}
+
+// The only fault that can't show is a short whose switch is alone in its row or in its column.
+pub proof fn only_a_lone_short_hides(fault: Suspect, diode: Position, fitted: Switches) {
+  require fault.diode() == diode, fitted.has(diode), never_shows(fault, fitted)
+  claim fault == :shorted(diode)
+  claim every beside: Position {
+    every below: Position {
+      if fitted.has(beside)
+          and beside.row == diode.row
+          and fitted.has(below)
+          and below.column == diode.column {
+        beside == diode or below == diode
+      }
+    }
+  } by {
+    corner = Switches.of([diode, beside, below])
+    prove corner.is_within(fitted)
+    prove registered(fault, corner).has(Position { row: below.row, column: beside.column })
+  }
+
+  prove registered(fault, fitted) == fitted
+  prove registered(fault, fitted).has(diode)
 }
 
 fn best_probe(remaining: [Suspect], choices: [Position]) -> List<Position>? {

@@ -25,6 +25,12 @@ pub spec fn is_possible(suspect: Suspect, fitted: Switches) -> Bool {
   }
 }
 
+// Whether a machine with these switches and this suspect would have reported just what was logged.
+pub spec fn fits(suspect: Suspect, fitted: Switches, tests: [Test]) -> Bool {
+  is_possible(suspect, fitted)
+    and every test in tests { registered(suspect, test.held) == test.registered }
+}
+
 // A healthy grid comes first, and then the faults, row by row.
 pub fn remaining(fitted: Switches, tests: [Test]) -> List<Suspect> {
   // Every remaining suspect reproduces exactly the switches reported in every test.
@@ -41,6 +47,8 @@ pub fn remaining(fitted: Switches, tests: [Test]) -> List<Suspect> {
     }
   }
 
+  claim result.all_distinct(suspect => suspect)
+
   possible(fitted).filter(suspect => {
     tests.all(test => registered(suspect, test.held) == test.registered)
   })
@@ -48,10 +56,12 @@ pub fn remaining(fitted: Switches, tests: [Test]) -> List<Suspect> {
 
 fn possible(fitted: Switches) -> List<Suspect> {
   claim every suspect: Suspect { result.has(suspect) == is_possible(suspect, fitted) }
+  claim result.all_distinct(suspect => suspect)
 
   var all: List<Suspect> = [:healthy]
   diodes = fitted.list()
   for done, at in diodes {
+    invariant all.all_distinct(suspect => suspect)
     invariant every suspect: Suspect {
       all.has(suspect) == (suspect.diode() is not some(diode) or diodes[..done].has(diode))
     }

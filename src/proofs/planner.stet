@@ -58,6 +58,9 @@ proof fn probes_are_enough(fitted: Switches, choices: [Position], remaining: [Su
   }
 
   claim are_alike(remaining, fitted)
+  claim every a in remaining {
+    every b in remaining { a == b or never_shows(a, fitted) }
+  }
 
   prove every held: Switches {
     every fault in remaining {
