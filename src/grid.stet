@@ -88,6 +88,12 @@ pub proof fn same_members_are_equal(a: Switches, b: Switches) {
   }
 }
 
+pub proof fn list_reads_back(set: Switches) {
+  claim Switches.of(set.list()) == set
+
+  same_members_are_equal(Switches.of(set.list()), set)
+}
+
 spec fn differing_column(a: u16, b: u16) -> Line {
   claim a == b or has_column(a, result) != has_column(b, result)
 

@@ -45,9 +45,18 @@ pub data Machine is Json {
 // The switches are deleted with the machine, so its id stands for them too.
 Machine is row_ids.Searchable { skip switches }
 
-pub fn Machine.fitted(self) -> Switches { Switches.of(@switches.map(switch => switch.position())) }
+pub fn Machine.fitted(self) -> Switches {
+  claim every at: Position {
+    result.has(at)
+      == any switch in @switches { switch.row == at.row and switch.column == at.column }
+  }
+
+  Switches.of(@switches.map(switch => switch.position()))
+}
 
 pub fn Machine.switch_at(self, at: Position) -> Switch {
+  claim @switches.has(result) and result.row == at.row and result.column == at.column
+
   @switches.first_where(switch => switch.position() == at) else panic("no switch is fitted there")
 }
 

@@ -175,7 +175,22 @@ fn confusion(remaining: [Suspect], held: Switches) -> Int {
 
 // Each set of switches that could register, with how many of the suspects predict it.
 pub fn outcomes(remaining: [Suspect], held: Switches) -> Map<Switches, Int> {
+  claim every suspect in remaining { result.has(registered(suspect, held)) }
+  claim every seen, count in result {
+    count > 0 and count == remaining.count(suspect => registered(suspect, held) == seen)
+  }
+
   var counts = Map<Switches, Int>()
-  for suspect in remaining { counts.increment(registered(suspect, held)) }
+  for done, predictor in remaining {
+    invariant every suspect in remaining[..done] { counts.has(registered(suspect, held)) }
+    invariant every seen: Switches {
+      (counts.get(seen) else 0)
+          == remaining[..done].count(suspect => registered(suspect, held) == seen)
+        and counts.get(seen) != some(0)
+    }
+
+    counts.increment(registered(predictor, held))
+  }
+
   counts
 }

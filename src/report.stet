@@ -6,13 +6,13 @@ import server/http { SignedIn }
 import server/row_ids { Id }
 import server/verbs { Verbs }
 import ./access { Machines }
-import ./circuit { Suspect }
+import ./circuit { Suspect, registered }
 import ./diagnosis { Verdict }
 import ./grid { Position, Switches }
 import ./logbook
 import ./machines { Machine, Switch }
 import ./planner { MaxHeld }
-import ./suspects { Test }
+import ./suspects { Test, fits }
 
 pub fn add_routes(edit router: http.Router<Text>) {
   router.read("GET /machines/:id/diagnosis", show_report)
@@ -38,6 +38,40 @@ data Outcome { registered: List<Position>, suspects_left: Int }
 
 data Trace { at: Position, through: List<Switch> }
 
+// The suspects that a reader takes the list to mean.
+spec fn Report.meant(self) -> [Suspect] { @suspects.map(listed => listed.meant()) }
+
+spec fn NamedSuspect.meant(self) -> Suspect {
+  match self {
+    :healthy => :healthy
+    :shorted(switch) => :shorted(Position { row: switch.row, column: switch.column })
+    :reversed(switch) => :reversed(Position { row: switch.row, column: switch.column })
+  }
+}
+
+spec fn NamedSuspect.is_part_of(self, machine: Machine) -> Bool {
+  match self {
+    :healthy => true
+    :shorted(switch) | :reversed(switch) => machine.switches.has(switch)
+  }
+}
+
+fn Proposal.held(self) -> Switches { Switches.of(@hold.map(switch => switch.position())) }
+
+// Whether the outcomes are what these suspects predict, each once and with its number of suspects.
+spec fn are_predicted(listed: [Outcome], remaining: [Suspect], held: Switches) -> Bool {
+  listed.all_distinct(outcome => Switches.of(outcome.registered))
+    and every suspect in remaining {
+      any outcome in listed { Switches.of(outcome.registered) == registered(suspect, held) }
+    }
+    and every outcome in listed {
+      outcome.suspects_left > 0
+        and outcome.suspects_left == remaining.count(
+          suspect => registered(suspect, held) == Switches.of(outcome.registered)
+        )
+    }
+}
+
 // This isn't a `query`, so that it doesn't hold a database connection while it computes.
 fn show_report(
   caller: SignedIn<Text>,
@@ -53,6 +87,28 @@ fn show_report(
 }
 
 fn report(machine: Machine, tests: [Test], max_held: MaxHeld) -> Report {
+  claim result.verdict == diagnosis.diagnose(machine.fitted(), tests, max_held).verdict
+  claim result.tests == tests.size
+
+  // It lists the suspects that fit every test, once each, under the names that were recorded.
+  claim every suspect: Suspect {
+    result.meant().has(suspect) == fits(suspect, machine.fitted(), tests)
+  }
+
+  claim result.meant().all_distinct(suspect => suspect)
+  claim every listed in result.suspects { listed.is_part_of(machine) }
+
+  // A test is proposed for as long as one could help, and it can be carried out.
+  claim (result.next_test is not none) == (result.verdict is :keep_testing)
+  claim if result.next_test is none { planner.are_alike(result.meant(), machine.fitted()) }
+  claim if result.next_test is some(next) {
+    next.hold.size <= max_held and every switch in next.hold { machine.switches.has(switch) }
+  }
+
+  claim if result.next_test is some(next) {
+    next.outcomes.size >= 2 and are_predicted(next.outcomes, result.meant(), next.held())
+  }
+
   found = diagnosis.diagnose(machine.fitted(), tests, max_held)
   Report {
     verdict: found.verdict,
@@ -64,6 +120,8 @@ fn report(machine: Machine, tests: [Test], max_held: MaxHeld) -> Report {
 }
 
 fn named(machine: Machine, suspect: Suspect) -> NamedSuspect {
+  claim result.meant() == suspect and result.is_part_of(machine)
+
   match suspect {
     :healthy => :healthy
     :shorted(at) => :shorted(machine.switch_at(at))
@@ -72,11 +130,30 @@ fn named(machine: Machine, suspect: Suspect) -> NamedSuspect {
 }
 
 fn proposal(machine: Machine, remaining: [Suspect], hold: [Position]) -> Proposal {
+  claim result.hold.map(switch => switch.position()) == hold
+  claim every switch in result.hold { machine.switches.has(switch) }
+  claim are_predicted(result.outcomes, remaining, Switches.of(hold))
+
   Proposal {
     hold: hold.map(at => machine.switch_at(at)),
-    outcomes: planner.outcomes(remaining, Switches.of(hold))
-      .map((seen, count) => Outcome { registered: seen.list(), suspects_left: count }),
+    outcomes: outcomes(remaining, Switches.of(hold)),
   }
+}
+
+fn outcomes(remaining: [Suspect], held: Switches) -> List<Outcome> {
+  claim are_predicted(result, remaining, held)
+
+  counts = planner.outcomes(remaining, held)
+  listed = counts.map((seen, count) => Outcome { registered: seen.list(), suspects_left: count })
+  spec entries = counts.entry_list()
+  prove every i in 0..listed.size {
+    Switches.of(listed[i].registered) == entries[i].key
+      and listed[i].suspects_left == entries[i].value
+  } by {
+    grid.list_reads_back(entries[i].key)
+  }
+
+  listed
 }
 
 fn traces(machine: Machine, diode: Position, tests: [Test]) -> List<Trace> {
