@@ -69,7 +69,29 @@ pub fn registered(suspect: Suspect, held: Switches) -> Switches {
 
 // The switches that stray current crosses, in order, from a phantom's column to its row.
 pub fn stray_path(diode: Position, phantom: Position) -> List<Position> {
+  claim every fault: Suspect {
+    every held: Switches {
+      if fault.diode() == diode and registered(fault, held).has(phantom) and not held.has(phantom) {
+        leads_to(fault, held, result, phantom)
+      }
+    }
+  }
+
   [Position { ..diode, column: phantom.column }, diode, Position { ..diode, row: phantom.row }]
+}
+
+// Whether current crosses these three switches in order, from a position's column to its row.
+pub spec fn leads_to(suspect: Suspect, held: Switches, crossed: [Position], at: Position) -> Bool {
+  [first, second, third] = crossed else return false
+  path: List<Wire> = [
+    :column(first.column),
+    :row(first.row),
+    :column(second.column),
+    :row(third.row),
+  ]
+  second.row == first.row
+    and third.column == second.column
+    and carries_current(suspect, held, path, at)
 }
 
 // Whether a path of one switch or of three leads from a position's column to its row.

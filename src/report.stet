@@ -72,6 +72,14 @@ spec fn are_predicted(listed: [Outcome], remaining: [Suspect], held: Switches) -
     }
 }
 
+// Whether this path carried the current, in each test that showed its phantom.
+spec fn Trace.explains(self, fault: Suspect, machine: Machine, tests: [Test]) -> Bool {
+  crossed = @through.map(switch => switch.position())
+  every switch in @through { machine.switches.has(switch) } and every test in tests {
+    if test.has_phantom(@at) { circuit.leads_to(fault, test.held, crossed, @at) }
+  }
+}
+
 // This isn't a `query`, so that it doesn't hold a database connection while it computes.
 fn show_report(
   caller: SignedIn<Text>,
@@ -107,6 +115,17 @@ fn report(machine: Machine, tests: [Test], max_held: MaxHeld) -> Report {
 
   claim if result.next_test is some(next) {
     next.outcomes.size >= 2 and are_predicted(next.outcomes, result.meant(), next.held())
+  }
+
+  // Once a fault is found, each phantom that was logged is traced once, and nothing else is.
+  claim every at: Position {
+    result.phantoms.map(trace => trace.at).has(at)
+      == (result.verdict is :found and any test in tests { test.has_phantom(at) })
+  }
+
+  claim result.phantoms.all_distinct(trace => trace.at)
+  claim every trace in result.phantoms {
+    result.meant() is [fault] and trace.explains(fault, machine, tests)
   }
 
   found = diagnosis.diagnose(machine.fitted(), tests, max_held)
@@ -157,6 +176,13 @@ fn outcomes(remaining: [Suspect], held: Switches) -> List<Outcome> {
 }
 
 fn traces(machine: Machine, diode: Position, tests: [Test]) -> List<Trace> {
+  claim result.map(trace => trace.at) == suspects.phantoms(tests)
+  claim every fault: Suspect {
+    if fault.diode() == diode and fits(fault, machine.fitted(), tests) {
+      every trace in result { trace.explains(fault, machine, tests) }
+    }
+  }
+
   suspects.phantoms(tests).map(at => {
     Trace { at, through: circuit.stray_path(diode, at).map(step => machine.switch_at(step)) }
   })

@@ -5,11 +5,32 @@ import ./grid { Position, Switches }
 // What an apprentice held, and what the machine reported.
 pub data Test { held: Switches, registered: Switches }
 
+pub spec fn Test.has_phantom(self, at: Position) -> Bool {
+  @registered.has(at) and not @held.has(at)
+}
+
 // Each position that registered in some test without being held.
 pub fn phantoms(tests: [Test]) -> List<Position> {
+  claim every at: Position {
+    result.has(at) == any test in tests { test.has_phantom(at) }
+  }
+
+  claim result.all_distinct(at => at)
+
   var all = Switches {}
-  for test in tests {
-    for at in test.registered.list() {
+  for done, test in tests {
+    invariant every at: Position {
+      all.has(at) == any earlier in tests[..done] { earlier.has_phantom(at) }
+    }
+
+    spec before = all
+    reported = test.registered.list()
+    for next, at in reported {
+      invariant every other: Position {
+        all.has(other)
+          == (before.has(other) or reported[..next].has(other) and not test.held.has(other))
+      }
+
       if not test.held.has(at) { all.add(at) }
     }
   }
