@@ -65,5 +65,41 @@ pub Migrations is db.Schema {
       "(select count(*) from test where machine_id = machine.id) <= 1000",
       message: "A machine keeps at most 1,000 tests. Withdraw some first.",
     ),
+    // The routes refuse what breaks these, so they only stop a bug or another program. A null, a
+    // negative word and one of over 16 bits all break them too. An older build keeps them as well.
+    db_rules.always(
+      "switch_is_in_grid",
+      "switch",
+      """
+        exists (
+          select 1 from machine
+          where machine.id = switch.machine_id
+            and switch.row_no <= machine.rows and switch.column_no <= machine.columns)
+        """,
+    ).ignorable(),
+    db_rules.always(
+      "held_is_fitted",
+      "test",
+      """
+        not exists (
+          select 1 from generate_series(1, 16) as line (row_no)
+          where 0 is distinct from test.held[line.row_no] & ~(
+            select coalesce(bit_or(1 << (switch.column_no - 1)), 0) from switch
+            where switch.machine_id = test.machine_id and switch.row_no = line.row_no))
+        """,
+    ).ignorable(),
+    db_rules.always(
+      "registered_is_in_grid",
+      "test",
+      """
+        not exists (
+          select 1 from machine, generate_series(1, 16) as line (row_no)
+          where machine.id = test.machine_id
+            and 0 is distinct from test.registered[line.row_no]
+              >> case when line.row_no <= machine.rows then machine.columns else 0 end)
+        """,
+    ).ignorable(),
+    // Nobody can rewrite a test, move it to another machine, or make it theirs to withdraw.
+    db_rules.on_update("test_is_final", "test", "false").ignorable(),
   ]
 }

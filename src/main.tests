@@ -1,6 +1,7 @@
 // These tests run the real server beside an empty database, on a simulated network and clock.
 import json
 import keys { FakeKeys }
+import sql
 import tasks
 import server/access_test { Customer }
 import server/db { Schema }
@@ -9,7 +10,7 @@ import server/scenarios { Reply, TestClient, anonymous, as_user, kill, start }
 import server/test_db
 import ./bench { at }
 import ./circuit { Suspect }
-import ./grid { Position }
+import ./grid { Line, Position }
 
 with scenarios
 
@@ -207,6 +208,82 @@ test "of two apprentices who race for a logbook's last line, one is refused" {
     statuses = tasks.map_index(2, i => log(people[i], machine, [], []).status())
     expect statuses.has(201) and statuses.has(409)
     expect log(people[0], add_machine([at(1, 1)]), [], []).status() == 201
+  })
+}
+
+// ## The database's own rules
+// No route can break these, so the tests send plain statements.
+
+// Returns why the database refused the statement, or none if it didn't.
+fn refusal_of(statement: sql.Statement) -> Text? {
+  with db.Pool = db.new_pool(), db.Db = test_db.of_scene() {
+    _ = db.execute(statement) catch e { return "{e.detail()}" }
+  }
+
+  none
+}
+
+fn expect_refused(rule: Str, statement: sql.Statement) {
+  expect (refusal_of(statement) else "it was accepted").contains(rule)
+}
+
+// Adds a test to the first machine, with one word in each of its sets.
+fn stored_test(row: Line, held: Int?, registered: Int?) -> sql.Statement {
+  """
+    insert into test (machine_id, logged_by, held, registered)
+    select 1, 1,
+      array_agg(case when row_no = {row} then {held} else 0 end order by row_no),
+      array_agg(case when row_no = {row} then {registered} else 0 end order by row_no)
+    from generate_series(1, 16) as row_no
+    """
+}
+
+test "the database refuses a test that holds an unfitted switch or leaves its grid" {
+  with_server(() => {
+    machine = add_machine([at(1, 1), at(3, 4)])
+    _ = add_machine(bench.full_grid(3, 4))  // Another machine's switches don't count.
+    expect refusal_of(stored_test(3, held: 0b1000, registered: 0b1111)) is none
+
+    for (row, word) in [(1, 0b1000), (3, 0b1001), (2, 1), (16, 1), (1, 1 << 16), (1, -1)] {
+      expect_refused("held_is_fitted", stored_test(row, held: word, registered: 0))
+    }
+
+    for (row, word) in [(3, 0b10000), (4, 1), (16, 1), (1, 1 << 16), (1, -1)] {
+      expect_refused("registered_is_in_grid", stored_test(row, held: 0, registered: word))
+    }
+
+    expect_refused("held_is_fitted", stored_test(1, held: none, registered: 0))
+    expect_refused("registered_is_in_grid", stored_test(1, held: 0, registered: none))
+    expect count_tests(machine) == 1
+  })
+}
+
+test "the database keeps a grid under its switches and tests, and never changes a test" {
+  with_server(() => {
+    (ann, machine) = (add_apprentice("ann"), add_machine([at(1, 1), at(2, 2)]))
+    logged = log(ann, machine, [at(1, 1)], [at(3, 4)])
+
+    expect_refused("switch_is_in_grid", "insert into switch values (1, 4, 1, 'Too low')")
+    expect_refused("switch_is_in_grid", "insert into switch values (1, 1, 5, 'Too far')")
+    expect_refused("held_is_fitted", "delete from switch where row_no = 1")
+    expect_refused("registered_is_in_grid", "update machine set rows = 2")
+    expect_refused("registered_is_in_grid", "update machine set columns = 3")
+    expect_refused("test_is_final", "update test set logged_by = 1")
+    expect_refused("test_is_final", "update test set registered = held")
+    expect ann.get("{machine}/tests").json_at("items.0") == logged.body
+  })
+}
+
+test "a database from before those rules is upgraded with its tests" {
+  old_rows: Sql = """
+    insert into machine (name, rows, columns) values ('Comet', 16, 16);
+    insert into switch values (1, 16, 16, 'Tilt');
+    insert into test (machine_id, logged_by, held, registered)
+    values (1, 1, array_fill(0, array[15]) || 32768, array_fill(65535, array[16]))
+    """
+  test_db.run(main, database.Migrations.steps[..7], inserts: [old_rows], () => {
+    expect count_tests("/machines/1") == 1
+    expect_refused("test_is_final", "update test set registered = held")
   })
 }
 
