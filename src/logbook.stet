@@ -52,8 +52,20 @@ pub fn load(caller: SignedIn<Text>, edit tx: Tx, id: Id<Machines>) -> List<Test>
 
 data NewTest is Json { held: List<Position>, registered: List<Position> }
 
+spec fn NewTest.is_kept_as(self, test: Test) -> Bool {
+  every at: Position {
+    test.held.has(at) == @held.has(at) and test.registered.has(at) == @registered.has(at)
+  }
+}
+
 // Only a fitted switch can be held, but a phantom can show anywhere in the grid.
 fn NewTest.checked(self, machine: Machine) -> Test {
+  claim succeeds
+    == (every at in @held { machine.fitted().has(at) }
+      and every at in @registered { at.row <= machine.rows and at.column <= machine.columns })
+
+  claim if succeeds { @is_kept_as(result) }
+
   fitted = machine.fitted()
   if @held.first_where(at => not fitted.has(at)) is some(at) {
     fail error.bad_request(

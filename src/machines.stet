@@ -63,12 +63,23 @@ pub fn Machine.switch_at(self, at: Position) -> Switch {
 data NewMachine is Json { name: Name, rows: Line, columns: Line, switches: List<Switch> }
 
 fn NewMachine.check(self) {
+  claim succeeds
+    == (@switches.size > 0
+      and every switch in @switches { switch.row <= @rows and switch.column <= @columns }
+      and @switches.all_distinct(switch => switch.position()))
+
   if @switches.is_empty() {
     fail error.bad_request("A machine needs a switch.", code: "no_switches")
   }
 
   var taken = Switches {}
-  for switch in @switches {
+  for done, switch in @switches {
+    invariant every at: Position {
+      taken.has(at) == any earlier in @switches[..done] { earlier.position() == at }
+    }
+
+    invariant @switches[..done].all_distinct(earlier => earlier.position())
+
     if switch.row > @rows or switch.column > @columns { fail outside_grid(switch.position()) }
     if taken.has(switch.position()) {
       fail error.bad_request(
