@@ -31,6 +31,20 @@ pub spec fn Switches.is_within(self, others: Switches) -> Bool {
   }
 }
 
+pub fn Switches.has_all(self, others: Switches) -> Bool {
+  claim if result { others.is_within(self) }
+
+  for i in 0..max_lines {
+    invariant every at: Position {
+      if at.row <= i and others.has(at) { @has(at) }
+    }
+
+    if (others.words[i] & ~@words[i]) != 0 { return false }
+  }
+
+  true
+}
+
 // Lists them row by row.
 pub fn Switches.list(self) -> List<Position> {
   claim every at: Position { result.has(at) == @has(at) }

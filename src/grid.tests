@@ -16,3 +16,8 @@ test "a merged row keeps its own columns too" {
   set.merge_row(from: 16, into: 1)
   expect set.list() == [first, Position { row: 1, column: 16 }, last]
 }
+
+test "a set has all of another just when it has each of its positions" (a: Switches, b: Switches) {
+  expect a.has_all(b) == b.list().all(at => a.has(at))
+  expect Switches.of(a.list() + b.list()).has_all(b)
+}

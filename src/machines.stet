@@ -55,6 +55,8 @@ pub fn Machine.fitted(self) -> Switches {
 }
 
 pub fn Machine.switch_at(self, at: Position) -> Switch {
+  proved require @fitted().has(at)
+  claim never panics
   claim @switches.has(result) and result.row == at.row and result.column == at.column
 
   @switches.first_where(switch => switch.position() == at) else panic("no switch is fitted there")

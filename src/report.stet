@@ -95,8 +95,14 @@ fn show_report(
 }
 
 fn report(machine: Machine, tests: [Test], max_held: MaxHeld) -> Report {
+  require are_fitted(tests, machine.fitted())  // The database refuses any other test.
   claim result.verdict == diagnosis.diagnose(machine.fitted(), tests, max_held).verdict
   claim result.tests == tests.size
+
+  // A machine is never passed if a test has shown a phantom or missed a switch.
+  claim if result.verdict is :no_fault_shows {
+    every test in tests { test.registered == test.held }
+  }
 
   // It lists the suspects that fit every test, once each, under the names that were recorded.
   claim every suspect: Suspect {
@@ -138,7 +144,12 @@ fn report(machine: Machine, tests: [Test], max_held: MaxHeld) -> Report {
   }
 }
 
+fn are_fitted(tests: [Test], fitted: Switches) -> Bool {
+  tests.all(test => fitted.has_all(test.held))
+}
+
 fn named(machine: Machine, suspect: Suspect) -> NamedSuspect {
+  proved require suspects.is_possible(suspect, machine.fitted())
   claim result.meant() == suspect and result.is_part_of(machine)
 
   match suspect {
@@ -149,6 +160,7 @@ fn named(machine: Machine, suspect: Suspect) -> NamedSuspect {
 }
 
 fn proposal(machine: Machine, remaining: [Suspect], hold: [Position]) -> Proposal {
+  proved require every at in hold { machine.fitted().has(at) }
   claim result.hold.map(switch => switch.position()) == hold
   claim every switch in result.hold { machine.switches.has(switch) }
   claim are_predicted(result.outcomes, remaining, Switches.of(hold))
@@ -176,6 +188,9 @@ fn outcomes(remaining: [Suspect], held: Switches) -> List<Outcome> {
 }
 
 fn traces(machine: Machine, diode: Position, tests: [Test]) -> List<Trace> {
+  proved require every test in tests { test.held.is_within(machine.fitted()) }
+  proved require fits(:shorted(diode), machine.fitted(), tests)
+    or fits(:reversed(diode), machine.fitted(), tests)
   claim result.map(trace => trace.at) == suspects.phantoms(tests)
   claim every fault: Suspect {
     if fault.diode() == diode and fits(fault, machine.fitted(), tests) {
