@@ -2,13 +2,13 @@
 import error
 import json { Json }
 import sql { Row }
-import server/db { Page, Tx }
+import server/db { Db, Page, Tx }
 import server/http { Created, MaybeStaff, SignedIn }
 import server/owned
 import server/row
 import server/row_ids { Id }
 import server/verbs { Verbs }
-import ./access { Machines }
+import ./access { Machines, Tests }
 import ./grid { Position, Switches, Words }
 import ./machines { Machine }
 import ./suspects { Test }
@@ -84,15 +84,24 @@ fn NewTest.checked(self, machine: Machine) -> Test {
 
 // A test that no suspect explains is kept too, since the mistake may be in an earlier one.
 fn log_test(caller: SignedIn<Text>, edit tx: Tx, id: Id<Machines>, new: NewTest) -> Created<Entry> {
+  // A request writes one statement, to add the test that was sent.
+  claim never uses Db.write except [Tx.execute_one]
+  claim Tx.execute_one.calls.size <= 1
+  claim before add(_, _, _, test) { new.is_kept_as(test) }
+  claim if succeeds { add returned _ }
+
   test = new.checked(machines.load(caller, edit tx, id))
+  Created(add(caller, edit tx, id, test).entry())
+}
+
+fn add(caller: SignedIn<Text>, edit tx: Tx, id: Id<Machines>, test: Test) -> EntryRow {
   held = test.held.words.map(word => Int(word))
   registered = test.registered.words.map(word => Int(word))
-  added = row.required(tx.execute_one<EntryRow>("""
+  row.required(tx.execute_one<EntryRow>("""
     insert into {access.own_tests(caller)} (machine_id, logged_by, held, registered)
     values ({id}, {access.account_id(caller)}, {held}::int4[], {registered}::int4[])
     returning *
     """))
-  Created(added.entry())
 }
 
 fn list_tests(
@@ -109,7 +118,28 @@ fn list_tests(
 
 // Another apprentice's test gets 404.
 fn withdraw_test(user: MaybeStaff<Text>, edit tx: Tx, id: Id<Machines>, test_id: Int) {
-  tx.must_change(
-    "delete from {access.withdrawable_tests(user)} where machine_id = {id} and id = {test_id}"
-  )
+  // It writes nothing but to delete the test that was named, for its author or a restorer.
+  claim never uses Db.write except [Tx.delete]
+  claim Tx.delete.calls.size <= 1
+  claim if succeeds { Tx.delete<Tests, sql.Everyone, EntryRow> called }
+  claim before Tx.delete<Tests, sql.Everyone, EntryRow>(_, _, removed) {
+    user.staff is not none or removed.logged_by == access.account_id(user.caller)
+  }
+
+  claim before Tx.delete<Tests, sql.Everyone, EntryRow>(_, _, removed) {
+    find(id: id, test_id: test_id) returned removed
+  }
+
+  stored = find(user.caller, edit tx, id, test_id)
+
+  // `withdrawable_tests` refuses this too, but in SQL, which a proof can't see.
+  if user.staff is none and stored.logged_by != access.account_id(user.caller) {
+    fail error.not_found()
+  }
+
+  tx.delete(access.withdrawable_tests(user), stored)
+}
+
+fn find(caller: SignedIn<Text>, edit tx: Tx, id: Id<Machines>, test_id: Int) -> EntryRow {
+  error.found(tx.find<EntryRow>(access.tests(caller).where("machine_id = {id}"), test_id))
 }

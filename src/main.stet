@@ -15,7 +15,30 @@ import ./logbook
 import ./machines
 import ./report
 
+// Only these functions write to the database.
+claim never uses Db.write except [
+  accounts.add_account,
+  accounts.replace_token,
+  machines.add_machine,
+  machines.delete_machine,
+  logbook.log_test,
+  logbook.withdraw_test,
+]
+
 fn add_routes(edit router: http.Router<Text>) {
+  // Every route but the health check needs a token.
+  claim before http.Router.adds(_, route, _) {
+    route.entry is :credential | :maybe_staff | :staff or route.text.ends_with("/healthz")
+  }
+
+  // An apprentice can call no route that writes, except to log a test or to withdraw one.
+  claim before http.Router.adds(_, route, _) {
+    not route.writes
+      or route.entry is :staff
+      or route.text == "POST /machines/:id/tests"
+      or route.text == "DELETE /machines/:id/tests/:test_id"
+  }
+
   accounts.add_routes(edit router)
   machines.add_routes(edit router)
   logbook.add_routes(edit router)

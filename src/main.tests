@@ -183,6 +183,39 @@ test "a test that's sent again under its key counts once, whatever fails" {
   })
 }
 
+test "a key counts once for each apprentice, even if its repeats overlap or follow a withdrawal" {
+  with_server(() => {
+    people = ["ann", "bo"].map(name => add_apprentice(name).with_header("idempotency-key", "1"))
+    machine = add_machine([at(1, 1)])
+    replies = tasks.map_index(4, i => log(people[i % 2], machine, [at(1, 1)], []))
+    for i, reply in replies {
+      expect reply.status() == 201 and reply.int_at("logged_by") == 2 + i % 2
+      expect reply.body == replies[i % 2].body
+    }
+
+    expect diagnosis_of(machine).int_at("tests") == 2
+
+    expect restorer().delete("{machine}/tests/{replies[0].int_at("id")}").status() == 204
+    expect log(people[0], machine, [at(1, 1)], []).body == replies[0].body
+    expect restorer().get("{machine}/tests").json_at("items") == "[{replies[1].body}]"
+  })
+}
+
+test "of three who race to withdraw a test, just one does, and never the other apprentice" {
+  set_time_limit(2m)
+  with_server(() => {
+    people = [add_apprentice("ann"), restorer(), add_apprentice("bo")]
+    machine = add_machine([at(1, 1)])
+    (_, kept) = (log(people[0], machine, [], []), log(people[0], machine, [], []))
+    statuses = simulate(only: [], () => {
+      tasks.map_index(3, i => people[i].delete("{machine}/tests/1").status())
+    })
+
+    expect statuses == [204, 404, 404] or statuses == [404, 204, 404]
+    expect restorer().get("{machine}/tests").json_at("items") == "[{kept.body}]"
+  })
+}
+
 test "apprentices who log at the same time all have their tests kept" {
   with_server(() => {
     fitted = bench.full_grid(1, 3)

@@ -75,6 +75,13 @@ pub fn remaining(fitted: Switches, tests: [Test]) -> List<Suspect> {
   })
 }
 
+// The same suspects remain if a test is logged twice, or the tests are in another order.
+pub proof fn repeats_change_nothing(fitted: Switches, tests: [Test], others: [Test]) {
+  require every test: Test { tests.has(test) == others.has(test) }
+  claim every suspect in remaining(fitted, tests) { remaining(fitted, others).has(suspect) }
+  claim every suspect in remaining(fitted, others) { remaining(fitted, tests).has(suspect) }
+}
+
 fn possible(fitted: Switches) -> List<Suspect> {
   claim every suspect: Suspect { result.has(suspect) == is_possible(suspect, fitted) }
   claim result.all_distinct(suspect => suspect)
