@@ -72,9 +72,9 @@ fn machine_body(rows: Int, columns: Int, fitted: [Position]) -> Text {
     .finish()
 }
 
-// Returns the path of a new machine that has 3 rows and 4 columns.
-fn add_machine(fitted: [Position]) -> Text {
-  "/machines/{restorer().post("/machines", machine_body(3, 4, fitted)).int_at("id")}"
+// Returns the path of a new machine.
+fn add_machine(fitted: [Position], rows: Int = 3, columns: Int = 4) -> Text {
+  "/machines/{restorer().post("/machines", machine_body(rows, columns, fitted)).int_at("id")}"
 }
 
 test "only a restorer records or deletes a machine, and everyone signed in sees it" {
@@ -399,6 +399,92 @@ test "a phantom is traced once, even where no switch is fitted" {
     expect found.json_at("phantoms.0.at") == `{"row":3,"column":4}`
     expect json.decode<List<Position>>(found.json_at("phantoms.0.through"))
       == [at(1, 4), at(1, 2), at(3, 2)]
+  })
+}
+
+// What a reply should say of a position, and of the switch that `machine_body` puts there.
+fn position_fields(place: Position) -> Text { "\"row\":{place.row},\"column\":{place.column}" }
+
+fn switch_fields(place: Position) -> Text {
+  "{position_fields(place)},\"name\":\"Target {place.row}-{place.column}\""
+}
+
+fn trace_json(phantom: Position, diode: Position) -> Text {
+  path = [at(diode.row, phantom.column), diode, at(phantom.row, diode.column)]
+  through = path.map(step => "\{{switch_fields(step)}}").join(",")
+  "\{\"at\":\{{position_fields(phantom)}},\"through\":[{through}]}"
+}
+
+test "a fault in any row or column is named, with all 225 phantoms of its tests" {
+  set_time_limit(2m)
+  with_server(() => {
+    for line in 1..=16 {
+      diode = at(line, 17 - line)
+      (kind, truth) = if line % 3 == 0 {
+        ("reversed", Suspect.reversed(diode))
+      } else {
+        ("shorted", Suspect.shorted(diode))
+      }
+
+      (cross, phantoms) = (
+        bench.full_grid(16, 16).filter(place => place.row == line or place.column == diode.column),
+        bench.full_grid(16, 16).filter(place => place.row != line and place.column != diode.column),
+      )
+      machine = add_machine(cross, rows: 16, columns: 16)
+
+      // Each test has phantoms that the other lacks, and both have those of rows 8 and 9.
+      for (first, last) in [(8, 16), (1, 9)] {
+        held = cross.filter(place => place.row == line or first <= place.row <= last)
+        logged = log(restorer(), machine, held, bench.scan(truth, held))
+        expect logged.json_at("held") == json.encode(held)
+        expect logged.json_at("registered") == json.encode(bench.scan(truth, held))
+      }
+
+      found = diagnosis_of(machine)
+      expect found.text_at("verdict") == "found" and found.int_at("tests") == 2
+      expect found.json_at("suspects") == "[\{\"kind\":\"{kind}\",{switch_fields(diode)}}]"
+      expect found.json_at("phantoms")
+        == "[{phantoms.map(phantom => trace_json(phantom, diode)).join(",")}]"
+    }
+  })
+}
+
+test "following the proposals finds a fault in the far corners of the largest grid" {
+  set_time_limit(2m)
+  with_server(() => {
+    fitted = [at(1, 1), at(1, 16), at(9, 9), at(9, 16), at(16, 1), at(16, 9), at(16, 16)]
+    for (truth, kind, diode) in [
+      (Suspect.shorted(at(16, 16)), "shorted", at(16, 16)),
+      (Suspect.shorted(at(9, 16)), "shorted", at(9, 16)),
+      (Suspect.reversed(at(16, 9)), "reversed", at(16, 9)),
+    ] {
+      last = follow_proposals(add_machine(fitted, rows: 16, columns: 16), truth)
+      expect last.text_at("verdict") == "found"
+      expect last.json_at("suspects") == "[\{\"kind\":\"{kind}\",{switch_fields(diode)}}]"
+    }
+  })
+}
+
+test "a proposal names its switches and every outcome, and no phantom is traced yet" {
+  with_server(() => {
+    (corner, beside, below, opposite) = (at(9, 12), at(9, 16), at(16, 12), at(16, 16))
+    machine = add_machine([corner, beside, below], rows: 16, columns: 16)
+    reply = diagnosis_of(machine)
+    expect reply.json_at("next_test.hold")
+      == "[{[corner, beside, below].map(held => "\{{switch_fields(held)}}").join(",")}]"
+
+    predicted: List<(List<Position>, Int)> = [
+      ([corner, beside, below], 3),
+      ([corner, beside, below, opposite], 1),
+      ([beside, below, opposite], 1),
+      ([corner, below], 1),
+      ([corner, beside], 1),
+    ]
+    outcomes = predicted.map(
+      ((seen, left)) => json.object().put("registered", seen).put("suspects_left", left).finish()
+    )
+    expect reply.json_at("next_test.outcomes") == "[{outcomes.join(",")}]"
+    expect reply.int_at("suspects.size") == 7 and reply.json_at("phantoms") == "[]"
   })
 }
 
