@@ -30,11 +30,13 @@ fn with_token(name: Str, token: Str) -> TestClient {
 
 fn restorer() -> TestClient { with_token("admin", admin_token) }
 
-fn add_apprentice(name: Str) -> TestClient {
-  body = json.object().text("name", name).text("role", "apprentice").finish()
-  id = restorer().post("/accounts", body).int_at("id")
-  with_token(name, restorer().post("/accounts/{id}/token", "").text_at("token"))
+fn add_account(adder: TestClient, name: Str, role: Str) -> TestClient {
+  body = json.object().text("name", name).text("role", role).finish()
+  id = adder.post("/accounts", body).int_at("id")
+  with_token(name, adder.post("/accounts/{id}/token", "").text_at("token"))
 }
+
+fn add_apprentice(name: Str) -> TestClient { add_account(restorer(), name, "apprentice") }
 
 test "only a restorer hands out tokens, and a new token ends the last one" {
   with_server(() => {
@@ -43,6 +45,52 @@ test "only a restorer hands out tokens, and a new token ends the last one" {
     expect ann.post("/accounts/2/token", "").status() == 403
     expect restorer().post("/accounts/2/token", "").status() == 201
     expect ann.post("/accounts/2/token", "").status() == 401
+  })
+}
+
+test "a restorer who was added can do all that the admin can, until their token is replaced" {
+  with_server(() => {
+    rita = add_account(restorer(), "rita", "restorer")
+    (ann, sam) = (add_account(rita, "ann", "apprentice"), add_account(rita, "sam", "restorer"))
+    expect ann.post("/machines", machine_body(3, 4, [at(1, 1)])).status() == 403
+    expect rita.post("/machines", machine_body(3, 4, [at(1, 1)])).status() == 201
+
+    machine = "/machines/1"
+    for author, client in [restorer(), rita, ann, sam] {
+      expect log(client, machine, [], []).int_at("logged_by") == author + 1
+    }
+
+    expect ann.delete("{machine}/tests/2").status() == 404
+    for id in 1..=4 { expect rita.delete("{machine}/tests/{id}").status() == 204 }
+    expect count_tests(machine) == 0 and rita.delete(machine).status() == 204
+
+    expect sam.post("/accounts/2/token", "").status() == 201
+    expect rita.get("/machines").status() == 401
+  })
+}
+
+test "the admin's token works even once another has been issued for that account" {
+  with_server(() => {
+    rita = add_account(restorer(), "rita", "restorer")
+    second = with_token("second", rita.post("/accounts/1/token", "").text_at("token"))
+    machine = add_machine([at(1, 1)])
+    for admin in [restorer(), second] {
+      expect log(admin, machine, [], []).int_at("logged_by") == 1
+    }
+  })
+}
+
+test "an account needs a role, and a token needs an account" {
+  with_server(() => {
+    for body in [
+      `{"name":"ann"}`,
+      `{"name":"ann","role":"admin"}`,
+      `{"name":"","role":"restorer"}`,
+    ] {
+      expect restorer().post("/accounts", body).status() == 400
+    }
+
+    expect restorer().post("/accounts/2/token", "").status() == 404
   })
 }
 
