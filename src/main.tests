@@ -80,6 +80,16 @@ test "the admin's token works even once another has been issued for that account
   })
 }
 
+test "the server won't start with an admin's token of under 16 bytes"
+    with Keys, KeyChecks =
+      FakeKeys.with_keys([("DATABASE_URL", "".bytes), ("ADMIN_TOKEN", "fifteen letters".bytes)]) {
+  test_db.run(main, database.Migrations.steps, autostart: false, () => {
+    since = scenarios.checkpoint()
+    start([])
+    expect since.exit_codes() == [2] and since.was_logged("under 16 bytes")
+  })
+}
+
 test "an account needs a role, and a token needs an account" {
   with_server(() => {
     for body in [
@@ -159,6 +169,27 @@ test "a grid that can't be wired is refused" {
     }
 
     expect restorer().get("/machines").int_at("items.size") == 0
+  })
+}
+
+fn named_machine(machine_name: Str, switch_name: Str) -> Text {
+  machine_body(1, 1, [at(1, 1)])
+    .replace(`"Comet"`, json.quote(machine_name))
+    .replace(`"Target 1-1"`, json.quote(switch_name))
+}
+
+test "a name has 1 to 100 characters, isn't blank, and is kept as it was written" {
+  with_server(() => {
+    for bad in ["", " \t", "é".repeat(101), "a\u{0}b", "\u{a0}\u{3000}"] {
+      expect restorer().post("/machines", named_machine(bad, "Tilt")).status() == 400
+      expect restorer().post("/machines", named_machine("Comet", bad)).status() == 400
+    }
+
+    for good in ["x", "é".repeat(100), ` O'Neil's "left" \ {sling}`] {
+      id = restorer().post("/machines", named_machine(good, good)).int_at("id")
+      expect restorer().get("/machines/{id}").text_at("name") == good
+      expect diagnosis_of("/machines/{id}").text_at("suspects.1.name") == good
+    }
   })
 }
 
@@ -272,6 +303,23 @@ test "apprentices who log at the same time all have their tests kept" {
     listed = restorer().get("{machine}/tests")
     expect listed.int_at("items.size") == 3
     expect replies.all(reply => reply.status() == 201 and listed.body.contains(reply.body))
+  })
+}
+
+test "a test that races its machine's deletion is refused or goes with it" {
+  set_time_limit(2m)
+  with_server(() => {
+    (ann, machine) = (add_apprentice("ann"), add_machine([at(1, 1)]))
+    statuses = simulate(only: [], () => {
+      tasks.map_index(3, i => match i {
+        0 => restorer().delete(machine).status()
+        1 => log(ann, machine, [at(1, 1)], []).status()
+        else => diagnosis_of(machine).status()
+      })
+    })
+
+    expect statuses is [204, 201 | 404, 200 | 404]
+    expect test_db.rows("select id from test union all select machine_id from switch").is_empty()
   })
 }
 

@@ -53,3 +53,9 @@ test "holding more switches takes fewer tests" {
   found = search(bench.full_grid(8, 8), truth, max_held)
   expect found.remaining == [truth] and found.tests <= most_tests
 }
+
+test "clearing a healthy 8 by 8 grid takes as many tests as README.md says" {
+  (max_held, tests) = each((3, 64), (6, 15), (16, 5))
+  expect search(bench.full_grid(8, 8), :healthy, max_held)
+    == Search { tests, remaining: [:healthy] }
+}
