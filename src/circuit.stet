@@ -117,6 +117,7 @@ pub proof fn follows_every_path(suspect: Suspect, held: Switches, at: Position) 
   prove every path: List<Wire> {
     if carries_current(suspect, held, path, at) { has_short_path(suspect, held, at) }
   } by {
+    // By induction on the path, current never leaves the wires that three switches reach.
     stays_in_reach(suspect, held, path, at, path.size - 1)
   }
 }

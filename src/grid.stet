@@ -35,10 +35,6 @@ pub fn Switches.has_all(self, others: Switches) -> Bool {
   claim if result { others.is_within(self) }
 
   for i in 0..max_lines {
-    invariant every at: Position {
-      if at.row <= i and others.has(at) { @has(at) }
-    }
-
     if (others.words[i] & ~@words[i]) != 0 { return false }
   }
 
@@ -53,7 +49,6 @@ pub fn Switches.list(self) -> List<Position> {
   var found = List<Position>()
   for row in 1..max_lines + 1 {
     for column in 1..max_lines + 1 {
-      invariant found.all_distinct(at => at)
       invariant every at: Position {
         found.has(at) == (@has(at) and (at.row < row or at.row == row and at.column < column))
       }

@@ -80,8 +80,6 @@ fn NewMachine.check(self) {
       taken.has(at) == any earlier in @switches[..done] { earlier.position() == at }
     }
 
-    invariant @switches[..done].all_distinct(earlier => earlier.position())
-
     if switch.row > @rows or switch.column > @columns { fail outside_grid(switch.position()) }
     if taken.has(switch.position()) {
       fail error.bad_request(

@@ -84,9 +84,6 @@ pub proof fn only_a_lone_short_hides(fault: Suspect, diode: Position, fitted: Sw
     prove corner.is_within(fitted)
     prove registered(fault, corner).has(Position { row: below.row, column: beside.column })
   }
-
-  prove registered(fault, fitted) == fitted
-  prove registered(fault, fitted).has(diode)
 }
 
 fn best_probe(remaining: [Suspect], choices: [Position]) -> List<Position>? {
@@ -182,7 +179,6 @@ pub fn outcomes(remaining: [Suspect], held: Switches) -> Map<Switches, Int> {
 
   var counts = Map<Switches, Int>()
   for done, predictor in remaining {
-    invariant every suspect in remaining[..done] { counts.has(registered(suspect, held)) }
     invariant every seen: Switches {
       (counts.get(seen) else 0)
           == remaining[..done].count(suspect => registered(suspect, held) == seen)

@@ -89,7 +89,6 @@ fn possible(fitted: Switches) -> List<Suspect> {
   var all: List<Suspect> = [:healthy]
   diodes = fitted.list()
   for done, at in diodes {
-    invariant all.all_distinct(suspect => suspect)
     invariant every suspect: Suspect {
       all.has(suspect) == (suspect.diode() is not some(diode) or diodes[..done].has(diode))
     }

@@ -24,8 +24,9 @@ proof fn probe_singles_out(
   } else {
     // A short only shows as a phantom, which takes another switch in its row and in its column.
     grid.same_members_are_equal(registered(fault, held), held)
-    prove hold.size == 3
-    prove hold == [diode, hold[1], hold[2]]
+
+    // So its probe is three corners of a rectangle.
+    prove hold.size == 3 and hold == [diode, hold[1], hold[2]]
     only_the_corner_shows(diode, hold[1], hold[2], probed, other)
   }
 }
