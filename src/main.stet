@@ -28,7 +28,7 @@ claim never uses Db.write except [
 fn add_routes(edit router: http.Router<Text>) {
   // Every route but the health check needs a token.
   claim before http.Router.adds(_, route, _) {
-    route.entry is :credential | :maybe_staff | :staff or route.text.ends_with("/healthz")
+    route.entry is :credential | :maybe_staff | :staff or route.text == "GET /healthz"
   }
 
   // An apprentice can call no route that writes, except to log a test or to withdraw one.
