@@ -21,6 +21,7 @@
 - A machine can't be edited. To correct its grid, or to start again after a repair, record it as a new machine.
 - `held` and `registered` are sets, so order and repeats don't matter. Both have to be sent, and either may be empty. `registered` is all that the machine showed, including the held switches.
 - `held` is every switch that was closed, including one that rests closed or has a ball on it.
+- A test that's sent again counts once if it has the same `Idempotency-Key`, from the same account, within a day. Otherwise it's a second test, which leaves the same suspects. Repeating a withdrawn test under its key gets the first reply, and doesn't bring it back.
 - A test that no suspect explains is still kept, since the mistake may be in an earlier one.
 - An apprentice who tries to withdraw someone else's test gets 404.
 - Accounts aren't deleted. To lock someone out, issue a new token for them and discard it. `ADMIN_TOKEN` always works, until the setting is changed.

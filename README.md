@@ -71,12 +71,40 @@ A proposal holds up to three switches. With more hands or some tape, ask for `?m
 
 ## How sure it is
 
-**Proved,** of the code that works out a diagnosis, for every grid and every list of tests:
+### Proved
+
+Of a diagnosis, for every grid and every list of tests:
 - A switch is predicted to register exactly when a path of any length carries current from its column to its row, and a healthy grid registers just what's held (src/circuit.stet).
-- Every remaining suspect reproduces exactly the switches reported in every test, and no single fault that does so is left out (src/suspects.stet).
-- A proposed test has different outcomes for at least two remaining suspects, and holds only fitted switches, no more than `max_held`. If none is proposed, no hold of any size could tell two of them apart (src/planner.stet).
-- The verdict is `keep_testing` exactly when there's a proposal, and `found` only when a fault is the one suspect left (src/diagnosis.stet).
+- The suspects are exactly those that reproduce the switches reported in every test. Each is listed once, with its kind and its switch's recorded name. Logging a test twice, or in another order, leaves the same suspects (src/report.stet, src/suspects.stet).
+- A proposed test has different outcomes for at least two remaining suspects, and holds only fitted switches, no more than `max_held`. Its `outcomes` are what the suspects predict, each once and with how many predict it. If none is proposed, no hold of any size could tell two of them apart (src/report.stet, src/planner.stet).
+- The verdict is `keep_testing` exactly when there's a proposal, `found` exactly when a fault is the one suspect left, and `nothing_fits` exactly when none is left. Otherwise it's `no_fault_shows`. Then every test registered just what was held, and any fault still listed is a short that's alone in its row or its column (src/diagnosis.stet, src/planner.stet).
+- Once a fault is found, `phantoms` has each phantom that was logged, once, and nothing else. Its three switches, in order, carried the current in every test that showed it (src/report.stet).
 
-**Only tested:** reading requests, storing and loading machines and tests, and writing a diagnosis as JSON, with its `outcomes` and `phantoms`; the other two verdicts; how few tests a search takes; who may do what; and that a test counts once through retries, crashes and races. The tests also compare the predictions with a plain simulation of the wires (src/bench.tests), and test/largest.py runs the built server at its limits.
+These proofs start from the machine and the tests as they were loaded, and end at the record that's written as JSON. They cover the calls that return, so that a diagnosis comes back at all, and in time, is only tested.
 
-**Checked at run time:** each request's positions against the grid, and the limit of 1,000 tests, by the database.
+Of the routes:
+- A grid is valid exactly when it has a switch, and all of its switches are inside it at different positions. A test is valid exactly when it holds only fitted switches and registers nothing outside the grid (src/machines.stet, src/logbook.stet).
+- Every route but `/healthz` asks for a token. Every route that writes is for restorers, except logging a test and withdrawing one, and only six listed functions of this program write to the database (src/main.stet).
+- Logging sends at most one statement that writes, from a function that's given just the switches that were sent. Withdrawing only deletes the one test that was looked up, and only if the caller is its author or a restorer (src/logbook.stet).
+
+These proofs know which calls are made, but not what a SQL statement does, or that a token was matched to the right account and role.
+
+### Checked at run time
+
+The database refuses any commit, from this program or another, that would leave:
+- a test that holds a switch that isn't fitted, or registers one outside its grid
+- a switch outside its grid
+- a test that has been altered, including its author or its machine
+- more than 1,000 tests on a machine
+
+Each diagnosis checks again that its tests hold only fitted switches, since its proof relies on that.
+
+### Only tested
+
+- Reading requests, refusing the invalid ones, storing and loading machines and tests, and writing JSON. Faults are found through the server in every row and column, with up to 225 phantoms.
+- Signing in as the admin, as a restorer who was added and as an apprentice, and that each can do what the table of routes says.
+- That a test counts once through retries, crashes and races, if it's sent with an `Idempotency-Key`.
+- Following `next` through each list.
+- How few tests a search takes.
+
+The tests also compare the predictions with a plain simulation of the wires (src/bench.tests), and test/largest.py runs the built server at its limits.
