@@ -69,6 +69,22 @@ test "a restorer who was added can do all that the admin can, until their token 
   })
 }
 
+test "someone who is locked out can't get a new token from a request that they left open" {
+  with_server(() => {
+    rita = add_account(restorer(), "rita", "restorer").with_slow_body(2s)
+    (late, lockout) = tasks.all(
+      () => rita.post("/accounts/2/token", `{}`),
+      () => {
+        _ = tasks.sleep(1s)
+        restorer().post("/accounts/2/token", "")
+      },
+    )
+
+    expect lockout.status() == 201 and late.status() == 401
+    expect with_token("rita", lockout.text_at("token")).get("/machines").status() == 200
+  })
+}
+
 test "the admin's token works even once another has been issued for that account" {
   with_server(() => {
     rita = add_account(restorer(), "rita", "restorer")
