@@ -676,6 +676,78 @@ test "a change between two pages skips no test, and a diagnosis reads past the f
   })
 }
 
+// ## Locking someone out
+
+data Action { method: Text, path: Text, body: Text = `{}` }
+
+fn reads() -> List<Action> {
+  ["/accounts", "/machines", "/machines/1", "/machines/1/tests", "/machines/1/diagnosis"].map(
+    path => Action { method: "GET", path }
+  )
+}
+
+fn writes() -> List<Action> {
+  [
+    Action { method: "POST", path: "/accounts", body: `{"name":"spare","role":"restorer"}` },
+    Action { method: "POST", path: "/accounts/1/token" },
+    Action { method: "POST", path: "/accounts/2/token" },
+    Action { method: "POST", path: "/machines", body: machine_body(1, 1, [at(1, 1)]) },
+    Action { method: "DELETE", path: "/machines/1" },
+    Action { method: "POST", path: "/machines/1/tests", body: `{"held":[],"registered":[]}` },
+    Action { method: "DELETE", path: "/machines/1/tests/1" },
+  ]
+}
+
+// Returns account 2, a restorer who could do each of those.
+fn set_up_leaver() -> TestClient {
+  rita = add_account(restorer(), "rita", "restorer")
+  _ = log(rita, add_machine([at(1, 1)]), [], [])
+  rita
+}
+
+fn all_rows() -> List<List<Text?>> {
+  test_db.rows("""
+    select account::text from account union all select machine::text from machine
+    union all select switch::text from switch union all select test::text from test order by 1
+    """)
+}
+
+// Returns the rows as they were when the lock-out was answered.
+fn lock_out_leaver() -> List<List<Text?>> {
+  expect restorer().post("/accounts/2/token", "").status() == 201
+  all_rows()
+}
+
+test "a request that ends after its sender was locked out is refused, whatever it asks" {
+  set_time_limit(2m)
+  action = each(reads() + writes())
+  with_server(() => {
+    rita = set_up_leaver().with_slow_body(2s)
+    (late, at_lockout) = tasks.all(
+      () => rita.call(action.method, action.path, action.body),
+      () => {
+        _ = tasks.sleep(1s)
+        lock_out_leaver()
+      },
+    )
+
+    expect late.status() == 401 and all_rows() == at_lockout
+  })
+}
+
+test "a write that races a lock-out is saved before that is answered, or never" {
+  set_time_limit(5m)
+  action = each(writes())
+  with_server(() => {
+    rita = set_up_leaver()
+    (reply, at_lockout) = simulate(only: [], () => {
+      tasks.all(() => rita.call(action.method, action.path, action.body), () => lock_out_leaver())
+    })
+
+    expect reply.status() is 201 | 204 | 401 and all_rows() == at_lockout
+  })
+}
+
 // ## Every route
 // These two tests find the routes by themselves, including any that are added later.
 
