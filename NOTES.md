@@ -14,6 +14,7 @@
 5. I can carry out any proposed test: it asks only for switches that the machine has, and for no more than I can hold.
 6. I'm never told to stop testing while some test could still tell two suspects apart.
 7. A test that I've logged counts once, and no other apprentice can take it away.
+8. Once I'm told that someone's token has been replaced, nothing more is saved with it, and a request that they were still sending is refused.
 
 ## Other rules
 - Rows and columns count from 1. A sound diode passes current from its column to its row. For a machine that's wired the other way, the suspects and proposals are the same, and only a phantom's path is listed backward.

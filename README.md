@@ -103,6 +103,7 @@ Each diagnosis checks again that its tests hold only fitted switches, since its 
 
 - Reading requests, refusing the invalid ones, storing and loading machines and tests, and writing JSON. Faults are found through the server in every row and column, with up to 225 phantoms.
 - Signing in as the admin, as a restorer who was added and as an apprentice, and that each can do what the table of routes says.
+- That a replaced token stops working at once, even in a request that had begun, on every route and in races. The compiler refuses a handler that takes one of the library's signed-in callers, which would skip that check.
 - That a test counts once through retries, crashes and races, if it's sent with an `Idempotency-Key`.
 - Following `next` through each list.
 - How few tests a search takes.

@@ -1,13 +1,16 @@
 // Who is calling, and which rows they may reach. A statement takes each table from one of these
 // functions, so a handler can't forget the rule.
 
+import error
 import json { Json }
 import keys
 import sql { Row }
 import server/auth
+import server/db { Tx }
 import server/http { MaybeStaff, SignedIn, Staff }
 import server/row_ids { Id }
 import server/tables
+import server/verbs
 
 // ## Callers
 
@@ -16,31 +19,76 @@ pub type Role = apprentice | restorer
 pub Role is Json
 pub Role is Row
 
-pub type Restorer = Staff<Text>
+// Who signed in, and with which stored token. That's none for the admin's, which is a setting.
+pub type Login { account_id: Int, token_hash: List<u8>? }
 
 // The first migration adds this account, which is a restorer's.
-const admin_id: Str = "1"
+const admin_id = 1
 
 data TokenOwner is Row { id: Int, role: Role }
 
-// The admin's token is a setting. Every other is stored, as its hash.
-pub fn sign_in(request: http.SignInRequest, admin_token: keys.Key) -> auth.SignIn<Text> {
+pub fn sign_in(request: http.SignInRequest, admin_token: keys.Key) -> auth.SignIn<Login> {
   proof = auth.verify_key("ADMIN_TOKEN", request.bearer(), admin_token) catch e {
     return auth.key_unavailable(e)
   }
 
   if proof is not none {
-    return auth.by_proof_lookup(proof, _ => :found(copy admin_id, Int(Role.restorer)))
+    return auth.by_proof_lookup_with_id(
+      proof,
+      _ => :found(Login { account_id: admin_id, token_hash: none }, Int(Role.restorer)),
+      login => "{login.account_id}",
+    )
   }
 
-  auth.by_hash(request.bearer(), hash => {
-    owner = Accounts.whole().find_by_token<TokenOwner>("token_hash", hash) else return :unknown
-    :found("{owner.id}", Int(owner.role))
-  })
+  auth.by_hash_with_id(request.bearer(), find_login, login => "{login.account_id}")
 }
 
-pub fn account_id(caller: SignedIn<Text>) -> Int {
-  caller.id.to_int() else panic("sign_in only returns an account's number")
+fn find_login(take hash: [u8; 32]) -> auth.LookupResult<Login> {
+  owner = Accounts.whole().find_by_token<TokenOwner>("token_hash", hash) else return :unknown
+  :found(Login { account_id: owner.id, token_hash: copy hash[..] }, Int(owner.role))
+}
+
+// A token can be replaced while a request is under way. So a handler takes a Member or a Restorer,
+// and each checks the token again in the request's transaction.
+
+// Anyone with an account.
+pub check Member { pub account_id: Int, pub is_restorer: Bool }
+
+pub Member is verbs.Caller<Login> {
+  checks = ["current token"]
+
+  fn admit(take by: MaybeStaff<Login>, _given: (), edit tx: Tx) -> Member {
+    claim if succeeds {
+      result.account_id == by.caller.id.account_id and result.is_restorer == (by.staff is not none)
+    }
+
+    check_token(edit tx, by.caller.id)
+    Member { account_id: by.caller.id.account_id, is_restorer: by.staff is not none }
+  }
+}
+
+pub check Restorer {}
+
+pub Restorer is verbs.Caller<Login> {
+  checks = ["current token"]
+
+  fn admit(take by: Staff<Login>, _given: (), edit tx: Tx) -> Restorer {
+    check_token(edit tx, by.id)
+    Restorer {}
+  }
+}
+
+// Fails with 401 if the token has been replaced.
+fn check_token(edit tx: Tx, login: Login) {
+  hash = login.token_hash else return
+  owner = Accounts.rows().where("token_hash = {hash}")
+  may_write = tx.one<Bool>("select current_setting('transaction_read_only') = 'off' from {owner}")
+    else fail error.new(401, "That token has been replaced.", code: "token_replaced")
+
+  // A lock-out waits for this lock, so no write is saved after it has been answered. If it got
+  // there first, this transaction is run again. A snapshot can't lock, and even a route that writes
+  // is admitted in one before a large body is read.
+  if may_write { _ = tx.one<Int>("select id from {owner} for no key update") }
 }
 
 // ## Tables
@@ -77,27 +125,27 @@ Tests is tables.Shared {
 // ## Who may do what
 // Everyone in the workshop sees every machine and test. Only a restorer changes a machine.
 
-pub fn accounts(_: SignedIn<Text>) -> sql.Rows<Accounts> { Accounts.rows().read_only() }
+pub fn accounts(_: Member) -> sql.Rows<Accounts> { Accounts.rows().read_only() }
 
 pub fn editable_accounts(_: Restorer) -> sql.Writable<Accounts, sql.Everyone> { Accounts.rows() }
 
-pub fn machines(_: SignedIn<Text>) -> sql.Rows<Machines> { Machines.rows().read_only() }
+pub fn machines(_: Member) -> sql.Rows<Machines> { Machines.rows().read_only() }
 
 pub fn editable_machines(_: Restorer) -> sql.Writable<Machines, sql.Everyone> { Machines.rows() }
 
-pub fn switches(_: SignedIn<Text>) -> sql.Rows<FittedSwitches> { FittedSwitches.rows().read_only() }
+pub fn switches(_: Member) -> sql.Rows<FittedSwitches> { FittedSwitches.rows().read_only() }
 
 pub fn editable_switches(_: Restorer) -> sql.Writable<FittedSwitches, sql.Everyone> {
   FittedSwitches.rows()
 }
 
-pub fn tests(_: SignedIn<Text>) -> sql.Rows<Tests> { Tests.rows().read_only() }
+pub fn tests(_: Member) -> sql.Rows<Tests> { Tests.rows().read_only() }
 
-pub fn own_tests(caller: SignedIn<Text>) -> sql.Writable<Tests, sql.Everyone> {
-  Tests.rows().restrict_to("logged_by = {account_id(caller)}")
+pub fn own_tests(caller: Member) -> sql.Writable<Tests, sql.Everyone> {
+  Tests.rows().restrict_to("logged_by = {caller.account_id}")
 }
 
 // A restorer may withdraw anyone's test, and an apprentice only their own.
-pub fn withdrawable_tests(user: MaybeStaff<Text>) -> sql.Writable<Tests, sql.Everyone> {
-  if user.staff is none { own_tests(user.caller) } else { Tests.rows() }
+pub fn withdrawable_tests(caller: Member) -> sql.Writable<Tests, sql.Everyone> {
+  if caller.is_restorer { Tests.rows() } else { own_tests(caller) }
 }

@@ -3,13 +3,13 @@ import json { Json }
 import sql { Row }
 import server/auth
 import server/db { Page, Tx }
-import server/http { Created, SignedIn }
+import server/http { Created }
 import server/owned
 import server/row
 import server/verbs { Verbs }
-import ./access { Restorer, Role }
+import ./access { Login, Member, Restorer, Role }
 
-pub fn add_routes(edit router: http.Router<Text>) {
+pub fn add_routes(edit router: http.Router<Login>) {
   router.read("GET /accounts", list_accounts)
   router.change("POST /accounts", add_account)
 
@@ -20,7 +20,7 @@ pub fn add_routes(edit router: http.Router<Text>) {
 data Account is Json, Row { id: Int, name: Text, role: Role }
 
 // This says who a test's `logged_by` is.
-fn list_accounts(caller: SignedIn<Text>, paging: owned.Wanted<100>) -> Page<Account> {
+fn list_accounts(caller: Member, paging: owned.Wanted<100>) -> Page<Account> {
   db.page<Account>(access.accounts(caller), "id", paging.page())
 }
 

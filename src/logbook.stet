@@ -3,17 +3,17 @@ import error
 import json { Json }
 import sql { Row }
 import server/db { Db, Page, Tx }
-import server/http { Created, MaybeStaff, SignedIn }
+import server/http { Created }
 import server/owned
 import server/row
 import server/row_ids { Id }
 import server/verbs { Verbs }
-import ./access { Machines, Tests }
+import ./access { Login, Machines, Member, Tests }
 import ./grid { Position, Switches, Words }
 import ./machines { Machine }
 import ./suspects { Test }
 
-pub fn add_routes(edit router: http.Router<Text>) {
+pub fn add_routes(edit router: http.Router<Login>) {
   router.change("POST /machines/:id/tests", log_test)
   router.query("GET /machines/:id/tests", list_tests)
   router.change("DELETE /machines/:id/tests/:test_id", withdraw_test)
@@ -45,7 +45,7 @@ fn EntryRow.entry(self) -> Entry {
 }
 
 // All of a machine's tests, oldest first.
-pub fn load(caller: SignedIn<Text>, edit tx: Tx, id: Id<Machines>) -> List<Test> {
+pub fn load(caller: Member, edit tx: Tx, id: Id<Machines>) -> List<Test> {
   tx.all<EntryRow>("select * from {access.tests(caller)} where machine_id = {id} order by id")
     .map(stored => stored.test())
 }
@@ -83,7 +83,7 @@ fn NewTest.checked(self, machine: Machine) -> Test {
 }
 
 // A test that no suspect explains is kept too, since the mistake may be in an earlier one.
-fn log_test(caller: SignedIn<Text>, edit tx: Tx, id: Id<Machines>, new: NewTest) -> Created<Entry> {
+fn log_test(caller: Member, edit tx: Tx, id: Id<Machines>, new: NewTest) -> Created<Entry> {
   // A request writes one statement, to add the test that was sent.
   claim never uses Db.write except [Tx.execute_one]
   claim Tx.execute_one.calls.size <= 1
@@ -94,18 +94,18 @@ fn log_test(caller: SignedIn<Text>, edit tx: Tx, id: Id<Machines>, new: NewTest)
   Created(add(caller, edit tx, id, test).entry())
 }
 
-fn add(caller: SignedIn<Text>, edit tx: Tx, id: Id<Machines>, test: Test) -> EntryRow {
+fn add(caller: Member, edit tx: Tx, id: Id<Machines>, test: Test) -> EntryRow {
   held = test.held.words.map(word => Int(word))
   registered = test.registered.words.map(word => Int(word))
   row.required(tx.execute_one<EntryRow>("""
     insert into {access.own_tests(caller)} (machine_id, logged_by, held, registered)
-    values ({id}, {access.account_id(caller)}, {held}::int4[], {registered}::int4[])
+    values ({id}, {caller.account_id}, {held}::int4[], {registered}::int4[])
     returning *
     """))
 }
 
 fn list_tests(
-  caller: SignedIn<Text>,
+  caller: Member,
   edit tx: Tx,
   id: Id<Machines>,
   paging: owned.Wanted<100>,
@@ -117,29 +117,27 @@ fn list_tests(
 }
 
 // Another apprentice's test gets 404.
-fn withdraw_test(user: MaybeStaff<Text>, edit tx: Tx, id: Id<Machines>, test_id: Int) {
+fn withdraw_test(caller: Member, edit tx: Tx, id: Id<Machines>, test_id: Int) {
   // It writes nothing but to delete the test that was named, for its author or a restorer.
   claim never uses Db.write except [Tx.delete]
   claim Tx.delete.calls.size <= 1
   claim if succeeds { Tx.delete<Tests, sql.Everyone, EntryRow> called }
   claim before Tx.delete<Tests, sql.Everyone, EntryRow>(_, _, removed) {
-    user.staff is not none or removed.logged_by == access.account_id(user.caller)
+    caller.is_restorer or removed.logged_by == caller.account_id
   }
 
   claim before Tx.delete<Tests, sql.Everyone, EntryRow>(_, _, removed) {
     find(id: id, test_id: test_id) returned removed
   }
 
-  stored = find(user.caller, edit tx, id, test_id)
+  stored = find(caller, edit tx, id, test_id)
 
   // `withdrawable_tests` refuses this too, but in SQL, which a proof can't see.
-  if user.staff is none and stored.logged_by != access.account_id(user.caller) {
-    fail error.not_found()
-  }
+  if not caller.is_restorer and stored.logged_by != caller.account_id { fail error.not_found() }
 
-  tx.delete(access.withdrawable_tests(user), stored)
+  tx.delete(access.withdrawable_tests(caller), stored)
 }
 
-fn find(caller: SignedIn<Text>, edit tx: Tx, id: Id<Machines>, test_id: Int) -> EntryRow {
+fn find(caller: Member, edit tx: Tx, id: Id<Machines>, test_id: Int) -> EntryRow {
   error.found(tx.find<EntryRow>(access.tests(caller).where("machine_id = {id}"), test_id))
 }

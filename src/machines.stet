@@ -3,15 +3,15 @@ import error
 import json { Json }
 import sql { Row }
 import server/db { Page, Tx }
-import server/http { Created, SignedIn }
+import server/http { Created }
 import server/owned
 import server/row
 import server/row_ids { Id }
 import server/verbs { Verbs }
-import ./access { Machines, Restorer }
+import ./access { Login, Machines, Member, Restorer }
 import ./grid { Line, Position, Switches }
 
-pub fn add_routes(edit router: http.Router<Text>) {
+pub fn add_routes(edit router: http.Router<Login>) {
   // That's room for the largest grid, with every character of every name escaped.
   router.with(http.Options { max_body: 512 << 10 }, group => {
     group.change("POST /machines", add_machine)
@@ -114,12 +114,12 @@ fn add_machine(restorer: Restorer, edit tx: Tx, new: NewMachine) -> Created<Mach
 
 data Summary is Json, Row { id: Id<Machines>, name: Name, rows: Line, columns: Line }
 
-fn list_machines(caller: SignedIn<Text>, paging: owned.Wanted<100>) -> Page<Summary> {
+fn list_machines(caller: Member, paging: owned.Wanted<100>) -> Page<Summary> {
   db.page<Summary>(access.machines(caller), "id", paging.page())
 }
 
 // Fails with 404 if there's no such machine.
-pub fn load(caller: SignedIn<Text>, edit tx: Tx, id: Id<Machines>) -> Machine {
+pub fn load(caller: Member, edit tx: Tx, id: Id<Machines>) -> Machine {
   found = error.found(tx.find<Summary>(access.machines(caller), id))
   switches = tx.all<Switch>(
     "select * from {access.switches(caller)} where machine_id = {id} order by row_no, column_no"

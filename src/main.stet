@@ -8,7 +8,7 @@ import system
 import server/config
 import server/db { Db, Tx }
 import server/http
-import ./access { Role }
+import ./access { Login, Role }
 import ./accounts
 import ./database
 import ./logbook
@@ -25,7 +25,7 @@ claim never uses Db.write except [
   logbook.withdraw_test,
 ]
 
-fn add_routes(edit router: http.Router<Text>) {
+fn add_routes(edit router: http.Router<Login>) {
   // Every route but the health check needs a token.
   claim before http.Router.adds(_, route, _) {
     route.entry is :credential | :maybe_staff | :staff or route.text == "GET /healthz"

@@ -296,6 +296,16 @@ test "a key counts once for each apprentice, even if its repeats overlap or foll
   })
 }
 
+test "a key belongs to its account, so it still counts once under a new token" {
+  with_server(() => {
+    (ann, machine) = (add_apprentice("ann"), add_machine([at(1, 1)]))
+    first = log(ann.with_header("idempotency-key", "1"), machine, [], [])
+    renewed = with_token("ann", restorer().post("/accounts/2/token", "").text_at("token"))
+    expect log(renewed.with_header("idempotency-key", "1"), machine, [], []).body == first.body
+    expect count_tests(machine) == 1
+  })
+}
+
 test "of three who race to withdraw a test, just one does, and never the other apprentice" {
   set_time_limit(2m)
   with_server(() => {
@@ -745,6 +755,16 @@ test "a write that races a lock-out is saved before that is answered, or never" 
     })
 
     expect reply.status() is 201 | 204 | 401 and all_rows() == at_lockout
+  })
+}
+
+test "of two restorers who lock each other out at once, just one does" {
+  with_server(() => {
+    people = ["rita", "sam"].map(name => add_account(restorer(), name, "restorer"))
+    statuses = tasks.map_index(2, i => people[i].post("/accounts/{3 - i}/token", "").status())
+    expect statuses == [201, 401] or statuses == [401, 201]
+    expect people.map(person => person.get("/machines").status() == 200)
+      == statuses.map(status => status == 201)
   })
 }
 

@@ -2,10 +2,10 @@
 // are.
 import json { Json }
 import server/db
-import server/http { SignedIn }
+import server/http
 import server/row_ids { Id }
 import server/verbs { Verbs }
-import ./access { Machines }
+import ./access { Login, Machines, Member }
 import ./circuit { Suspect, registered }
 import ./diagnosis { Verdict }
 import ./grid { Position, Switches }
@@ -14,7 +14,7 @@ import ./machines { Machine, Switch }
 import ./planner { MaxHeld }
 import ./suspects { Test, fits }
 
-pub fn add_routes(edit router: http.Router<Text>) {
+pub fn add_routes(edit router: http.Router<Login>) {
   router.read("GET /machines/:id/diagnosis", show_report)
 }
 
@@ -82,7 +82,7 @@ spec fn Trace.explains(self, fault: Suspect, machine: Machine, tests: [Test]) ->
 
 // This isn't a `query`, so that it doesn't hold a database connection while it computes.
 fn show_report(
-  caller: SignedIn<Text>,
+  caller: Member,
   request: http.Request,
   id: Id<Machines>,
   options: Options,
