@@ -80,10 +80,10 @@ Of a diagnosis, for every grid and every list of tests:
 - The verdict is `keep_testing` exactly when there's a proposal, `found` exactly when a fault is the one suspect left, and `nothing_fits` exactly when none is left. Otherwise it's `no_fault_shows`. Then every test registered just what was held, and any fault still listed is a short that's alone in its row or its column (src/diagnosis.stet, src/planner.stet).
 - Once a fault is found, `phantoms` has each phantom that was logged, once, and nothing else. Its three switches, in order, carried the current in every test that showed it (src/report.stet).
 
-These proofs start from the machine and the tests as they were loaded, and end at the record that's written as JSON. They cover the calls that return, so that a diagnosis comes back at all, and in time, is only tested.
+These proofs start from the machine and the tests as they were loaded, and end at the record that's written as JSON. The route is proved to reply with that record, made from all that it loaded for the machine that was named, and for the `max_held` that was asked for (src/report.stet). They cover the calls that return, so that a diagnosis comes back at all, and in time, is only tested.
 
 Of the routes:
-- A grid is valid exactly when it has a switch, and all of its switches are inside it at different positions. A test is valid exactly when it holds only fitted switches and registers nothing outside the grid (src/machines.stet, src/logbook.stet).
+- A grid is valid exactly when it has a switch, and all of its switches are inside it at different positions. A test is valid exactly when it holds only fitted switches and registers nothing outside the grid. Neither is stored unless it's valid, and a test is judged against the machine that it's logged under (src/machines.stet, src/logbook.stet).
 - Every route but `/healthz` asks for a token. Every route that writes is for restorers, except logging a test and withdrawing one, and only six listed functions of this program write to the database (src/main.stet).
 - Logging sends at most one statement that writes, from a function that's given just the switches that were sent. Withdrawing only deletes the one test that was looked up, and only if the caller is its author or a restorer (src/logbook.stet).
 
@@ -101,7 +101,7 @@ Each diagnosis checks again that its tests hold only fitted switches, since its 
 
 ### Only tested
 
-- Reading requests, refusing the invalid ones, storing and loading machines and tests, and writing JSON. Faults are found through the server in every row and column, with up to 225 phantoms.
+- Reading requests, the replies to invalid ones, storing and loading machines and tests, and writing JSON. Faults are found through the server in every row and column, with up to 225 phantoms.
 - Signing in as the admin, as a restorer who was added and as an apprentice, and that each can do what the table of routes says.
 - That a replaced token stops working at once, even in a request that had begun, on every route and in races. The compiler refuses a handler that takes one of the library's signed-in callers, which would skip that check.
 - That a test counts once through retries, crashes and races, if it's sent with an `Idempotency-Key`.

@@ -32,10 +32,15 @@ pub spec fn Switches.is_within(self, others: Switches) -> Bool {
 }
 
 pub fn Switches.has_all(self, others: Switches) -> Bool {
-  claim if result { others.is_within(self) }
+  claim result == others.is_within(self)
 
   for i in 0..max_lines {
-    if (others.words[i] & ~@words[i]) != 0 { return false }
+    if (others.words[i] & ~@words[i]) != 0 {
+      spec column = differing_column(others.words[i] & ~@words[i], 0)
+      prove others.has(Position { row: i + 1, column })
+        and not @has(Position { row: i + 1, column })
+      return false
+    }
   }
 
   true

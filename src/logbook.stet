@@ -90,6 +90,13 @@ fn log_test(caller: Member, edit tx: Tx, id: Id<Machines>, new: NewTest) -> Crea
   claim before add(_, _, _, test) { new.is_kept_as(test) }
   claim if succeeds { add returned _ }
 
+  // It goes under the machine that was named, and only if it's valid for that one.
+  claim before add(_, _, machine_id, test) {
+    machine_id == id and any machines.load(id: loaded) returned machine {
+      loaded == id and NewTest.checked(new, machine) returned test
+    }
+  }
+
   test = new.checked(machines.load(caller, edit tx, id))
   Created(add(caller, edit tx, id, test).entry())
 }

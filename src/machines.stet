@@ -2,7 +2,7 @@
 import error
 import json { Json }
 import sql { Row }
-import server/db { Page, Tx }
+import server/db { Db, Page, Tx }
 import server/http { Created }
 import server/owned
 import server/row
@@ -99,6 +99,9 @@ pub fn outside_grid(at: Position) -> error.Error {
 data SwitchRow is Row { machine_id: Id<Machines>, switch: Switch }
 
 fn add_machine(restorer: Restorer, edit tx: Tx, new: NewMachine) -> Created<Machine> {
+  // Nothing is stored for a grid that isn't valid.
+  claim before Db.write { NewMachine.check(new) returned _ }
+
   new.check()
   id = row.required(tx.execute_one<Id<Machines>>("""
     insert into {access.editable_machines(restorer)} (name, rows, columns)

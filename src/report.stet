@@ -87,6 +87,15 @@ fn show_report(
   id: Id<Machines>,
   options: Options,
 ) -> Report {
+  // The reply is the report on this machine and all of its tests, for the hands that were asked
+  // for.
+  claim if succeeds { report returned result }
+  claim before report(machine, tests, max_held) {
+    machines.load(id: id) returned machine
+      and logbook.load(id: id) returned tests
+      and max_held == options.max_held
+  }
+
   (machine, tests) = db.snapshot(tx => {
     (machines.load(caller, edit tx, id), logbook.load(caller, edit tx, id))
   })
