@@ -48,6 +48,9 @@ fn add_routes(edit router: http.Router<Login>) {
 
 // HOSTS lists the names that the server answers to, and DATABASE_URL names the database.
 fn main() {
+  // The routes that are served for staff are for restorers alone.
+  claim before http.serve(config: served) { served.staff_role == Int(Role.restorer) }
+
   system.private_file_modes()  // so that this machine's other users can't read what it saves
   host = settings.host("HOST") else "127.0.0.1"
   port = settings.port("PORT") else 8080
