@@ -106,6 +106,21 @@ test "the server won't start with an admin's token of under 16 bytes"
   })
 }
 
+test "while the database is away, a token is neither let in nor called wrong" {
+  with_server(() => {
+    (ann, machine) = (add_apprentice("ann"), add_machine([at(1, 1)]))
+    scenarios.set_peer("sql", :down)
+    for client in [ann, restorer()] {
+      expect client.get("{machine}/diagnosis").status() == 503
+      expect log(client, machine, [], []).status() == 503
+    }
+
+    scenarios.set_peer("sql", :ok)
+    expect scenarios.becomes_true(1m, () => ann.get(machine).status() == 200)
+    expect count_tests(machine) == 0
+  })
+}
+
 test "an account needs a role, and a token needs an account" {
   with_server(() => {
     for body in [

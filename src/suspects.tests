@@ -27,6 +27,12 @@ test "nothing fits two faults, a stuck switch, or tests that disagree" {
   expect remaining(square(), [logged(one, one), logged(one, [])]).is_empty()
 }
 
+test "an open diode looks reversed, until a reversed one would have caused a phantom" {
+  (open, beside, below) = (at(1, 1), at(1, 2), at(2, 1))
+  expect remaining(square(), [logged([open, beside], [beside])]) == [:reversed(open)]
+  expect remaining(square(), [logged([open, beside, below], [beside, below])]).is_empty()
+}
+
 test "what remains is what the bench can't tell from the truth" {
   fitted = bench.full_grid(2, 3)
   truths = bench.truths(fitted)
