@@ -94,8 +94,9 @@ These proofs know which calls are made, but not what a SQL statement does, or th
 The database refuses any commit, from this program or another, that would leave:
 - a test that holds a switch that isn't fitted, or registers one outside its grid
 - a switch outside its grid
-- a test that has been altered, including its author or its machine
 - more than 1,000 tests on a machine
+
+It also refuses any update of a test, including its author or its machine. Another program could still delete a test, and add a different one with its id.
 
 Each diagnosis checks again that its tests hold only fitted switches, since its proof relies on that.
 

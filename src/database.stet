@@ -99,7 +99,7 @@ pub Migrations is db.Schema {
               >> case when line.row_no <= machine.rows then machine.columns else 0 end)
         """,
     ).ignorable(),
-    // Nobody can rewrite a test, move it to another machine, or make it theirs to withdraw.
+    // No update can rewrite a test, move it to another machine, or give it another author.
     db_rules.on_update("test_is_final", "test", "false").ignorable(),
   ]
 }
