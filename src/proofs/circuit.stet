@@ -19,6 +19,8 @@ proof fn stays_in_reach(suspect: Suspect, held: Switches, path: [Wire], at: Posi
 
   if step > 0 {
     stays_in_reach(suspect, held, path, at, step - 1)
+
+    // One more switch can't lead out of reach.
     prove conducts(suspect, held, path[step - 1], path[step])
   }
 }
