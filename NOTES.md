@@ -1,12 +1,8 @@
 # Notes
 
 ## Open questions about the spec
-- **Is "nothing is wrong" a suspect?** Here it is. Otherwise the last untested diode of a healthy machine would be blamed with no evidence.
-- **Can a diode fail open?** The spec names only shorted and reversed diodes, so those are the only faults. An open diode or a dirty contact doesn't register when it's held, so it's taken for a reversed diode at the same switch. But if a test also held a switch in its row and one in its column, a reversed diode would have caused a phantom, and the verdict is `nothing_fits`. With a larger `max_held` that's the usual result. The alternative is a third kind of fault.
 - **Does a machine report a phantom where no switch is fitted?** Here it does, since it scans every crossing of a row and a column. If a machine's test menu hides those, its log will clear diodes that it shouldn't, and a machine with a short can get `no_fault_shows`. The alternative is to record which machines hide them, and judge those by their fitted switches alone.
-- **Who shares the machines?** One service is one workshop, and everyone with an account sees all of its machines and tests.
 - **Are restorers trusted after they leave?** Any restorer can issue a token for any account, including the admin's, and add accounts. Those outlast their own lock-out and a change of `ADMIN_TOKEN`, so replace every token that they could have. The alternative is to let only the admin manage accounts.
-- **Should an apprentice have a quota?** There's none. One can fill a machine's 1,000 lines, so that nobody else can log, and a restorer withdraws those one at a time. Each write under an `Idempotency-Key` also keeps up to 13 KB for a day, even if its test is withdrawn. The alternative is a limit for each account.
 
 ## Rules that must always hold
 1. Every remaining suspect reproduces exactly the set of switches reported in every test.
@@ -19,6 +15,9 @@
 8. Once I'm told that someone's token has been replaced, nothing more is saved with it, and a request that they were still sending is refused.
 
 ## Other rules
+- One service is one workshop. Everyone with an account sees all of its machines and tests.
+- "Nothing is wrong" is a suspect, so the last untested diode of a healthy machine isn't blamed with no evidence.
+- Shorted and reversed are the only faults. An open diode or a dirty contact doesn't register when it's held, so it's taken for a reversed diode at the same switch. But once a test lacks a phantom that a reversed diode would have shown, the verdict is `nothing_fits`. With a larger `max_held` that's the usual result.
 - Rows and columns count from 1. A sound diode passes current from its column to its row. For a machine that's wired the other way, the suspects and proposals are the same, and only a phantom's path is listed backward.
 - A machine has at least one switch, and at most one at each position. Its name and its switches' names have 1 to 100 characters, aren't blank, and needn't be unique.
 - A machine can't be edited. To correct its grid, or to start again after a repair, record it as a new machine.
@@ -27,6 +26,7 @@
 - `held` is every switch that was closed, including one that rests closed or has a ball on it.
 - A test that's sent again counts once if it has the same `Idempotency-Key`, from the same account, within a day. Otherwise it's a second test, which leaves the same suspects. Repeating a withdrawn test under its key gets the first reply, and doesn't bring it back.
 - A test that no suspect explains is still kept, since the mistake may be in an earlier one.
+- Apprentices have no quota. One can fill a machine's 1,000 lines, and nobody can then log there until some are withdrawn.
 - An apprentice who tries to withdraw someone else's test gets 404.
 - An account's name has 1 to 100 characters. Unlike a machine's it may be blank, and it needn't be unique.
 - Accounts aren't deleted. To lock someone out, issue a new token for them and discard it. `ADMIN_TOKEN` always works, until the setting is changed.
