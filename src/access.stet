@@ -100,7 +100,7 @@ pub type Machines {}
 
 Machines is tables.Shared {
   name = "machine"
-  fixed = ["rows", "columns"]
+  fixed = ["rows", "columns", "hides_unfitted"]
 }
 
 pub Machines is row_ids.Table {

@@ -101,5 +101,10 @@ pub Migrations is db.Schema {
     ).ignorable(),
     // No update can rewrite a test, move it to another machine, or give it another author.
     db_rules.on_update("test_is_final", "test", "false").ignorable(),
+    // This isn't ignorable, since an older build would clear real shorts on such a machine.
+    db.step(
+      "add_machine_hides_unfitted",
+      "alter table machine add column hides_unfitted boolean not null default false",
+    ),
   ]
 }

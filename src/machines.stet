@@ -39,6 +39,7 @@ pub data Machine is Json {
   name: Name,
   rows: Line,
   columns: Line,
+  hides_unfitted: Bool,  // Its test menu never shows a crossing where no switch is fitted.
   switches: List<Switch>,
 }
 
@@ -62,7 +63,13 @@ pub fn Machine.switch_at(self, at: Position) -> Switch {
   @switches.first_where(switch => switch.position() == at) else panic("no switch is fitted there")
 }
 
-data NewMachine is Json { name: Name, rows: Line, columns: Line, switches: List<Switch> }
+data NewMachine is Json {
+  name: Name,
+  rows: Line,
+  columns: Line,
+  hides_unfitted: Bool = false,
+  switches: List<Switch>,
+}
 
 fn NewMachine.check(self) {
   claim succeeds
@@ -104,18 +111,31 @@ fn add_machine(restorer: Restorer, edit tx: Tx, new: NewMachine) -> Created<Mach
 
   new.check()
   id = row.required(tx.execute_one<Id<Machines>>("""
-    insert into {access.editable_machines(restorer)} (name, rows, columns)
-    values ({new.name}, {new.rows}, {new.columns}) returning id
+    insert into {access.editable_machines(restorer)} (name, rows, columns, hides_unfitted)
+    values ({new.name}, {new.rows}, {new.columns}, {new.hides_unfitted}) returning id
     """))
   switches = new.switches.sorted_by(switch => (switch.row, switch.column))
   _ = tx.insert_all(
     access.editable_switches(restorer),
     switches.map(switch => SwitchRow { machine_id: id, switch }),
   )
-  Created(Machine { id, name: new.name, rows: new.rows, columns: new.columns, switches })
+  Created(Machine {
+    id,
+    name: new.name,
+    rows: new.rows,
+    columns: new.columns,
+    hides_unfitted: new.hides_unfitted,
+    switches,
+  })
 }
 
-data Summary is Json, Row { id: Id<Machines>, name: Name, rows: Line, columns: Line }
+data Summary is Json, Row {
+  id: Id<Machines>,
+  name: Name,
+  rows: Line,
+  columns: Line,
+  hides_unfitted: Bool,
+}
 
 fn list_machines(caller: Member, paging: owned.Wanted<100>) -> Page<Summary> {
   db.page<Summary>(access.machines(caller), "id", paging.page())
@@ -127,7 +147,14 @@ pub fn load(caller: Member, edit tx: Tx, id: Id<Machines>) -> Machine {
   switches = tx.all<Switch>(
     "select * from {access.switches(caller)} where machine_id = {id} order by row_no, column_no"
   )
-  Machine { id, name: found.name, rows: found.rows, columns: found.columns, switches }
+  Machine {
+    id,
+    name: found.name,
+    rows: found.rows,
+    columns: found.columns,
+    hides_unfitted: found.hides_unfitted,
+    switches,
+  }
 }
 
 fn delete_machine(restorer: Restorer, edit tx: Tx, id: Id<Machines>) {

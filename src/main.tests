@@ -166,6 +166,11 @@ fn add_machine(fitted: [Position], rows: Int = 3, columns: Int = 4) -> Text {
   "/machines/{restorer().post("/machines", machine_body(rows, columns, fitted)).int_at("id")}"
 }
 
+// Adds the setting to a machine's body. Its value is JSON.
+fn with_hides_unfitted(body: Str, value: Str) -> Text {
+  body.replace(`"switches":`, "\"hides_unfitted\":{value},\"switches\":")
+}
+
 test "only a restorer records or deletes a machine, and everyone signed in sees it" {
   with_server(() => {
     (ann, body) = (add_apprentice("ann"), machine_body(3, 4, [at(3, 4), at(1, 2)]))
@@ -176,7 +181,8 @@ test "only a restorer records or deletes a machine, and everyone signed in sees 
     _ = add_machine([at(2, 2)])
 
     expect ann.get("/machines/1").body == added.body
-    expect ann.get("/machines").json_at("items.0") == `{"id":1,"name":"Comet","rows":3,"columns":4}`
+    expect ann.get("/machines").json_at("items.0")
+      == `{"id":1,"name":"Comet","rows":3,"columns":4,"hides_unfitted":false}`
     expect anonymous().get("/machines/1").status() == 401
 
     expect ann.delete("/machines/1").status() == 403
@@ -200,6 +206,47 @@ test "a grid that can't be wired is refused" {
     }
 
     expect restorer().get("/machines").int_at("items.size") == 0
+  })
+}
+
+test "a machine hides its empty crossings only if it's recorded so" {
+  with_server(() => {
+    body = machine_body(2, 3, [at(1, 1)])
+    for bad in [`"yes"`, `"true"`, "1", "null"] {
+      reply = restorer().post("/machines", with_hides_unfitted(body, bad))
+      expect reply.status() == 400 and reply.contains("hides_unfitted")
+    }
+
+    for i, (sent, shown) in [
+      (copy body, "false"),
+      (with_hides_unfitted(body, "true"), "true"),
+      (with_hides_unfitted(body, "false"), "false"),
+    ] {
+      added = restorer().post("/machines", sent)
+      expect added.json_at("hides_unfitted") == shown
+      expect restorer().get("/machines/{i + 1}").body == added.body
+      expect restorer().get("/machines").json_at("items.{i}.hides_unfitted") == shown
+    }
+  })
+}
+
+test "a machine from before that setting hides nothing, and keeps its tests and its diagnosis" {
+  // Its one test has a phantom at row 2, column 2, where there's no switch.
+  old_rows: Sql = """
+    insert into machine (name, rows, columns) values ('Comet', 2, 2);
+    insert into switch values (1, 1, 1, 'Sling'), (1, 1, 2, 'Spinner'), (1, 2, 1, 'Outhole');
+    insert into test (machine_id, logged_by, held, registered)
+    values (1, 1, '\{3,1}' || array_fill(0, array[14]), '\{3,3}' || array_fill(0, array[14]))
+    """
+  test_db.run(main, database.Migrations.steps[..11], inserts: [old_rows], () => {
+    expect restorer().get("/machines/1").json_at("hides_unfitted") == "false"
+    expect restorer().get("/machines").json_at("items.0.hides_unfitted") == "false"
+    expect count_tests("/machines/1") == 1
+
+    found = diagnosis_of("/machines/1")
+    expect found.text_at("verdict") == "found"
+    expect found.json_at("suspects") == `[{"kind":"shorted","row":1,"column":1,"name":"Sling"}]`
+    expect found.json_at("phantoms.0.at") == `{"row":2,"column":2}`
   })
 }
 
