@@ -508,12 +508,13 @@ test "a database from before those rules is upgraded with its tests" {
 
 fn diagnosis_of(machine: Str) -> Reply { restorer().get("{machine}/diagnosis") }
 
-// Carries out each proposed test on the bench, and returns the last diagnosis.
-fn follow_proposals(machine: Str, truth: Suspect) -> Reply {
+// Carries out each proposed test on the bench, and returns the last diagnosis. The machine's menu
+// never shows the `hidden` crossings.
+fn follow_proposals(machine: Str, truth: Suspect, hidden: [Position] = []) -> Reply {
   var latest = diagnosis_of(machine)
   while latest.text_at("verdict") == "keep_testing" {
     held = json.decode<List<Position>>(latest.json_at("next_test.hold"))
-    reported = bench.scan(truth, held)
+    reported = bench.scan(truth, held).filter(place => not hidden.has(place))
     expect log(restorer(), machine, held, reported).status() == 201
 
     // What happened is one of the several outcomes that were foretold.
@@ -680,6 +681,23 @@ test "a proposal holds three switches, unless more can be held" {
     for bad in [2, 17] {
       expect restorer().get("{path}?max_held={bad}").status() == 400
     }
+  })
+}
+
+// ## Machines that hide their empty crossings
+
+fn gapped() -> List<Position> { bench.full_grid(2, 3).filter(place => place != at(2, 2)) }
+
+fn add_hiding_machine(fitted: [Position], rows: Int = 2, columns: Int = 3) -> Text {
+  body = with_hides_unfitted(machine_body(rows, columns, fitted), "true")
+  "/machines/{restorer().post("/machines", body).int_at("id")}"
+}
+
+test "a short is found on a machine that hides one of its phantoms" {
+  with_server(() => {
+    last = follow_proposals(add_hiding_machine(gapped()), :shorted(at(1, 1)), hidden: [at(2, 2)])
+    expect last.text_at("verdict") == "found"
+    expect last.json_at("suspects") == `[{"kind":"shorted","row":1,"column":1,"name":"Target 1-1"}]`
   })
 }
 
