@@ -14,6 +14,8 @@ import ./machines { Machine, Switch }
 import ./planner { MaxHeld }
 import ./suspects { Test, fits }
 
+part proofs/report
+
 pub fn add_routes(edit router: http.Router<Login>) {
   router.read("GET /machines/:id/diagnosis", show_report)
 }
