@@ -1,16 +1,15 @@
 # Notes
 
 ## Open questions about the spec
-- **Does a machine report a phantom where no switch is fitted?** Here it does, since it scans every crossing of a row and a column. If a machine's test menu hides those, its log will clear diodes that it shouldn't, and a machine with a short can get `no_fault_shows`. The alternative is to record which machines hide them, and judge those by their fitted switches alone.
 - **Are restorers trusted after they leave?** Any restorer can issue a token for any account, including the admin's, and add accounts. Those outlast their own lock-out and a change of `ADMIN_TOKEN`, so replace every token that they could have. The alternative is to let only the admin manage accounts.
 
 ## Rules that must always hold
 1. Every remaining suspect reproduces exactly the set of switches reported in every test.
-2. If my machine has one shorted or reversed diode, that fault is never ruled out, as long as the tests are logged truly.
+2. If my machine has one shorted or reversed diode, that fault is never ruled out, as long as the tests are logged as its menu showed them, whether or not that hides its empty crossings.
 3. A healthy grid never produces a phantom.
-4. A proposed test always has different outcomes for at least two remaining suspects.
+4. A proposed test would always look different in my machine's menu for at least two remaining suspects.
 5. I can carry out any proposed test: it asks only for switches that the machine has, and for no more than I can hold.
-6. I'm never told to stop testing while some test could still tell two suspects apart.
+6. I'm never told to stop testing while some test would still look different in that menu for two of them.
 7. A test that I've logged counts once, and no other apprentice can take it away.
 8. Once I'm told that someone's token has been replaced, nothing more is saved with it, and a request that they were still sending is refused.
 
@@ -20,7 +19,7 @@
 - Shorted and reversed are the only faults. An open diode or a dirty contact doesn't register when it's held, so it's taken for a reversed diode at the same switch. But once a test lacks a phantom that a reversed diode would have shown, the verdict is `nothing_fits`. With a larger `max_held` that's the usual result.
 - Rows and columns count from 1. A sound diode passes current from its column to its row. For a machine that's wired the other way, the suspects and proposals are the same, and only a phantom's path is listed backward.
 - A machine has at least one switch, and at most one at each position. Its name and its switches' names have 1 to 100 characters, aren't blank, and needn't be unique.
-- A machine can't be edited. To correct its grid, or to start again after a repair, record it as a new machine.
+- A machine can't be edited. To correct its grid or its `hides_unfitted`, or to start again after a repair, record it as a new machine.
 - `held` and `registered` are sets, so order and repeats don't matter. Both have to be sent, and either may be empty. `registered` is all that the machine showed, including the held switches.
 - A test lists positions with no `name`, so leave the names out when you log a proposal's `hold`.
 - `held` is every switch that was closed, including one that rests closed or has a ball on it.

@@ -40,6 +40,10 @@ To give an apprentice a token:
     api /accounts --json '{"name": "Ann", "role": "apprentice"}'
     api /accounts/2/token -X POST
 
+## Menus that hide empty crossings
+
+A phantom can fall on a crossing where no switch is fitted, and some test menus never show those. Record such a machine with `"hides_unfitted": true`, or its short may be missed. Current flows in the same way, but only fitted switches are reported, and the suspects, the proposals, their `outcomes` and the `phantoms` all go by that. If it's left out, it's false.
+
 ## Routes
 
 | Route | Who | What it does |
@@ -64,7 +68,7 @@ A suspect's `kind` is `healthy`, `shorted` or `reversed`.
 |-|-|
 | `keep_testing` | `next_test` has the switches to `hold`, and the `outcomes` that the suspects predict |
 | `found` | One fault is left. `phantoms` has the path of the stray current to each phantom that was logged |
-| `no_fault_shows` | The grid acts as a healthy one. Any short still listed is alone in its row or its column, so it can't cause a phantom |
+| `no_fault_shows` | The grid acts as a healthy one. A short is still listed only if no hold could make it show a phantom on this machine. It's alone in its row or its column, or the menu hides every crossing where its phantoms would fall |
 | `nothing_fits` | A test was logged wrongly, or the trouble isn't one shorted or reversed diode |
 
 A proposal holds up to three switches. With more hands or some tape, ask for `?max_held=`, up to 16. Clearing a healthy 8 by 8 grid takes 64 tests of three switches, 15 of six, or 5 of sixteen.
@@ -73,11 +77,12 @@ A proposal holds up to three switches. With more hands or some tape, ask for `?m
 
 ### Proved
 
-Of a diagnosis, for every grid and every list of tests:
-- A switch is predicted to register exactly when a path of any length carries current from its column to its row, and a healthy grid registers just what's held (src/circuit.stet).
+Of a diagnosis, for every grid, either kind of menu and every list of tests:
+- A switch is predicted to register exactly when a path of any length carries current from its column to its row, and a healthy grid registers just what's held (src/circuit.stet). All of those are reported, except the empty crossings of a machine that hides them (src/menus.stet).
+- A single shorted or reversed diode is never ruled out by tests that are logged as the menu showed them (src/proofs/report.stet).
 - The suspects are exactly those that reproduce the switches reported in every test. Each is listed once, with its kind and its switch's recorded name. Logging a test twice, or in another order, leaves the same suspects (src/report.stet, src/suspects.stet).
-- A proposed test has different outcomes for at least two remaining suspects, and holds only fitted switches, no more than `max_held`. Its `outcomes` are what the suspects predict, each once and with how many predict it. If none is proposed, no hold of any size could tell two of them apart (src/report.stet, src/planner.stet).
-- The verdict is `keep_testing` exactly when there's a proposal, `found` exactly when a fault is the one suspect left, and `nothing_fits` exactly when none is left. Otherwise it's `no_fault_shows`. Then every test registered just what was held, and any fault still listed is a short that's alone in its row or its column (src/diagnosis.stet, src/planner.stet).
+- A proposed test would look different in the menu for at least two remaining suspects, and holds only fitted switches, no more than `max_held`. Its `outcomes` are what the suspects predict, each once and with how many predict it. If none is proposed, no hold of any size would look different for two of them (src/report.stet, src/proofs/report.stet).
+- The verdict is `keep_testing` exactly when there's a proposal, `found` exactly when a fault is the one suspect left, and `nothing_fits` exactly when none is left. Otherwise it's `no_fault_shows`. Then every test registered just what was held, and any fault still listed is a short that no hold could make show a phantom on this machine (src/diagnosis.stet, src/planner.stet).
 - Once a fault is found, `phantoms` has each phantom that was logged, once, and nothing else. Its three switches, in order, carried the current in every test that showed it (src/report.stet).
 
 These proofs start from the machine and the tests as they were loaded, and end at the record that's written as JSON. The route is proved to reply with that record, made from all that it loaded for the machine that was named, and for the `max_held` that was asked for (src/report.stet). They cover the calls that return, so that a diagnosis comes back at all, and in time, is only tested.

@@ -1,7 +1,8 @@
 // A slow, plain machine for tests to hold switches on. It spreads current from wire to wire until
 // nothing changes, and calls none of the code that it checks.
 import ./circuit { Suspect }
-import ./grid { Line, Position }
+import ./grid { Line, Position, Switches }
+import ./menus { Menu }
 
 pub fn at(row: Line, column: Line) -> Position { Position { row, column } }
 
@@ -14,7 +15,7 @@ pub fn full_grid(rows: Line, columns: Line) -> List<Position> {
   all
 }
 
-// What the machine reports, row by row.
+// What the machine registers, row by row.
 pub fn scan(truth: Suspect, held: [Position]) -> List<Position> {
   var reported = List<Position>()
   for driven in 1..=16 {
@@ -36,6 +37,23 @@ pub fn scan(truth: Suspect, held: [Position]) -> List<Position> {
   }
 
   reported.sorted_by(switch => (switch.row, switch.column))
+}
+
+// A machine on the bench.
+pub data Rig { fitted: List<Position>, hides_unfitted: Bool = false }
+
+// What its menu shows of a scan.
+pub fn Rig.read(self, truth: Suspect, held: [Position]) -> List<Position> {
+  if @hides_unfitted {
+    scan(truth, held).filter(place => @fitted.has(place))
+  } else {
+    scan(truth, held)
+  }
+}
+
+// The same machine, as the code under test is told of it.
+pub fn Rig.menu(self) -> Menu {
+  Menu { fitted: Switches.of(@fitted), hides_unfitted: @hides_unfitted }
 }
 
 // Everything that could be true of a machine with these switches.

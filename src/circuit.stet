@@ -1,4 +1,4 @@
-// What a machine registers while some switches are held.
+// What a machine registers while some switches are held. Its menu may not show it all (menus.stet).
 //
 // It sends current down one column at a time, and registers a switch in that column for each row
 // that the current reaches. `carries_current` says that in terms of wires and paths, and

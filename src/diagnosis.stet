@@ -1,7 +1,8 @@
 // What a machine's tests add up to.
 import json { Json }
 import ./circuit { Suspect }
-import ./grid { Position, Switches }
+import ./grid { Position }
+import ./menus { Menu }
 import ./planner { MaxHeld, never_shows }
 import ./suspects { Test, fits }
 
@@ -19,13 +20,13 @@ pub fn Diagnosis.failed_diode(self) -> Position? {
   if @verdict is :found { @remaining[0].diode() } else { none }
 }
 
-spec fn is_only_fit(only: Suspect, fitted: Switches, tests: [Test]) -> Bool {
-  every suspect: Suspect { fits(suspect, fitted, tests) == (suspect == only) }
+spec fn is_only_fit(only: Suspect, menu: Menu, tests: [Test]) -> Bool {
+  every suspect: Suspect { fits(suspect, menu, tests) == (suspect == only) }
 }
 
-pub fn diagnose(fitted: Switches, tests: [Test], max_held: MaxHeld) -> Diagnosis {
-  claim result.remaining == suspects.remaining(fitted, tests)
-  claim result.next_hold == planner.next_hold(fitted, result.remaining, max_held)
+pub fn diagnose(menu: Menu, tests: [Test], max_held: MaxHeld) -> Diagnosis {
+  claim result.remaining == suspects.remaining(menu, tests)
+  claim result.next_hold == planner.next_hold(menu, result.remaining, max_held)
   claim (result.verdict is :keep_testing) == (result.next_hold is not none)
 
   // Nobody is sent to replace a diode while there's another explanation.
@@ -33,26 +34,26 @@ pub fn diagnose(fitted: Switches, tests: [Test], max_held: MaxHeld) -> Diagnosis
 
   // A fault that's the only explanation is always found.
   claim every fault: Suspect {
-    if fault != :healthy and is_only_fit(fault, fitted, tests) { result.verdict is :found }
+    if fault != :healthy and is_only_fit(fault, menu, tests) { result.verdict is :found }
   }
 
   // The logbook is doubted exactly when nothing explains it.
   claim (result.verdict is :nothing_fits)
-    == every suspect: Suspect { not fits(suspect, fitted, tests) }
+    == every suspect: Suspect { not fits(suspect, menu, tests) }
 
   // A machine is never passed if a test has shown a phantom or missed a switch.
   claim if result.verdict is :no_fault_shows
-      and every test in tests { test.held.is_within(fitted) } {
+      and every test in tests { test.held.is_within(menu.fitted) } {
     every test in tests { test.registered == test.held }
   }
 
   // Nor is it passed while it may have a fault that some hold would show.
   claim if result.verdict is :no_fault_shows {
-    every suspect in result.remaining { never_shows(suspect, fitted) }
+    every suspect in result.remaining { never_shows(suspect, menu) }
   }
 
-  remaining = suspects.remaining(fitted, tests)
-  next_hold = planner.next_hold(fitted, remaining, max_held)
+  remaining = suspects.remaining(menu, tests)
+  next_hold = planner.next_hold(menu, remaining, max_held)
   verdict: Verdict = match remaining {
     _ if next_hold is not none => :keep_testing
     [] => :nothing_fits

@@ -46,6 +46,14 @@ pub fn Switches.has_all(self, others: Switches) -> Bool {
   true
 }
 
+pub fn Switches.intersection(self, others: Switches) -> Switches {
+  claim every at: Position { result.has(at) == (@has(at) and others.has(at)) }
+
+  var both = self
+  for i in 0..max_lines { both.words[i] &= others.words[i] }
+  both
+}
+
 // Lists them row by row.
 pub fn Switches.list(self) -> List<Position> {
   claim every at: Position { result.has(at) == @has(at) }
@@ -106,6 +114,18 @@ pub proof fn list_reads_back(set: Switches) {
   claim Switches.of(set.list()) == set
 
   same_members_are_equal(Switches.of(set.list()), set)
+}
+
+pub spec fn differing_position(a: Switches, b: Switches) -> Position {
+  claim a == b or a.has(result) != b.has(result)
+
+  for row in 1..max_lines + 1 {
+    if a.words[row - 1] != b.words[row - 1] {
+      return Position { row, column: differing_column(a.words[row - 1], b.words[row - 1]) }
+    }
+  }
+
+  Position { row: 1, column: 1 }
 }
 
 spec fn differing_column(a: u16, b: u16) -> Line {

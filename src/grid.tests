@@ -17,6 +17,10 @@ test "a merged row keeps its own columns too" {
   expect set.list() == [first, Position { row: 1, column: 16 }, last]
 }
 
+test "an intersection has the positions that are in both sets" (a: Switches, b: Switches) {
+  expect a.intersection(b).list() == a.list().filter(at => b.has(at))
+}
+
 test "a set has all of another just when it has each of its positions" (a: Switches, b: Switches) {
   expect a.has_all(b) == b.list().all(at => a.has(at))
   expect Switches.of(a.list() + b.list()).has_all(b)

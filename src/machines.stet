@@ -10,6 +10,7 @@ import server/row_ids { Id }
 import server/verbs { Verbs }
 import ./access { Login, Machines, Member, Restorer }
 import ./grid { Line, Position, Switches }
+import ./menus { Menu }
 
 pub fn add_routes(edit router: http.Router<Login>) {
   // That's room for the largest grid, with every character of every name escaped.
@@ -54,6 +55,8 @@ pub fn Machine.fitted(self) -> Switches {
 
   Switches.of(@switches.map(switch => switch.position()))
 }
+
+pub fn Machine.menu(self) -> Menu { Menu { fitted: @fitted(), hides_unfitted: @hides_unfitted } }
 
 pub fn Machine.switch_at(self, at: Position) -> Switch {
   proved require @fitted().has(at)

@@ -516,6 +516,9 @@ fn follow_proposals(machine: Str, truth: Suspect, hidden: [Position] = []) -> Re
     held = json.decode<List<Position>>(latest.json_at("next_test.hold"))
     reported = bench.scan(truth, held).filter(place => not hidden.has(place))
     expect log(restorer(), machine, held, reported).status() == 201
+    expect hidden.all(
+      place => not latest.json_at("next_test.outcomes").contains(json.encode(place))
+    )
 
     // What happened is one of the several outcomes that were foretold.
     next = diagnosis_of(machine)
@@ -698,6 +701,81 @@ test "a short is found on a machine that hides one of its phantoms" {
     last = follow_proposals(add_hiding_machine(gapped()), :shorted(at(1, 1)), hidden: [at(2, 2)])
     expect last.text_at("verdict") == "found"
     expect last.json_at("suspects") == `[{"kind":"shorted","row":1,"column":1,"name":"Target 1-1"}]`
+  })
+}
+
+// What a reply should list for these suspects.
+fn suspects_json(suspects: [Suspect]) -> Text {
+  listed = suspects.map(suspect => match suspect {
+    :healthy => "\{\"kind\":\"healthy\"}"
+    :shorted(diode) => "\{\"kind\":\"shorted\",{switch_fields(diode)}}"
+    :reversed(diode) => "\{\"kind\":\"reversed\",{switch_fields(diode)}}"
+  })
+
+  "[{listed.join(",")}]"
+}
+
+test "a phantom that's missing from an empty crossing only clears a short if the menu would show it" {
+  with_server(() => {
+    (hiding, plain) = (add_hiding_machine(gapped()), add_machine(gapped(), rows: 2, columns: 3))
+    first = [at(1, 1), at(1, 2), at(2, 1)]
+    for machine in [hiding, plain] {
+      _ = log(restorer(), machine, first, first)
+      expect diagnosis_of(machine).text_at("verdict") == "keep_testing"
+    }
+
+    others: List<Suspect> = [
+      :shorted(at(1, 2)),
+      :shorted(at(1, 3)),
+      :reversed(at(1, 3)),
+      :shorted(at(2, 1)),
+      :shorted(at(2, 3)),
+      :reversed(at(2, 3)),
+    ]
+    expect diagnosis_of(hiding).json_at("suspects")
+      == suspects_json([:healthy, :shorted(at(1, 1))] + others)
+    expect diagnosis_of(plain).json_at("suspects") == suspects_json([:healthy] + others)
+
+    second = [at(1, 1), at(1, 3), at(2, 1)]
+    for machine in [hiding, plain] { _ = log(restorer(), machine, second, second + [at(2, 3)]) }
+    expect_short_at_corner(hiding)
+    expect diagnosis_of(plain).text_at("verdict") == "nothing_fits"
+  })
+}
+
+// The gapped machine's short at row 1, column 1 is found, with the one phantom that its menu shows.
+fn expect_short_at_corner(machine: Str) {
+  found = diagnosis_of(machine)
+  expect found.text_at("verdict") == "found"
+  expect found.json_at("suspects") == suspects_json([:shorted(at(1, 1))])
+  expect found.json_at("phantoms") == "[{trace_json(at(2, 3), at(1, 1))}]"
+}
+
+test "following the proposals finds every fault that the menu can show" {
+  with_server(() => {
+    alike: List<Suspect> = [:healthy, :shorted(at(1, 2))]
+    for truth in bench.truths(gapped()) {
+      last = follow_proposals(add_hiding_machine(gapped()), truth, hidden: [at(2, 2)])
+      expect (last.text_at("verdict"), last.json_at("suspects"))
+        == if alike.has(truth) {
+          ("no_fault_shows", suspects_json(alike))
+        } else {
+          ("found", suspects_json([truth]))
+        }
+    }
+  })
+}
+
+test "no test is proposed for a short whose only phantom is hidden" {
+  with_server(() => {
+    fitted = [at(1, 1), at(1, 2), at(2, 1)]
+    machine = add_hiding_machine(fitted, columns: 2)
+    _ = log(restorer(), machine, fitted, fitted)
+
+    last = diagnosis_of(machine)
+    expect last.text_at("verdict") == "no_fault_shows" and last.json_at("next_test") == "null"
+    expect last.json_at("suspects")
+      == suspects_json([:healthy, :shorted(at(1, 1)), :shorted(at(1, 2)), :shorted(at(2, 1))])
   })
 }
 

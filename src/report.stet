@@ -6,9 +6,10 @@ import server/http
 import server/row_ids { Id }
 import server/verbs { Verbs }
 import ./access { Login, Machines, Member }
-import ./circuit { Suspect, registered }
+import ./circuit { Suspect }
 import ./diagnosis { Verdict }
 import ./grid { Position, Switches }
+import ./menus { Menu }
 import ./logbook
 import ./machines { Machine, Switch }
 import ./planner { MaxHeld }
@@ -61,15 +62,17 @@ spec fn NamedSuspect.is_part_of(self, machine: Machine) -> Bool {
 fn Proposal.held(self) -> Switches { Switches.of(@hold.map(switch => switch.position())) }
 
 // Whether the outcomes are what these suspects predict, each once and with its number of suspects.
-spec fn are_predicted(listed: [Outcome], remaining: [Suspect], held: Switches) -> Bool {
+spec fn are_predicted(menu: Menu, listed: [Outcome], remaining: [Suspect], held: Switches) -> Bool {
   listed.all_distinct(outcome => Switches.of(outcome.registered))
     and every suspect in remaining {
-      any outcome in listed { Switches.of(outcome.registered) == registered(suspect, held) }
+      any outcome in listed {
+        Switches.of(outcome.registered) == menu.reported(suspect, held)
+      }
     }
     and every outcome in listed {
       outcome.suspects_left > 0
         and outcome.suspects_left == remaining.count(
-          suspect => registered(suspect, held) == Switches.of(outcome.registered)
+          suspect => menu.reported(suspect, held) == Switches.of(outcome.registered)
         )
     }
 }
@@ -107,7 +110,7 @@ fn show_report(
 
 fn report(machine: Machine, tests: [Test], max_held: MaxHeld) -> Report {
   require are_fitted(tests, machine.fitted())  // The database refuses any other test.
-  claim result.verdict == diagnosis.diagnose(machine.fitted(), tests, max_held).verdict
+  claim result.verdict == diagnosis.diagnose(machine.menu(), tests, max_held).verdict
   claim result.tests == tests.size
 
   // A machine is never passed if a test has shown a phantom or missed a switch.
@@ -117,7 +120,7 @@ fn report(machine: Machine, tests: [Test], max_held: MaxHeld) -> Report {
 
   // It lists the suspects that fit every test, once each, under the names that were recorded.
   claim every suspect: Suspect {
-    result.meant().has(suspect) == fits(suspect, machine.fitted(), tests)
+    result.meant().has(suspect) == fits(suspect, machine.menu(), tests)
   }
 
   claim result.meant().all_distinct(suspect => suspect)
@@ -125,13 +128,14 @@ fn report(machine: Machine, tests: [Test], max_held: MaxHeld) -> Report {
 
   // A test is proposed for as long as one could help, and it can be carried out.
   claim (result.next_test is not none) == (result.verdict is :keep_testing)
-  claim if result.next_test is none { planner.are_alike(result.meant(), machine.fitted()) }
+  claim if result.next_test is none { planner.are_alike(result.meant(), machine.menu()) }
   claim if result.next_test is some(next) {
     next.hold.size <= max_held and every switch in next.hold { machine.switches.has(switch) }
   }
 
   claim if result.next_test is some(next) {
-    next.outcomes.size >= 2 and are_predicted(next.outcomes, result.meant(), next.held())
+    next.outcomes.size >= 2
+      and are_predicted(machine.menu(), next.outcomes, result.meant(), next.held())
   }
 
   // Once a fault is found, each phantom that was logged is traced once, and nothing else is.
@@ -145,7 +149,7 @@ fn report(machine: Machine, tests: [Test], max_held: MaxHeld) -> Report {
     result.meant() is [fault] and trace.explains(fault, machine, tests)
   }
 
-  found = diagnosis.diagnose(machine.fitted(), tests, max_held)
+  found = diagnosis.diagnose(machine.menu(), tests, max_held)
   Report {
     verdict: found.verdict,
     tests: tests.size,
@@ -174,18 +178,18 @@ fn proposal(machine: Machine, remaining: [Suspect], hold: [Position]) -> Proposa
   proved require every at in hold { machine.fitted().has(at) }
   claim result.hold.map(switch => switch.position()) == hold
   claim every switch in result.hold { machine.switches.has(switch) }
-  claim are_predicted(result.outcomes, remaining, Switches.of(hold))
+  claim are_predicted(machine.menu(), result.outcomes, remaining, Switches.of(hold))
 
   Proposal {
     hold: hold.map(at => machine.switch_at(at)),
-    outcomes: outcomes(remaining, Switches.of(hold)),
+    outcomes: outcomes(machine.menu(), remaining, Switches.of(hold)),
   }
 }
 
-fn outcomes(remaining: [Suspect], held: Switches) -> List<Outcome> {
-  claim are_predicted(result, remaining, held)
+fn outcomes(menu: Menu, remaining: [Suspect], held: Switches) -> List<Outcome> {
+  claim are_predicted(menu, result, remaining, held)
 
-  counts = planner.outcomes(remaining, held)
+  counts = planner.outcomes(menu, remaining, held)
   listed = counts.map((seen, count) => Outcome { registered: seen.list(), suspects_left: count })
   spec entries = counts.entry_list()
   prove every i in 0..listed.size {
@@ -200,11 +204,11 @@ fn outcomes(remaining: [Suspect], held: Switches) -> List<Outcome> {
 
 fn traces(machine: Machine, diode: Position, tests: [Test]) -> List<Trace> {
   proved require every test in tests { test.held.is_within(machine.fitted()) }
-  proved require fits(:shorted(diode), machine.fitted(), tests)
-    or fits(:reversed(diode), machine.fitted(), tests)
+  proved require fits(:shorted(diode), machine.menu(), tests)
+    or fits(:reversed(diode), machine.menu(), tests)
   claim result.map(trace => trace.at) == suspects.phantoms(tests)
   claim every fault: Suspect {
-    if fault.diode() == diode and fits(fault, machine.fitted(), tests) {
+    if fault.diode() == diode and fits(fault, machine.menu(), tests) {
       every trace in result { trace.explains(fault, machine, tests) }
     }
   }

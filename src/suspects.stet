@@ -1,6 +1,7 @@
 // Which single faults fit a machine's tests.
-import ./circuit { Suspect, registered }
+import ./circuit { Suspect }
 import ./grid { Position, Switches }
+import ./menus { Menu }
 
 // What an apprentice held, and what the machine reported.
 pub data Test { held: Switches, registered: Switches }
@@ -46,40 +47,40 @@ pub spec fn is_possible(suspect: Suspect, fitted: Switches) -> Bool {
   }
 }
 
-// Whether a machine with these switches and this suspect would have reported just what was logged.
-pub spec fn fits(suspect: Suspect, fitted: Switches, tests: [Test]) -> Bool {
-  is_possible(suspect, fitted)
-    and every test in tests { registered(suspect, test.held) == test.registered }
+// Whether a machine with this menu and this suspect would have reported just what was logged.
+pub spec fn fits(suspect: Suspect, menu: Menu, tests: [Test]) -> Bool {
+  is_possible(suspect, menu.fitted)
+    and every test in tests { menu.reported(suspect, test.held) == test.registered }
 }
 
 // A healthy grid comes first, and then the faults, row by row.
-pub fn remaining(fitted: Switches, tests: [Test]) -> List<Suspect> {
+pub fn remaining(menu: Menu, tests: [Test]) -> List<Suspect> {
   // Every remaining suspect reproduces exactly the switches reported in every test.
   claim every suspect in result {
-    is_possible(suspect, fitted)
-      and every test in tests { registered(suspect, test.held) == test.registered }
+    is_possible(suspect, menu.fitted)
+      and every test in tests { menu.reported(suspect, test.held) == test.registered }
   }
 
   // The real fault is never ruled out.
   claim every truth: Suspect {
-    if is_possible(truth, fitted)
-        and every test in tests { registered(truth, test.held) == test.registered } {
+    if is_possible(truth, menu.fitted)
+        and every test in tests { menu.reported(truth, test.held) == test.registered } {
       result.has(truth)
     }
   }
 
   claim result.all_distinct(suspect => suspect)
 
-  possible(fitted).filter(suspect => {
-    tests.all(test => registered(suspect, test.held) == test.registered)
+  possible(menu.fitted).filter(suspect => {
+    tests.all(test => menu.reported(suspect, test.held) == test.registered)
   })
 }
 
 // The same suspects remain if a test is logged twice, or the tests are in another order.
-pub proof fn repeats_change_nothing(fitted: Switches, tests: [Test], others: [Test]) {
+pub proof fn repeats_change_nothing(menu: Menu, tests: [Test], others: [Test]) {
   require every test: Test { tests.has(test) == others.has(test) }
-  claim every suspect in remaining(fitted, tests) { remaining(fitted, others).has(suspect) }
-  claim every suspect in remaining(fitted, others) { remaining(fitted, tests).has(suspect) }
+  claim every suspect in remaining(menu, tests) { remaining(menu, others).has(suspect) }
+  claim every suspect in remaining(menu, others) { remaining(menu, tests).has(suspect) }
 }
 
 fn possible(fitted: Switches) -> List<Suspect> {

@@ -1,13 +1,13 @@
-import ./bench { at }
+import ./bench { Rig, at }
 
 fn logged(held: [Position], reported: [Position]) -> Test {
   Test { held: Switches.of(held), registered: Switches.of(reported) }
 }
 
-fn square() -> Switches { Switches.of(bench.full_grid(2, 2)) }
+fn square() -> Menu { Rig { fitted: bench.full_grid(2, 2) }.menu() }
 
 test "before any test, each fitted diode is suspected both ways" {
-  expect remaining(Switches.of([at(3, 5)]), [])
+  expect remaining(Rig { fitted: [at(3, 5)] }.menu(), [])
     == [:healthy, :shorted(at(3, 5)), :reversed(at(3, 5))]
 }
 
@@ -34,13 +34,17 @@ test "an open diode looks reversed, until a reversed one would have caused a pha
 }
 
 test "what remains is what the bench can't tell from the truth" {
-  fitted = bench.full_grid(2, 3)
-  truths = bench.truths(fitted)
+  rig = Rig {
+    fitted: each(bench.subsets(bench.full_grid(2, 3))),
+    hides_unfitted: each(false, true),
+  }
+
+  truths = bench.truths(rig.fitted)
   for truth in truths {
-    for held in bench.subsets(fitted) {
-      reported = bench.scan(truth, held)
-      expect remaining(Switches.of(fitted), [logged(held, reported)])
-        == truths.filter(other => bench.scan(other, held) == reported)
+    for held in bench.subsets(rig.fitted) {
+      reported = rig.read(truth, held)
+      expect remaining(rig.menu(), [logged(held, reported)])
+        == truths.filter(other => rig.read(other, held) == reported)
     }
   }
 }

@@ -3,7 +3,8 @@
 part of report
 
 spec fn is_seen(machine: Machine, truth: Suspect, held: Switches, at: Position) -> Bool {
-  registered(truth, held).has(at) and (machine.fitted().has(at) or not machine.hides_unfitted)
+  circuit.registered(truth, held).has(at)
+    and (machine.fitted().has(at) or not machine.hides_unfitted)
 }
 
 spec fn is_logged_truly(machine: Machine, truth: Suspect, test: Test) -> Bool {
@@ -22,7 +23,13 @@ spec fn look_alike(machine: Machine, a: Suspect, b: Suspect, held: Switches) -> 
 pub proof fn keeps_the_truth(machine: Machine, tests: [Test], max_held: MaxHeld, truth: Suspect) {
   require are_fitted(tests, machine.fitted()), suspects.is_possible(truth, machine.fitted())
   require every test in tests { is_logged_truly(machine, truth, test) }
-  claim report(machine, tests, max_held).meant().has(truth)
+  claim if report(machine, tests, max_held) returns shown { shown.meant().has(truth) }
+
+  prove every test in tests { machine.menu().reported(truth, test.held) == test.registered } by {
+    grid.same_members_are_equal(machine.menu().reported(truth, test.held), test.registered)
+  }
+
+  prove fits(truth, machine.menu(), tests)
 }
 
 // A proposed test would look different in the menu for at least two remaining suspects.
@@ -32,6 +39,19 @@ pub proof fn wastes_no_test(machine: Machine, tests: [Test], max_held: MaxHeld, 
     any a in shown.meant() {
       any b in shown.meant() { not look_alike(machine, a, b, next.held()) }
     }
+  }
+
+  if shown.next_test is some(next) {
+    (menu, held) = (machine.menu(), next.held())
+    prove every a in shown.meant() {
+      every b in shown.meant() {
+        if look_alike(machine, a, b, held) { menu.reported(a, held) == menu.reported(b, held) }
+      }
+    } by {
+      grid.same_members_are_equal(menu.reported(a, held), menu.reported(b, held))
+    }
+
+    prove Switches.of(next.outcomes[0].registered) != Switches.of(next.outcomes[1].registered)
   }
 }
 
