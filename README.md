@@ -42,7 +42,7 @@ To give an apprentice a token:
 
 ## Menus that hide empty crossings
 
-A phantom can fall on a crossing where no switch is fitted, and some test menus never show those. Record such a machine with `"hides_unfitted": true`, or its short may be missed. Current flows in the same way, but only fitted switches are reported, and the suspects, the proposals, their `outcomes` and the `phantoms` all go by that. If it's left out, it's false.
+A phantom can fall on a crossing where no switch is fitted, and some test menus never show those. Record such a machine with `"hides_unfitted": true`, or its short may be missed. Current flows in the same way, but only fitted switches are reported, and the suspects, the proposals, their `outcomes` and the `phantoms` all go by that. A test that registers an empty crossing there gets 400. If the setting is left out, it's false.
 
 ## Routes
 
@@ -88,7 +88,7 @@ Of a diagnosis, for every grid, either kind of menu and every list of tests:
 These proofs start from the machine and the tests as they were loaded, and end at the record that's written as JSON. The route is proved to reply with that record, made from all that it loaded for the machine that was named, and for the `max_held` that was asked for (src/report.stet). They cover the calls that return, so that a diagnosis comes back at all, and in time, is only tested.
 
 Of the routes:
-- A grid is valid exactly when it has a switch, and all of its switches are inside it at different positions. A test is valid exactly when it holds only fitted switches and registers nothing outside the grid. Neither is stored unless it's valid, and a test is judged against the machine that it's logged under (src/machines.stet, src/logbook.stet).
+- A grid is valid exactly when it has a switch, and all of its switches are inside it at different positions. A test is valid exactly when it holds only fitted switches and registers nothing outside the grid or on a crossing that the machine hides. Neither is stored unless it's valid, and a test is judged against the machine that it's logged under (src/machines.stet, src/logbook.stet).
 - Every route but `/healthz` asks for a token. Every route that writes is for restorers, except logging a test and withdrawing one, and only six listed functions of this program write to the database (src/main.stet).
 - Logging sends at most one statement that writes, from a function that's given just the switches that were sent. Withdrawing only deletes the one test that was looked up, and only if the caller is its author or a restorer (src/logbook.stet).
 
@@ -97,7 +97,7 @@ These proofs know which calls are made, but not what a SQL statement does, or th
 ### Checked at run time
 
 The database refuses any commit, from this program or another, that would leave:
-- a test that holds a switch that isn't fitted, or registers one outside its grid
+- a test that holds a switch that isn't fitted, or registers one outside its grid or on a crossing that its machine hides
 - a switch outside its grid
 - more than 1,000 tests on a machine
 

@@ -106,5 +106,17 @@ pub Migrations is db.Schema {
       "add_machine_hides_unfitted",
       "alter table machine add column hides_unfitted boolean not null default false",
     ),
+    db_rules.always(
+      "registered_is_shown",
+      "test",
+      """
+        not exists (
+          select 1 from machine, generate_series(1, 16) as line (row_no)
+          where machine.id = test.machine_id and machine.hides_unfitted
+            and 0 is distinct from test.registered[line.row_no] & ~(
+              select coalesce(bit_or(1 << (switch.column_no - 1)), 0) from switch
+              where switch.machine_id = test.machine_id and switch.row_no = line.row_no))
+        """,
+    ),
   ]
 }

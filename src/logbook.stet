@@ -58,16 +58,17 @@ spec fn NewTest.is_kept_as(self, test: Test) -> Bool {
   }
 }
 
-// Only a fitted switch can be held, but a phantom can show anywhere in the grid.
+// Only a fitted switch can be held, but a phantom can be anywhere that the menu shows.
 fn NewTest.checked(self, machine: Machine) -> Test {
   claim succeeds
     == (every at in @held { machine.fitted().has(at) }
-      and every at in @registered { at.row <= machine.rows and at.column <= machine.columns })
+      and every at in @registered { at.row <= machine.rows and at.column <= machine.columns }
+      and every at in @registered { machine.fitted().has(at) or not machine.hides_unfitted })
 
   claim if succeeds { @is_kept_as(result) }
 
-  fitted = machine.fitted()
-  if @held.first_where(at => not fitted.has(at)) is some(at) {
+  menu = machine.menu()
+  if @held.first_where(at => not menu.fitted.has(at)) is some(at) {
     fail error.bad_request(
       "Row {at.row}, column {at.column} has no switch to hold.",
       code: "no_such_switch",
@@ -77,6 +78,13 @@ fn NewTest.checked(self, machine: Machine) -> Test {
   if @registered.first_where(at => at.row > machine.rows or at.column > machine.columns)
       is some(at) {
     fail machines.outside_grid(at)
+  }
+
+  if @registered.first_where(at => not menu.shows(at)) is some(at) {
+    fail error.bad_request(
+      "Row {at.row}, column {at.column} has no switch, so this machine doesn't show it.",
+      code: "hidden_crossing",
+    )
   }
 
   Test { held: Switches.of(@held), registered: Switches.of(@registered) }

@@ -475,6 +475,19 @@ test "the database refuses a test that holds an unfitted switch or leaves its gr
   })
 }
 
+test "the database refuses a test that registers a crossing that its machine hides" {
+  with_server(() => {
+    (hiding, plain) = (add_hiding_machine(gapped()), add_machine([at(2, 2)]))
+    expect refusal_of(stored_test(2, held: 0, registered: 0b101)) is none
+    expect_refused("registered_is_shown", stored_test(2, held: 0, registered: 0b111))
+    expect_refused("registered_is_shown", "delete from switch where row_no = 2 and column_no = 3")
+    expect count_tests(hiding) == 1
+
+    expect log(restorer(), plain, [], [at(1, 1)]).status() == 201
+    expect_refused("registered_is_shown", "update machine set hides_unfitted = true")
+  })
+}
+
 test "the database keeps a grid under its switches and tests, and never changes a test" {
   with_server(() => {
     (ann, machine) = (add_apprentice("ann"), add_machine([at(1, 1), at(2, 2)]))
@@ -749,6 +762,18 @@ fn expect_short_at_corner(machine: Str) {
   expect found.text_at("verdict") == "found"
   expect found.json_at("suspects") == suspects_json([:shorted(at(1, 1))])
   expect found.json_at("phantoms") == "[{trace_json(at(2, 3), at(1, 1))}]"
+}
+
+test "a test that registers a hidden crossing is refused" {
+  with_server(() => {
+    (machine, held) = (add_hiding_machine(gapped()), [at(1, 1), at(1, 2), at(1, 3), at(2, 1)])
+    refused = log(restorer(), machine, held, held + [at(2, 2), at(2, 3)])
+    expect refused.status() == 400 and refused.contains("hidden_crossing")
+    expect diagnosis_of(machine).int_at("tests") == 0
+
+    expect log(restorer(), machine, held, held + [at(2, 3)]).status() == 201
+    expect_short_at_corner(machine)
+  })
 }
 
 test "following the proposals finds every fault that the menu can show" {

@@ -45,10 +45,11 @@ def wait_until_up(server):
     raise TimeoutError("the server didn't start")
 
 
-def check_largest_machine():
+def check_largest_machine(hides_unfitted):
     name = "\U0001F3B0" * 100  # JSON escapes each of these as 12 bytes.
     switches = [{**at, "name": name} for at in GRID]
     machine = {"name": name, "rows": 16, "columns": 16, "switches": switches}
+    machine["hides_unfitted"] = hides_unfitted
     path = f"/machines/{timed('POST', '/machines', machine, 201)['id']}"
     assert timed("GET", path)["switches"] == switches
 
@@ -71,7 +72,8 @@ def check_largest_machine():
 server = subprocess.Popen([os.environ["PROGRAM"]], env={**os.environ, "ADMIN_TOKEN": TOKEN})
 try:
     wait_until_up(server)
-    check_largest_machine()
+    check_largest_machine(hides_unfitted=False)
+    check_largest_machine(hides_unfitted=True)
 finally:
     server.terminate()
     server.wait()
