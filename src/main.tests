@@ -85,6 +85,22 @@ test "someone who is locked out can't get a new token from a request that they l
   })
 }
 
+test "a restorer can't keep a way back in for after they're locked out" {
+  with_server(() => {
+    (rita, machine) = (add_account(restorer(), "rita", "restorer"), add_machine([at(1, 1)]))
+    issued = rita.post("/accounts/1/token", "")
+    added = rita.post("/accounts", `{"name":"spare","role":"restorer"}`)
+    expect restorer().post("/accounts/2/token", "").status() == 201
+
+    if issued.status() == 201 {
+      _ = with_token("rita", issued.text_at("token")).delete(machine)
+    }
+
+    expect restorer().get(machine).status() == 200
+    expect issued.status() == 403 and added.status() == 403
+  })
+}
+
 test "the admin's token works even once another has been issued for that account" {
   with_server(() => {
     rita = add_account(restorer(), "rita", "restorer")
