@@ -44,11 +44,14 @@ pub fn sign_in(request: http.SignInRequest, admin_token: keys.Key) -> auth.SignI
 }
 
 fn find_login(take hash: [u8; 32]) -> auth.LookupResult<Login> {
+  // A stored token is never taken for ADMIN_TOKEN, whichever account it belongs to.
+  claim if succeeds and result is :found(login, _) { login.token_hash is not none }
+
   owner = Accounts.whole().find_by_token<TokenOwner>("token_hash", hash) else return :unknown
   :found(Login { account_id: owner.id, token_hash: copy hash[..] }, Int(owner.role))
 }
 
-// A token can be replaced while a request is under way. So a handler takes a Member or a Restorer,
+// A token can be replaced while a request is under way. So a handler takes one of these callers,
 // and each checks the token again in the request's transaction.
 
 // Anyone with an account.
@@ -75,6 +78,25 @@ pub Restorer is verbs.Caller<Login> {
   fn admit(take by: Staff<Login>, _given: (), edit tx: Tx) -> Restorer {
     check_token(edit tx, by.id)
     Restorer {}
+  }
+}
+
+// Someone who sent ADMIN_TOKEN itself. A token that was issued for the admin's account won't do,
+// since it could be anyone's.
+pub check Admin {}
+
+pub Admin is verbs.Caller<Login> {
+  checks = ["current token", "ADMIN_TOKEN"]
+
+  fn admit(take by: Staff<Login>, _given: (), edit tx: Tx) -> Admin {
+    claim succeeds == (by.id.token_hash is none)
+
+    check_token(edit tx, by.id)  // so that a replaced token gets 401 here, as it does elsewhere
+    if by.id.token_hash is not none {
+      fail error.new(403, "Only ADMIN_TOKEN manages accounts.", code: "admin_only")
+    }
+
+    Admin {}
   }
 }
 
@@ -123,11 +145,12 @@ Tests is tables.Shared {
 }
 
 // ## Who may do what
-// Everyone in the workshop sees every machine and test. Only a restorer changes a machine.
+// Everyone in the workshop sees every machine and test. Only a restorer changes a machine, and
+// only the admin an account.
 
 pub fn accounts(_: Member) -> sql.Rows<Accounts> { Accounts.rows().read_only() }
 
-pub fn editable_accounts(_: Restorer) -> sql.Writable<Accounts, sql.Everyone> { Accounts.rows() }
+pub fn editable_accounts(_: Admin) -> sql.Writable<Accounts, sql.Everyone> { Accounts.rows() }
 
 pub fn machines(_: Member) -> sql.Rows<Machines> { Machines.rows().read_only() }
 

@@ -968,7 +968,7 @@ test "of two restorers who lock each other out at once, just one does" {
 }
 
 // ## Every route
-// These two tests find the routes by themselves, including any that are added later.
+// These tests find the routes by themselves, including any that are added later.
 
 fn set_up_apprentice(name: Str) -> Customer {
   (apprentice, machine) = (add_apprentice(name), add_machine(bench.full_grid(2, 2)))
@@ -992,6 +992,23 @@ fn set_up_apprentice(name: Str) -> Customer {
 test "no route lets an apprentice change anything but their own tests" {
   set_time_limit(5m)
   access_test.run(with_server, set_up_apprentice, [:shared("/*")], read_rows: test_db.rows)
+}
+
+fn set_up_restorer(name: Str) -> Customer {
+  added = add_account(restorer(), name, "restorer")
+  id = added.post("/machines", machine_body(1, 1, [at(1, 1)])).int_at("id")
+  _ = log(added, "/machines/{id}", [at(1, 1)], [at(1, 1)])
+  Customer {
+    people: [added],
+    staff: [restorer()],
+    staff_only: ["POST /accounts/*"],
+    never_changes: [([added], "select account::text from account")],
+  }
+}
+
+test "no route lets a restorer add an account or change a token" {
+  set_time_limit(5m)
+  access_test.run(with_server, set_up_restorer, [:shared("/*")], read_rows: test_db.rows)
 }
 
 test "no request makes the server panic or answer 500" (seed: request_search.Seed) {
