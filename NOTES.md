@@ -1,7 +1,7 @@
 # Notes
 
 ## Open questions about the spec
-- **Are restorers trusted after they leave?** Any restorer can issue a token for any account, including the admin's, and add accounts. Those outlast their own lock-out and a change of `ADMIN_TOKEN`, so replace every token that they could have. The alternative is to let only the admin manage accounts.
+None.
 
 ## Rules that must always hold
 1. Every remaining suspect reproduces exactly the set of switches reported in every test.
@@ -12,6 +12,7 @@
 6. I'm never told to stop testing while some test would still look different in that menu for two of them.
 7. A test that I've logged counts once, and no other apprentice can take it away.
 8. Once I'm told that someone's token has been replaced, nothing more is saved with it, and a request that they were still sending is refused.
+9. Only someone with `ADMIN_TOKEN` can add an account or issue a token.
 
 ## Other rules
 - One service is one workshop. Everyone with an account sees all of its machines and tests.
@@ -29,3 +30,4 @@
 - An apprentice who tries to withdraw someone else's test gets 404.
 - An account's name has 1 to 100 characters. Unlike a machine's it may be blank, and it needn't be unique.
 - Accounts aren't deleted. To lock someone out, issue a new token for them and discard it. `ADMIN_TOKEN` always works, until the setting is changed.
+- A token works until it's replaced, whoever issued it and even if `ADMIN_TOKEN` changes. One that's issued for the admin's account has a restorer's powers and no more.

@@ -4,7 +4,7 @@ An HTTP service on Postgres that finds the failed diode behind a pinball machine
 
 ## Running it
 
-    export ADMIN_TOKEN=$(openssl rand -hex 16)   # the first restorer's token
+    export ADMIN_TOKEN=$(openssl rand -hex 16)   # a restorer's token, and the only one that manages accounts
     stet run                                     # builds it, and serves it on a development database
 
 Postgres 14 or later has to be installed. To deploy, build with `stet release`, and set `DATABASE_URL`, `ADMIN_TOKEN` and `HOSTS`, the names that it answers to. It listens on `HOST` and `PORT`, by default 127.0.0.1:8080.
@@ -48,8 +48,8 @@ A phantom can fall on a crossing where no switch is fitted, and some test menus 
 
 | Route | Who | What it does |
 |-|-|-|
-| `POST /accounts` | restorer | Adds an `apprentice` or a `restorer` |
-| `POST /accounts/:id/token` | restorer | Issues a token, and ends the account's last one |
+| `POST /accounts` | `ADMIN_TOKEN` | Adds an `apprentice` or a `restorer` |
+| `POST /accounts/:id/token` | `ADMIN_TOKEN` | Issues a token, and ends the account's last one |
 | `GET /accounts` | any account | Lists the accounts |
 | `POST /machines` | restorer | Records a grid of up to 16 by 16, and the switches that are fitted in it |
 | `GET /machines`, `GET /machines/:id` | any account | Lists the machines, or shows one with its switches |
@@ -90,6 +90,7 @@ These proofs start from the machine and the tests as they were loaded, and end a
 Of the routes:
 - A grid is valid exactly when it has a switch, and all of its switches are inside it at different positions. A test is valid exactly when it holds only fitted switches and registers nothing outside the grid or on a crossing that the machine hides. Neither is stored unless it's valid, and a test is judged against the machine that it's logged under (src/machines.stet, src/logbook.stet).
 - Every route but `/healthz` asks for a token. Every route that writes is for restorers, except logging a test and withdrawing one, and only six listed functions of this program write to the database (src/main.stet).
+- The routes that add an account and issue a token admit only a caller who signed in with no stored token, and a stored token never signs in that way, even for the admin's account. That leaves `ADMIN_TOKEN`. The compiler refuses a statement outside src/access.stet that writes to the accounts for anyone else (src/access.stet).
 - Logging sends at most one statement that writes, from a function that's given just the switches that were sent. Withdrawing only deletes the one test that was looked up, and only if the caller is its author or a restorer (src/logbook.stet).
 
 These proofs know which calls are made, but not what a SQL statement does, or that a token was matched to the right account and role.
@@ -108,7 +109,7 @@ Each diagnosis checks again that its tests hold only fitted switches, since its 
 ### Only tested
 
 - Reading requests, the replies to invalid ones, storing and loading machines and tests, and writing JSON. Faults are found through the server in every row and column, with up to 225 phantoms.
-- Signing in as the admin, as a restorer who was added and as an apprentice, and that each can do what the table of routes says.
+- Signing in with `ADMIN_TOKEN`, with a token that was issued for the admin's account, as a restorer who was added and as an apprentice, and that each can do what the table of routes says.
 - That a replaced token stops working at once, even in a request that had begun, on every route and in races. The compiler refuses a handler that takes one of the library's signed-in callers, which would skip that check.
 - That a test counts once through retries, crashes and races, if it's sent with an `Idempotency-Key`.
 - Following `next` through each list.

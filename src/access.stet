@@ -52,7 +52,7 @@ fn find_login(take hash: [u8; 32]) -> auth.LookupResult<Login> {
 }
 
 // A token can be replaced while a request is under way. So a handler takes one of these callers,
-// and each checks the token again in the request's transaction.
+// and each that lets in a stored token checks it again in the request's transaction.
 
 // Anyone with an account.
 pub check Member { pub account_id: Int, pub is_restorer: Bool }
@@ -88,16 +88,25 @@ pub check Admin {}
 pub Admin is verbs.Caller<Login> {
   checks = ["current token", "ADMIN_TOKEN"]
 
-  fn admit(take by: Staff<Login>, _given: (), edit tx: Tx) -> Admin {
+  // If only `admit` refused, a request that repeats a used idempotency key would get 409, not 403.
+  fn enter(by: Staff<Login>, _request: http.Request) {
+    if by.id.is_admin() { return }
+    db.snapshot(tx => check_token(edit tx, by.id))  // A replaced token gets 401, as elsewhere.
+    fail admin_only()
+  }
+
+  fn admit(take by: Staff<Login>, _given: (), edit _tx: Tx) -> Admin {
     claim succeeds == (by.id.token_hash is none)
 
-    check_token(edit tx, by.id)  // so that a replaced token gets 401 here, as it does elsewhere
-    if by.id.token_hash is not none {
-      fail error.new(403, "Only ADMIN_TOKEN manages accounts.", code: "admin_only")
-    }
-
+    if not by.id.is_admin() { fail admin_only() }
     Admin {}
   }
+}
+
+fn Login.is_admin(self) -> Bool { @token_hash is none }
+
+fn admin_only() -> error.Error {
+  error.new(403, "Only ADMIN_TOKEN manages accounts.", code: "admin_only")
 }
 
 // Fails with 401 if the token has been replaced.

@@ -1,4 +1,4 @@
-// Restorers add accounts, and hand out their tokens.
+// The admin adds accounts, and hands out their tokens.
 import json { Json }
 import sql { Row }
 import server/auth
@@ -7,7 +7,7 @@ import server/http { Created }
 import server/owned
 import server/row
 import server/verbs { Verbs }
-import ./access { Login, Member, Restorer, Role }
+import ./access { Admin, Login, Member, Role }
 
 pub fn add_routes(edit router: http.Router<Login>) {
   router.read("GET /accounts", list_accounts)
@@ -29,18 +29,18 @@ type Name = Text where 1 <= it.char_count() <= 100
 data NewAccount is Json { name: Name, role: Role }
 data Added is Json, Row { id: Int }
 
-fn add_account(restorer: Restorer, edit tx: Tx, new: NewAccount) -> Created<Added> {
+fn add_account(admin: Admin, edit tx: Tx, new: NewAccount) -> Created<Added> {
   Created(row.required(tx.execute_one<Added>("""
-    insert into {access.editable_accounts(restorer)} (name, role) values ({new.name}, {new.role})
+    insert into {access.editable_accounts(admin)} (name, role) values ({new.name}, {new.role})
     returning *
     """)))
 }
 
 // The account's last token stops working. `must_change` fails with 404 if no row matches.
-fn replace_token(restorer: Restorer, edit tx: Tx, id: Int) -> http.Response {
+fn replace_token(admin: Admin, edit tx: Tx, id: Int) -> http.Response {
   token = auth.new_token()
   tx.must_change(
-    "update {access.editable_accounts(restorer)} set token_hash = {token.hash} where id = {id}"
+    "update {access.editable_accounts(admin)} set token_hash = {token.hash} where id = {id}"
   )
   http.json_with_token(201, "token", token)
 }

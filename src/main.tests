@@ -30,15 +30,15 @@ fn with_token(name: Str, token: Str) -> TestClient {
 
 fn restorer() -> TestClient { with_token("admin", admin_token) }
 
-fn add_account(adder: TestClient, name: Str, role: Str) -> TestClient {
+fn add_account(name: Str, role: Str) -> TestClient {
   body = json.object().text("name", name).text("role", role).finish()
-  id = adder.post("/accounts", body).int_at("id")
-  with_token(name, adder.post("/accounts/{id}/token", "").text_at("token"))
+  id = restorer().post("/accounts", body).int_at("id")
+  with_token(name, restorer().post("/accounts/{id}/token", "").text_at("token"))
 }
 
-fn add_apprentice(name: Str) -> TestClient { add_account(restorer(), name, "apprentice") }
+fn add_apprentice(name: Str) -> TestClient { add_account(name, "apprentice") }
 
-test "only a restorer hands out tokens, and a new token ends the last one" {
+test "the admin hands out tokens, and a new token ends the last one" {
   with_server(() => {
     ann = add_apprentice("ann")
     expect anonymous().post("/accounts/2/token", "").status() == 401
@@ -48,10 +48,10 @@ test "only a restorer hands out tokens, and a new token ends the last one" {
   })
 }
 
-test "a restorer who was added can do all that the admin can, until their token is replaced" {
+test "a restorer who was added manages machines and tests, until their token is replaced" {
   with_server(() => {
-    rita = add_account(restorer(), "rita", "restorer")
-    (ann, sam) = (add_account(rita, "ann", "apprentice"), add_account(rita, "sam", "restorer"))
+    rita = add_account("rita", "restorer")
+    (ann, sam) = (add_apprentice("ann"), add_account("sam", "restorer"))
     expect ann.post("/machines", machine_body(3, 4, [at(1, 1)])).status() == 403
     expect rita.post("/machines", machine_body(3, 4, [at(1, 1)])).status() == 201
 
@@ -64,14 +64,14 @@ test "a restorer who was added can do all that the admin can, until their token 
     for id in 1..=4 { expect rita.delete("{machine}/tests/{id}").status() == 204 }
     expect count_tests(machine) == 0 and rita.delete(machine).status() == 204
 
-    expect sam.post("/accounts/2/token", "").status() == 201
+    expect restorer().post("/accounts/2/token", "").status() == 201
     expect rita.get("/machines").status() == 401
   })
 }
 
 test "someone who is locked out can't get a new token from a request that they left open" {
   with_server(() => {
-    rita = add_account(restorer(), "rita", "restorer").with_slow_body(2s)
+    rita = add_account("rita", "restorer").with_slow_body(2s)
     (late, lockout) = tasks.all(
       () => rita.post("/accounts/2/token", `{}`),
       () => {
@@ -87,7 +87,7 @@ test "someone who is locked out can't get a new token from a request that they l
 
 test "a restorer can't keep a way back in for after they're locked out" {
   with_server(() => {
-    (rita, machine) = (add_account(restorer(), "rita", "restorer"), add_machine([at(1, 1)]))
+    (rita, machine) = (add_account("rita", "restorer"), add_machine([at(1, 1)]))
     issued = rita.post("/accounts/1/token", "")
     added = rita.post("/accounts", `{"name":"spare","role":"restorer"}`)
     expect restorer().post("/accounts/2/token", "").status() == 201
@@ -103,12 +103,51 @@ test "a restorer can't keep a way back in for after they're locked out" {
 
 test "the admin's token works even once another has been issued for that account" {
   with_server(() => {
-    rita = add_account(restorer(), "rita", "restorer")
-    second = with_token("second", rita.post("/accounts/1/token", "").text_at("token"))
+    second = with_token("second", restorer().post("/accounts/1/token", "").text_at("token"))
     machine = add_machine([at(1, 1)])
     for admin in [restorer(), second] {
       expect log(admin, machine, [], []).int_at("logged_by") == 1
     }
+  })
+}
+
+test "no token but ADMIN_TOKEN manages accounts, even one that was issued for that account" {
+  with_server(() => {
+    (rae, ann) = (add_account("Rae", "restorer"), add_apprentice("ann"))
+    second = with_token("second", restorer().post("/accounts/1/token", "").text_at("token"))
+    before = all_rows()
+    for client in [rae, second, ann] {
+      // The refusal comes before any word on the body, or on whether the account exists.
+      for body in [`{"name":"spare","role":"apprentice"}`, `{}`] {
+        expect client.post("/accounts", body).status() == 403
+      }
+
+      for id in 1..=4 {
+        expect client.post("/accounts/{id}/token", "").status() == 403
+      }
+    }
+
+    expect all_rows() == before
+    for client in [rae, second, ann] { expect client.get("/accounts").int_at("items.size") == 3 }
+    for client in [rae, second] {
+      expect client.post("/machines", machine_body(1, 1, [at(1, 1)])).status() == 201
+    }
+  })
+}
+
+test "a token that was issued for the admin's account shares its keys, but not its power" {
+  with_server(() => {
+    token = restorer().post("/accounts/1/token", "").text_at("token")
+    (admin, second) = (restorer(), with_token("second", token))
+    for (path, body, repeated) in [
+      ("/accounts", copy `{"name":"ann","role":"apprentice"}`, 403),
+      ("/machines", machine_body(1, 1, [at(1, 1)]), 201),
+    ] {
+      expect admin.with_header("idempotency-key", path).post(path, body).status() == 201
+      expect second.with_header("idempotency-key", path).post(path, body).status() == repeated
+    }
+
+    expect admin.get("/machines").int_at("items.size") == 1
   })
 }
 
@@ -907,9 +946,9 @@ fn writes() -> List<Action> {
   ]
 }
 
-// Returns account 2, a restorer who could do each of those.
+// Returns account 2, a restorer who could do each of those but write to the accounts.
 fn set_up_leaver() -> TestClient {
-  rita = add_account(restorer(), "rita", "restorer")
+  rita = add_account("rita", "restorer")
   _ = log(rita, add_machine([at(1, 1)]), [], [])
   rita
 }
@@ -953,17 +992,31 @@ test "a write that races a lock-out is saved before that is answered, or never" 
       tasks.all(() => rita.call(action.method, action.path, action.body), () => lock_out_leaver())
     })
 
-    expect reply.status() is 201 | 204 | 401 and all_rows() == at_lockout
+    expect all_rows() == at_lockout
+    if action.path.starts_with("/accounts") {
+      expect reply.status() is 403 | 401
+    } else {
+      expect reply.status() is 201 | 204 | 401
+    }
   })
 }
 
-test "of two restorers who lock each other out at once, just one does" {
+test "of two restorers who try to lock each other out at once, neither does" {
   with_server(() => {
-    people = ["rita", "sam"].map(name => add_account(restorer(), name, "restorer"))
+    people = ["rita", "sam"].map(name => add_account(name, "restorer"))
     statuses = tasks.map_index(2, i => people[i].post("/accounts/{3 - i}/token", "").status())
-    expect statuses == [201, 401] or statuses == [401, 201]
-    expect people.map(person => person.get("/machines").status() == 200)
-      == statuses.map(status => status == 201)
+    expect statuses == [403, 403]
+    expect people.all(person => person.get("/machines").status() == 200)
+  })
+}
+
+test "of two tokens that are issued for an account at once, just one works" {
+  with_server(() => {
+    ann = add_apprentice("ann")
+    tokens = tasks.map_index(2, _ => restorer().post("/accounts/2/token", "").text_at("token"))
+    statuses = tokens.map(token => with_token("ann", token).get("/machines").status())
+    expect statuses == [200, 401] or statuses == [401, 200]
+    expect ann.get("/machines").status() == 401
   })
 }
 
@@ -995,7 +1048,7 @@ test "no route lets an apprentice change anything but their own tests" {
 }
 
 fn set_up_restorer(name: Str) -> Customer {
-  added = add_account(restorer(), name, "restorer")
+  added = add_account(name, "restorer")
   id = added.post("/machines", machine_body(1, 1, [at(1, 1)])).int_at("id")
   _ = log(added, "/machines/{id}", [at(1, 1)], [at(1, 1)])
   Customer {
