@@ -28,6 +28,6 @@ None.
 - A test that no suspect explains is still kept, since the mistake may be in an earlier one.
 - Apprentices have no quota. One can fill a machine's 1,000 lines, and nobody can then log there until some are withdrawn.
 - An apprentice who tries to withdraw someone else's test gets 404.
-- An account's name has 1 to 100 characters. Unlike a machine's it may be blank, and it needn't be unique.
+- A new account's name has 1 to 100 characters, isn't blank, and needn't be unique. An older account keeps a blank one.
 - Accounts aren't deleted. To lock someone out, issue a new token for them and discard it. `ADMIN_TOKEN` always works, until the setting is changed.
 - A token works until it's replaced, whoever issued it and even if `ADMIN_TOKEN` changes. One that's issued for the admin's account has a restorer's powers and no more.

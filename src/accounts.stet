@@ -8,6 +8,7 @@ import server/owned
 import server/row
 import server/verbs { Verbs }
 import ./access { Admin, Login, Member, Role }
+import ./machines { Name }
 
 pub fn add_routes(edit router: http.Router<Login>) {
   router.read("GET /accounts", list_accounts)
@@ -17,14 +18,13 @@ pub fn add_routes(edit router: http.Router<Login>) {
   router.change("POST /accounts/:id/token", replace_token, key: :ignored)
 }
 
+// An older account's name may be blank, so this isn't a Name.
 data Account is Json, Row { id: Int, name: Text, role: Role }
 
 // This says who a test's `logged_by` is.
 fn list_accounts(caller: Member, paging: owned.Wanted<100>) -> Page<Account> {
   db.page<Account>(access.accounts(caller), "id", paging.page())
 }
-
-type Name = Text where 1 <= it.char_count() <= 100
 
 data NewAccount is Json { name: Name, role: Role }
 data Added is Json, Row { id: Int }

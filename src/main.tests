@@ -30,9 +30,12 @@ fn with_token(name: Str, token: Str) -> TestClient {
 
 fn restorer() -> TestClient { with_token("admin", admin_token) }
 
+fn account_body(name: Str, role: Str) -> Text {
+  json.object().text("name", name).text("role", role).finish()
+}
+
 fn add_account(name: Str, role: Str) -> TestClient {
-  body = json.object().text("name", name).text("role", role).finish()
-  id = restorer().post("/accounts", body).int_at("id")
+  id = restorer().post("/accounts", account_body(name, role)).int_at("id")
   with_token(name, restorer().post("/accounts/{id}/token", "").text_at("token"))
 }
 
@@ -182,6 +185,7 @@ test "an account needs a role, and a token needs an account" {
       `{"name":"ann"}`,
       `{"name":"ann","role":"admin"}`,
       `{"name":"","role":"restorer"}`,
+      `{"name":"  ","role":"restorer"}`,
     ] {
       expect restorer().post("/accounts", body).status() == 400
     }
@@ -194,6 +198,13 @@ test "the list of accounts has names and roles, and no tokens" {
   with_server(() => {
     expect add_apprentice("ann").get("/accounts").json_at("items")
       == `[{"id":1,"name":"admin","role":"restorer"},{"id":2,"name":"ann","role":"apprentice"}]`
+  })
+}
+
+test "an older account with a blank name is still listed" {
+  blank: Sql = "insert into account (name, role) values ('  ', 'apprentice')"
+  test_db.run(main, database.Migrations.steps[..11], inserts: [blank], () => {
+    expect restorer().get("/accounts").text_at("items.1.name") == "  "
   })
 }
 
@@ -316,12 +327,14 @@ test "a name has 1 to 100 characters, isn't blank, and is kept as it was written
     for bad in ["", " \t", "é".repeat(101), "a\u{0}b", "\u{a0}\u{3000}"] {
       expect restorer().post("/machines", named_machine(bad, "Tilt")).status() == 400
       expect restorer().post("/machines", named_machine("Comet", bad)).status() == 400
+      expect restorer().post("/accounts", account_body(bad, "apprentice")).status() == 400
     }
 
-    for good in ["x", "é".repeat(100), ` O'Neil's "left" \ {sling}`] {
+    for i, good in ["x", "é".repeat(100), ` O'Neil's "left" \ {sling}`] {
       id = restorer().post("/machines", named_machine(good, good)).int_at("id")
       expect restorer().get("/machines/{id}").text_at("name") == good
       expect diagnosis_of("/machines/{id}").text_at("suspects.1.name") == good
+      expect add_apprentice(good).get("/accounts").text_at("items.{i + 1}.name") == good
     }
   })
 }
