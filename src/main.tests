@@ -872,6 +872,34 @@ test "no test is proposed for a short whose only phantom is hidden" {
   })
 }
 
+// ## Positions that carry names
+
+// Both lists are JSON, and are sent just as they are.
+fn log_json(machine: Str, held: Str, registered: Str) -> Reply {
+  restorer().post("{machine}/tests", "\{\"held\":{held},\"registered\":{registered}}")
+}
+
+const comet: Str = """
+  \{"name": "Comet", "rows": 2, "columns": 2, "switches": [
+    \{"row": 1, "column": 1, "name": "Left sling"}, \{"row": 1, "column": 2, "name": "Spinner"},
+    \{"row": 2, "column": 1, "name": "Outhole"},    \{"row": 2, "column": 2, "name": "Tilt"}]}
+  """
+
+test "a proposal's hold is logged as it was given, and its names aren't stored" {
+  with_server(() => {
+    machine = "/machines/{restorer().post("/machines", comet).int_at("id")}"
+    hold = diagnosis_of(machine).json_at("next_test.hold")
+    expect hold.contains("Left sling")
+    added = log_json(machine, hold, hold)
+    expect added.status() == 201
+
+    positions = json.encode([at(1, 1), at(1, 2), at(2, 1)])
+    expect added.json_at("held") == positions and added.json_at("registered") == positions
+    expect restorer().get("{machine}/tests").json_at("items") == "[{added.body}]"
+    expect diagnosis_of(machine).int_at("suspects.size") == 5
+  })
+}
+
 // ## Long lists
 
 data Listed is Json { id: Int }
