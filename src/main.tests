@@ -10,7 +10,8 @@ import server/scenarios { Reply, TestClient, anonymous, as_user, kill, start }
 import server/test_db
 import ./bench { at }
 import ./circuit { Suspect }
-import ./grid { Line, Position }
+import ./grid { Line, Position, Switches }
+import ./planner
 
 with scenarios
 
@@ -897,6 +898,35 @@ test "a proposal's hold is logged as it was given, and its names aren't stored" 
     expect added.json_at("held") == positions and added.json_at("registered") == positions
     expect restorer().get("{machine}/tests").json_at("items") == "[{added.body}]"
     expect diagnosis_of(machine).int_at("suspects.size") == 5
+  })
+}
+
+test "any list of switches that the service gives can be logged unchanged" (
+  others: List<Position>,
+  max_held: planner.MaxHeld,
+) {
+  set_time_limit(2m)
+  with_server(() => {
+    corner = [at(1, 1), at(1, 2), at(2, 1)]
+    fitted = Switches.of(corner + others).list()
+    body = machine_body(16, 16, fitted)
+    recorded = restorer().post("/machines", body)
+    machine = "/machines/{recorded.int_at("id")}"
+    proposed = restorer().get("{machine}/diagnosis?max_held={max_held}")
+    logged = log(restorer(), machine, corner, corner + [at(2, 2)])
+
+    for given in [
+      recorded.json_at("switches"),
+      proposed.json_at("next_test.hold"),
+      proposed.json_at("next_test.outcomes.0.registered"),
+      logged.json_at("held"),
+      diagnosis_of(machine).json_at("phantoms.0.through"),
+    ] {
+      added = log_json(machine, given, given)
+      positions = json.encode(Switches.of(json.decode<List<Position>>(given)).list())
+      expect added.status() == 201
+      expect added.json_at("held") == positions and added.json_at("registered") == positions
+    }
   })
 }
 

@@ -57,9 +57,11 @@ def check_largest_machine(hides_unfitted):
     assert len(report["suspects"]) == 513 and len(report["next_test"]["hold"]) == 16
 
     # Holding every switch hides every short, so each of those is tried against all the tests.
+    # The first is the largest request, since it sends the switches back with their names.
+    timed("POST", f"{path}/tests", {"held": switches, "registered": switches}, 201)
     test = {"held": GRID, "registered": GRID}
     with ThreadPoolExecutor(4) as people:
-        list(people.map(lambda _: call("POST", f"{path}/tests", test, 201), range(1000)))
+        list(people.map(lambda _: call("POST", f"{path}/tests", test, 201), range(999)))
     timed("POST", f"{path}/tests", test, 409)
     assert [entry["held"] for entry in timed("GET", f"{path}/tests")["items"]] == [GRID] * 100
 
