@@ -22,7 +22,7 @@ None.
 - A machine has at least one switch, and at most one at each position. Its name and its switches' names have 1 to 100 characters, aren't blank, and needn't be unique.
 - A machine can't be edited. To correct its grid or its `hides_unfitted`, or to start again after a repair, record it as a new machine.
 - `held` and `registered` are sets, so order and repeats don't matter. Both have to be sent, and either may be empty. `registered` is all that the machine showed, including the held switches.
-- A test lists positions with no `name`, so leave the names out when you log a proposal's `hold`.
+- A position in a test may carry any text as its `name`, which is neither checked nor stored. Any other unknown field gets 400. A test's body may have up to 1 MiB, which holds the largest grid twice with its names.
 - `held` is every switch that was closed, including one that rests closed or has a ball on it.
 - A test that's sent again counts once if it has the same `Idempotency-Key`, from the same account, within a day. Otherwise it's a second test, which leaves the same suspects. Repeating a withdrawn test under its key gets the first reply, and doesn't bring it back.
 - A test that no suspect explains is still kept, since the mistake may be in an earlier one.

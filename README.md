@@ -35,6 +35,8 @@ That proposes holding the sling, the spinner and the outhole. Say the tilt regis
    {"row": 2, "column": 1, "name": "Outhole"}]}]}
 ```
 
+You can also send a proposal's `hold` back as it is. The names in it are ignored.
+
 To give an apprentice a token:
 
     api /accounts --json '{"name": "Ann", "role": "apprentice"}'

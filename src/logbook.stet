@@ -9,12 +9,17 @@ import server/row
 import server/row_ids { Id }
 import server/verbs { Verbs }
 import ./access { Login, Machines, Member, Tests }
-import ./grid { Position, Switches, Words }
+import ./grid { Line, Position, Switches, Words }
 import ./machines { Machine }
 import ./suspects { Test }
 
 pub fn add_routes(edit router: http.Router<Login>) {
-  router.change("POST /machines/:id/tests", log_test)
+  // That's room for all of the largest grid in both lists, with every character of every name
+  // escaped.
+  router.with(http.Options { max_body: 1 << 20 }, group => {
+    group.change("POST /machines/:id/tests", log_test)
+  })
+
   router.query("GET /machines/:id/tests", list_tests)
   router.change("DELETE /machines/:id/tests/:test_id", withdraw_test)
 }
@@ -50,44 +55,58 @@ pub fn load(caller: Member, edit tx: Tx, id: Id<Machines>) -> List<Test> {
     .map(stored => stored.test())
 }
 
-data NewTest is Json { held: List<Position>, registered: List<Position> }
+// A name may be sent, so that a proposal's hold can be logged as it was given. It's ignored.
+data SentPosition is Json { row: Line, column: Line, name: Text = "" }
+
+data NewTest is Json { held: List<SentPosition>, registered: List<SentPosition> }
+
+fn SentPosition.position(self) -> Position { Position { row: @row, column: @column } }
+
+spec fn is_among(at: Position, sent: [SentPosition]) -> Bool {
+  any one in sent { one.row == at.row and one.column == at.column }
+}
 
 spec fn NewTest.is_kept_as(self, test: Test) -> Bool {
   every at: Position {
-    test.held.has(at) == @held.has(at) and test.registered.has(at) == @registered.has(at)
+    test.held.has(at) == is_among(at, @held)
+      and test.registered.has(at) == is_among(at, @registered)
   }
 }
 
 // Only a fitted switch can be held, but a phantom can be anywhere that the menu shows.
 fn NewTest.checked(self, machine: Machine) -> Test {
   claim succeeds
-    == (every at in @held { machine.fitted().has(at) }
+    == (every at in @held { machine.fitted().has(at.position()) }
       and every at in @registered { at.row <= machine.rows and at.column <= machine.columns }
-      and every at in @registered { machine.fitted().has(at) or not machine.hides_unfitted })
+      and every at in @registered {
+        machine.fitted().has(at.position()) or not machine.hides_unfitted
+      })
 
   claim if succeeds { @is_kept_as(result) }
 
+  held = @held.map(sent => sent.position())
+  registered = @registered.map(sent => sent.position())
   menu = machine.menu()
-  if @held.first_where(at => not menu.fitted.has(at)) is some(at) {
+  if held.first_where(at => not menu.fitted.has(at)) is some(at) {
     fail error.bad_request(
       "Row {at.row}, column {at.column} has no switch to hold.",
       code: "no_such_switch",
     )
   }
 
-  if @registered.first_where(at => at.row > machine.rows or at.column > machine.columns)
+  if registered.first_where(at => at.row > machine.rows or at.column > machine.columns)
       is some(at) {
     fail machines.outside_grid(at)
   }
 
-  if @registered.first_where(at => not menu.shows(at)) is some(at) {
+  if registered.first_where(at => not menu.shows(at)) is some(at) {
     fail error.bad_request(
       "Row {at.row}, column {at.column} has no switch, so this machine doesn't show it.",
       code: "hidden_crossing",
     )
   }
 
-  Test { held: Switches.of(@held), registered: Switches.of(@registered) }
+  Test { held: Switches.of(held), registered: Switches.of(registered) }
 }
 
 // A test that no suspect explains is kept too, since the mistake may be in an earlier one.

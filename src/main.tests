@@ -901,6 +901,31 @@ test "a proposal's hold is logged as it was given, and its names aren't stored" 
   })
 }
 
+test "a position's name is ignored, but it has to be text, and no other field is taken" {
+  with_server(() => {
+    machine = "/machines/{restorer().post("/machines", comet).int_at("id")}"
+    for name in ["Tilt", "", "x".repeat(101), "a\u{0}b"] {
+      sent = "[\{{position_fields(at(1, 2))},\"name\":{json.quote(name)}}]"
+      added = log_json(machine, sent, sent)
+      expect added.status() == 201
+      expect added.json_at("held") == `[{"row":1,"column":2}]`
+      expect added.json_at("registered") == `[{"row":1,"column":2}]`
+    }
+
+    for bad in [
+      `[{"row":1,"column":2,"colour":"red"}]`,
+      `[{"row":1,"column":2,"name":7}]`,
+      `[{"row":1,"column":2,"name":null}]`,
+      `[{"name":"Spinner"}]`,
+    ] {
+      expect log_json(machine, bad, "[]").status() == 400
+      expect log_json(machine, "[]", bad).status() == 400
+    }
+
+    expect count_tests(machine) == 4
+  })
+}
+
 test "any list of switches that the service gives can be logged unchanged" (
   others: List<Position>,
   max_held: planner.MaxHeld,
