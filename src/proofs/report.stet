@@ -42,16 +42,29 @@ pub proof fn wastes_no_test(machine: Machine, tests: [Test], max_held: MaxHeld, 
   }
 
   if shown.next_test is some(next) {
-    (menu, held) = (machine.menu(), next.held())
-    prove every a in shown.meant() {
-      every b in shown.meant() {
-        if look_alike(machine, a, b, held) { menu.reported(a, held) == menu.reported(b, held) }
-      }
-    } by {
-      grid.same_members_are_equal(menu.reported(a, held), menu.reported(b, held))
-    }
+    two_outcomes_look_different(machine, next.outcomes, shown.meant(), next.held())
+  }
+}
 
-    prove Switches.of(next.outcomes[0].registered) != Switches.of(next.outcomes[1].registered)
+proof fn two_outcomes_look_different(
+  machine: Machine,
+  listed: [Outcome],
+  remaining: [Suspect],
+  held: Switches,
+) {
+  require listed.size >= 2, are_predicted(machine.menu(), listed, remaining, held)
+  claim any a in remaining {
+    any b in remaining { not look_alike(machine, a, b, held) }
+  }
+
+  (menu, first, second) =
+    (machine.menu(), Switches.of(listed[0].registered), Switches.of(listed[1].registered))
+  at = grid.differing_position(first, second)
+  prove first.has(at) != second.has(at)
+  prove any a in remaining { menu.reported(a, held) == first }
+  prove any b in remaining { menu.reported(b, held) == second }
+  prove every suspect in remaining {
+    menu.reported(suspect, held).has(at) == is_seen(machine, suspect, held, at)
   }
 }
 
