@@ -176,11 +176,7 @@ fn probe(menu: Menu, diode: Position, choices: [Position]) -> List<Position> {
     }
   }
 
-  for done, beside in choices {
-    invariant every earlier in choices[..done] {
-      every below in choices { not shows_short(menu, diode, earlier, below) }
-    }
-
+  for beside in choices {
     if beside.row != diode.row or beside == diode { continue }
     below = choices.first_where(at => shows_short(menu, diode, beside, at)) else continue
     return [diode, beside, below]

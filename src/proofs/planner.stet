@@ -50,6 +50,8 @@ proof fn only_the_corner_shows(
   phantom = Position { row: below.row, column: beside.column }
   prove menu.reported(:shorted(diode), held).has(phantom)
     and menu.reported(:shorted(diode), held).has(diode)
+
+  // Only that diode reversed has the same phantom, and then its own switch is missing.
   prove not menu.reported(other, held).has(phantom) or not menu.reported(other, held).has(diode)
 }
 

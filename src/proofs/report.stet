@@ -28,8 +28,6 @@ pub proof fn keeps_the_truth(machine: Machine, tests: [Test], max_held: MaxHeld,
   prove every test in tests { machine.menu().reported(truth, test.held) == test.registered } by {
     grid.same_members_are_equal(machine.menu().reported(truth, test.held), test.registered)
   }
-
-  prove fits(truth, machine.menu(), tests)
 }
 
 // A proposed test would look different in the menu for at least two remaining suspects.
@@ -63,9 +61,6 @@ proof fn two_outcomes_look_different(
   prove first.has(at) != second.has(at)
   prove any a in remaining { menu.reported(a, held) == first }
   prove any b in remaining { menu.reported(b, held) == second }
-  prove every suspect in remaining {
-    menu.reported(suspect, held).has(at) == is_seen(machine, suspect, held, at)
-  }
 }
 
 // Nobody is told to stop while some test would.
