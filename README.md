@@ -92,7 +92,7 @@ These proofs start from the machine and the tests as they were loaded, and end a
 Of the routes:
 - A grid is valid exactly when it has a switch, and all of its switches are inside it at different positions. A test is valid exactly when it holds only fitted switches and registers nothing outside the grid or on a crossing that the machine hides. Neither is stored unless it's valid, and a test is judged against the machine that it's logged under (src/machines.stet, src/logbook.stet).
 - Every route but `/healthz` asks for a token. Every route that writes is for restorers, except logging a test and withdrawing one, and only six listed functions of this program write to the database (src/main.stet).
-- The routes that add an account and issue a token admit only a caller who signed in with no stored token, and a stored token never signs in that way, even for the admin's account. That leaves `ADMIN_TOKEN`. The compiler refuses a statement outside src/access.stet that writes to the accounts for anyone else (src/access.stet).
+- The routes that add an account and issue a token admit a restorer exactly when signing in marked them as having sent `ADMIN_TOKEN`. Looking up a stored token never gives that mark, even for the admin's account. Outside src/access.stet, the compiler refuses a write to the accounts for any other caller. Comparing a token with `ADMIN_TOKEN` is only tested (src/access.stet).
 - Logging sends at most one statement that writes, from a function that's given just the switches that were sent. Withdrawing only deletes the one test that was looked up, and only if the caller is its author or a restorer (src/logbook.stet).
 
 These proofs know which calls are made, but not what a SQL statement does, or that a token was matched to the right account and role.
@@ -114,6 +114,8 @@ Each diagnosis checks again that its tests hold only fitted switches, since its 
 - Signing in with `ADMIN_TOKEN`, with a token that was issued for the admin's account, as a restorer who was added and as an apprentice, and that each can do what the table of routes says.
 - That a replaced token stops working at once, even in a request that had begun, on every route and in races. The compiler refuses a handler that takes one of the library's signed-in callers, which would skip that check.
 - That a test counts once through retries, crashes and races, if it's sent with an `Idempotency-Key`.
+- That a proposal's `hold`, or a machine's `switches`, can be logged unchanged.
+- That a machine from before `hides_unfitted` keeps its tests and its diagnosis.
 - Following `next` through each list.
 - How few tests a search takes.
 
