@@ -70,14 +70,14 @@ pub Member is verbs.Caller<Login> {
   }
 }
 
-pub check Restorer {}
+pub check Restorer { pub member: Member }
 
 pub Restorer is verbs.Caller<Login> {
   checks = ["current token"]
 
   fn admit(take by: Staff<Login>, _given: (), edit tx: Tx) -> Restorer {
     check_token(edit tx, by.id)
-    Restorer {}
+    Restorer { member: Member { account_id: by.id.account_id, is_restorer: true } }
   }
 }
 
@@ -146,6 +146,9 @@ FittedSwitches is tables.Shared {
   fixed = ["machine_id", "row_no", "column_no"]
 }
 
+pub type RestingSwitches {}
+RestingSwitches is tables.Shared { name = "resting_switch" }
+
 pub type Tests {}
 
 Tests is tables.Shared {
@@ -169,6 +172,12 @@ pub fn switches(_: Member) -> sql.Rows<FittedSwitches> { FittedSwitches.rows().r
 
 pub fn editable_switches(_: Restorer) -> sql.Writable<FittedSwitches, sql.Everyone> {
   FittedSwitches.rows()
+}
+
+pub fn rests(_: Member) -> sql.Rows<RestingSwitches> { RestingSwitches.rows().read_only() }
+
+pub fn editable_rests(_: Restorer) -> sql.Writable<RestingSwitches, sql.Everyone> {
+  RestingSwitches.rows()
 }
 
 pub fn tests(_: Member) -> sql.Rows<Tests> { Tests.rows().read_only() }

@@ -118,5 +118,20 @@ pub Migrations is db.Schema {
               where switch.machine_id = test.machine_id and switch.row_no = line.row_no))
         """,
     ),
+    // This isn't ignorable, since an older build would log tests without their resting switches.
+    db.step(
+      "create_resting_switch",
+      """
+        create table resting_switch (
+          machine_id bigint not null,
+          row_no integer not null,
+          column_no integer not null,
+          rests_as text not null check (rests_as in ('closed', 'always_closed')),
+          primary key (machine_id, row_no, column_no),
+          foreign key (machine_id, row_no, column_no) references switch on delete cascade);
+        create unique index one_always_closed on resting_switch (machine_id)
+          where rests_as = 'always_closed'
+        """,
+    ),
   ]
 }

@@ -56,13 +56,13 @@ pub fn load(caller: Member, edit tx: Tx, id: Id<Machines>) -> List<Test> {
 }
 
 // A name may be sent, so that a proposal's hold can be logged as it was given. It's ignored.
-data SentPosition is Json { row: Line, column: Line, name: Text = "" }
+pub data SentPosition is Json { row: Line, column: Line, name: Text = "" }
 
 data NewTest is Json { held: List<SentPosition>, registered: List<SentPosition> }
 
-fn SentPosition.position(self) -> Position { Position { row: @row, column: @column } }
+pub fn SentPosition.position(self) -> Position { Position { row: @row, column: @column } }
 
-spec fn is_among(at: Position, sent: [SentPosition]) -> Bool {
+pub spec fn is_among(at: Position, sent: [SentPosition]) -> Bool {
   any one in sent { one.row == at.row and one.column == at.column }
 }
 

@@ -35,6 +35,13 @@ Switch is Row {
 
 pub fn Switch.position(self) -> Position { Position { row: @row, column: @column } }
 
+// The switches that are closed with nobody touching them.
+pub data NamedRest { closed: List<Switch> = [], always_closed: Switch? = none }
+pub NamedRest is Json { writes_null = true }
+
+pub type RestsAs = closed | always_closed
+pub RestsAs is Row
+
 pub data Machine is Json {
   id: Id<Machines>,
   name: Name,
@@ -42,10 +49,14 @@ pub data Machine is Json {
   columns: Line,
   hides_unfitted: Bool,  // Its test menu never shows a crossing where no switch is fitted.
   switches: List<Switch>,
+  rest: NamedRest,
 }
 
 // The switches are deleted with the machine, so its id stands for them too.
-Machine is row_ids.Searchable { skip switches }
+Machine is row_ids.Searchable {
+  skip switches
+  skip rest
+}
 
 pub fn Machine.fitted(self) -> Switches {
   claim every at: Position {
@@ -129,6 +140,7 @@ fn add_machine(restorer: Restorer, edit tx: Tx, new: NewMachine) -> Created<Mach
     columns: new.columns,
     hides_unfitted: new.hides_unfitted,
     switches,
+    rest: NamedRest {},
   })
 }
 
@@ -144,19 +156,29 @@ fn list_machines(caller: Member, paging: owned.Wanted<100>) -> Page<Summary> {
   db.page<Summary>(access.machines(caller), "id", paging.page())
 }
 
+data FittedRow is Row { switch: Switch, rests_as: RestsAs? }
+
 // Fails with 404 if there's no such machine.
 pub fn load(caller: Member, edit tx: Tx, id: Id<Machines>) -> Machine {
   found = error.found(tx.find<Summary>(access.machines(caller), id))
-  switches = tx.all<Switch>(
-    "select * from {access.switches(caller)} where machine_id = {id} order by row_no, column_no"
-  )
+  fitted = tx.all<FittedRow>("""
+    select * from {access.switches(caller)}
+    left join {access.rests(caller)} using (machine_id, row_no, column_no)
+    where machine_id = {id} order by row_no, column_no
+    """)
   Machine {
     id,
     name: found.name,
     rows: found.rows,
     columns: found.columns,
     hides_unfitted: found.hides_unfitted,
-    switches,
+    switches: fitted.map(stored => stored.switch),
+    rest: NamedRest {
+      closed: fitted
+        .filter(stored => stored.rests_as is some(:closed))
+        .map(stored => stored.switch),
+      always_closed: fitted.first_where(stored => stored.rests_as is some(:always_closed))?.switch,
+    },
   }
 }
 

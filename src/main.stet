@@ -14,6 +14,7 @@ import ./database
 import ./logbook
 import ./machines
 import ./report
+import ./resting
 
 // Only these functions write to the database.
 claim never uses Db.write except [
@@ -21,6 +22,7 @@ claim never uses Db.write except [
   accounts.replace_token,
   machines.add_machine,
   machines.delete_machine,
+  resting.set_rest,
   logbook.log_test,
   logbook.withdraw_test,
 ]
@@ -41,6 +43,7 @@ fn add_routes(edit router: http.Router<Login>) {
 
   accounts.add_routes(edit router)
   machines.add_routes(edit router)
+  resting.add_routes(edit router)
   logbook.add_routes(edit router)
   report.add_routes(edit router)
   router.health("/healthz", () => true)

@@ -888,7 +888,7 @@ const comet: Str = """
 
 test "a proposal's hold is logged as it was given, and its names aren't stored" {
   with_server(() => {
-    machine = "/machines/{restorer().post("/machines", comet).int_at("id")}"
+    machine = add_comet()
     hold = diagnosis_of(machine).json_at("next_test.hold")
     expect hold.contains("Left sling")
     added = log_json(machine, hold, hold)
@@ -903,7 +903,7 @@ test "a proposal's hold is logged as it was given, and its names aren't stored" 
 
 test "a position's name is ignored, but it has to be text, and no other field is taken" {
   with_server(() => {
-    machine = "/machines/{restorer().post("/machines", comet).int_at("id")}"
+    machine = add_comet()
     for name in ["Tilt", "", "x".repeat(101), "a\u{0}b"] {
       sent = "[\{{position_fields(at(1, 2))},\"name\":{json.quote(name)}}]"
       added = log_json(machine, sent, sent)
@@ -952,6 +952,128 @@ test "any list of switches that the service gives can be logged unchanged" (
       expect added.status() == 201
       expect added.json_at("held") == positions and added.json_at("registered") == positions
     }
+  })
+}
+
+// ## Saying what rests closed
+
+fn add_comet() -> Text {
+  "/machines/{restorer().post("/machines", comet).int_at("id")}"
+}
+
+fn rest_body(closed: [Position], always_closed: Position? = none) -> Text {
+  "\{\"closed\":{json.encode(closed)},\"always_closed\":{json.encode(always_closed)}}"
+}
+
+fn set_rest(machine: Str, closed: [Position], always_closed: Position? = none) -> Reply {
+  restorer().put("{machine}/rest", rest_body(closed, always_closed))
+}
+
+// Returns the path of a new Comet whose Outhole rests closed.
+fn add_resting_comet() -> Text {
+  machine = add_comet()
+  expect set_rest(machine, [at(2, 1)]).status() == 200
+  machine
+}
+
+fn rest_of(machine: Str) -> Text { restorer().get(machine).json_at("rest") }
+
+const empty_rest: Str = `{"closed":[],"always_closed":null}`
+const outhole_rest: Str = `{"closed":[{"row":2,"column":1,"name":"Outhole"}],"always_closed":null}`
+
+fn switches_json(places: [Position]) -> Text {
+  "[{places.map(place => "\{{switch_fields(place)}}").join(",")}]"
+}
+
+test "a new machine has an empty rest, and is shown with the one that's set" {
+  with_server(() => {
+    expect restorer().post("/machines", comet).json_at("rest") == empty_rest
+    other = add_comet()
+    saved = restorer().put("/machines/1/rest", `{"closed":[{"row":2,"column":1}]}`)
+    expect saved.status() == 200 and saved.body == outhole_rest
+    expect add_apprentice("ann").get("/machines/1").json_at("rest") == outhole_rest
+    expect rest_of(other) == empty_rest
+
+    expect set_rest(other, []).body == empty_rest and rest_of("/machines/1") == outhole_rest
+  })
+}
+
+test "a rest replaces the last, lists its switches row by row, and can be sent back unchanged" {
+  with_server(() => {
+    machine = add_machine(bench.full_grid(3, 4))
+    _ = set_rest(machine, [at(1, 1), at(2, 2)], at(3, 1))
+    saved = set_rest(machine, [at(3, 1), at(1, 4), at(3, 1), at(1, 2)], at(2, 2))
+    expect saved.json_at("closed") == switches_json([at(1, 2), at(1, 4), at(3, 1)])
+    expect saved.json_at("always_closed") == "\{{switch_fields(at(2, 2))}}"
+    expect rest_of(machine) == saved.body
+
+    renamed = saved.body.replace("Target", "Ignored")
+    expect restorer().put("{machine}/rest", renamed).body == saved.body
+    expect set_rest(machine, []).body == empty_rest and rest_of(machine) == empty_rest
+  })
+}
+
+test "a rest that's refused changes nothing" {
+  with_server(() => {
+    (machine, gappy) = (add_resting_comet(), add_machine([at(1, 1)]))
+    expect add_apprentice("ann").put("{machine}/rest", rest_body([])).status() == 403
+    expect set_rest("/machines/3", []).status() == 404
+    for (path, body, problem) in [
+      (machine, rest_body([at(1, 1), at(3, 1)]), "no_such_switch"),
+      (machine, rest_body([], at(3, 1)), "no_such_switch"),
+      (gappy, rest_body([at(1, 2)]), "no_such_switch"),
+      (gappy, rest_body([], at(1, 2)), "no_such_switch"),
+      (machine, rest_body([at(1, 1), at(2, 1)], at(2, 1)), "in_both_fields"),
+      (machine, copy `{"always_closed":null}`, "closed"),
+      (machine, copy `{"closed":null}`, "closed"),
+      (machine, copy `{"closed":[],"open":[]}`, "open"),
+    ] {
+      reply = restorer().put("{path}/rest", body)
+      expect reply.status() == 400 and reply.contains(problem)
+    }
+
+    expect rest_of(machine) == outhole_rest and rest_of(gappy) == empty_rest
+  })
+}
+
+test "a rest that's sent again under its key doesn't undo a later one, or outlast its machine" {
+  with_server(() => {
+    (machine, body) = (add_comet(), rest_body([at(2, 1)]))
+    keyed = restorer().with_header("idempotency-key", "1")
+    expect keyed.put("{machine}/rest", body).body == outhole_rest
+    _ = set_rest(machine, [])
+    expect keyed.put("{machine}/rest", body).body == outhole_rest and rest_of(machine) == empty_rest
+
+    _ = set_rest(machine, [at(1, 1)], at(2, 2))
+    expect restorer().delete(machine).status() == 204
+    expect keyed.put("{machine}/rest", body).status() == 409
+    expect test_db.rows("select * from resting_switch").is_empty()
+  })
+}
+
+test "of two rests that are set at once, one is kept whole" {
+  set_time_limit(2m)
+  with_server(() => {
+    (people, machine) = ([restorer(), add_account("rita", "restorer")], add_comet())
+    bodies = [rest_body([at(1, 1), at(2, 1)], at(2, 2)), rest_body([at(1, 2), at(2, 2)], at(1, 1))]
+    replies = simulate(only: [], () => {
+      tasks.map_index(2, i => people[i].put("{machine}/rest", bodies[i]))
+    })
+
+    expect replies.all(reply => reply.status() == 200)
+    expect replies.map(reply => reply.body).has(rest_of(machine))
+  })
+}
+
+test "the database refuses a resting switch that isn't fitted, or a second that's always closed" {
+  with_server(() => {
+    _ = set_rest(add_machine([at(1, 1), at(1, 2)]), [], at(1, 1))
+    expect_refused("fkey", "insert into resting_switch values (1, 2, 2, 'closed')")
+    expect_refused("pkey", "insert into resting_switch values (1, 1, 1, 'closed')")
+    expect_refused(
+      "one_always_closed",
+      "insert into resting_switch values (1, 1, 2, 'always_closed')",
+    )
   })
 }
 
@@ -1037,6 +1159,7 @@ fn writes() -> List<Action> {
     Action { method: "POST", path: "/accounts/2/token" },
     Action { method: "POST", path: "/machines", body: machine_body(1, 1, [at(1, 1)]) },
     Action { method: "DELETE", path: "/machines/1" },
+    Action { method: "PUT", path: "/machines/1/rest", body: rest_body([at(1, 1)]) },
     Action { method: "POST", path: "/machines/1/tests", body: `{"held":[],"registered":[]}` },
     Action { method: "DELETE", path: "/machines/1/tests/1" },
   ]
@@ -1052,7 +1175,8 @@ fn set_up_leaver() -> TestClient {
 fn all_rows() -> List<List<Text?>> {
   test_db.rows("""
     select account::text from account union all select machine::text from machine
-    union all select switch::text from switch union all select test::text from test order by 1
+    union all select switch::text from switch union all select test::text from test
+    union all select resting_switch::text from resting_switch order by 1
     """)
 }
 
@@ -1091,6 +1215,8 @@ test "a write that races a lock-out is saved before that is answered, or never" 
     expect all_rows() == at_lockout
     if action.path.starts_with("/accounts") {
       expect reply.status() is 403 | 401
+    } else if action.method == "PUT" {
+      expect reply.status() is 200 | 401
     } else {
       expect reply.status() is 201 | 204 | 401
     }
@@ -1121,6 +1247,7 @@ test "of two tokens that are issued for an account at once, just one works" {
 
 fn set_up_apprentice(name: Str) -> Customer {
   (apprentice, machine) = (add_apprentice(name), add_machine(bench.full_grid(2, 2)))
+  _ = restorer().put("{machine}/rest", set_rest(machine, [at(2, 2)], at(2, 1)).body)
   _ = log(restorer(), machine, [at(1, 2)], [at(1, 2)])
   id = log(apprentice, machine, [at(1, 1)], [at(1, 1)]).int_at("logged_by")
   mistake = log(apprentice, machine, [at(1, 1)], []).int_at("id")
@@ -1128,11 +1255,17 @@ fn set_up_apprentice(name: Str) -> Customer {
   Customer {
     people: [apprentice],
     staff: [restorer()],
-    staff_only: ["POST /accounts/*", "POST /machines", "DELETE /machines/:id"],
+    staff_only: [
+      "POST /accounts/*",
+      "POST /machines",
+      "DELETE /machines/:id",
+      "PUT /machines/:id/rest",
+    ],
     never_changes: [
       ([apprentice], "select account::text from account"),
       ([apprentice], "select * from machine"),
       ([apprentice], "select * from switch"),
+      ([apprentice], "select * from resting_switch"),
       ([apprentice], "select * from test where logged_by <> {id}"),
     ],
   }
@@ -1146,6 +1279,7 @@ test "no route lets an apprentice change anything but their own tests" {
 fn set_up_restorer(name: Str) -> Customer {
   added = add_account(name, "restorer")
   id = added.post("/machines", machine_body(1, 1, [at(1, 1)])).int_at("id")
+  _ = added.put("/machines/{id}/rest", set_rest("/machines/{id}", [], at(1, 1)).body)
   _ = log(added, "/machines/{id}", [at(1, 1)], [at(1, 1)])
   Customer {
     people: [added],

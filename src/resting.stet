@@ -1,0 +1,107 @@
+// A restorer says which of a machine's switches rest closed, and again whenever that changes.
+import error
+import format
+import json { Json }
+import sql { Row }
+import server/db { Db, Tx }
+import server/http
+import server/row_ids { Id }
+import server/verbs { Verbs }
+import ./access { Login, Machines, Restorer }
+import ./grid { Line, Position, Switches }
+import ./logbook { SentPosition, is_among }
+import ./machines { Machine, NamedRest, RestsAs }
+import ./rests { Rest }
+
+pub fn add_routes(edit router: http.Router<Login>) {
+  // That's room for all of the largest grid, with every character of every name escaped.
+  router.with(http.Options { max_body: 512 << 10 }, group => {
+    group.change("PUT /machines/:id/rest", set_rest)
+  })
+}
+
+data NewRest is Json { closed: List<SentPosition>, always_closed: SentPosition? = none }
+
+spec fn NewRest.is_kept_as(self, rest: Rest) -> Bool {
+  rest.always_closed == @always_closed?.position()
+    and every at: Position { rest.closed.has(at) == is_among(at, @closed) }
+}
+
+fn NewRest.checked(self, machine: Machine) -> Rest {
+  claim succeeds
+    == (every at in @closed { machine.fitted().has(at.position()) }
+      and (@always_closed is not some(always)
+        or machine.fitted().has(always.position()) and not is_among(always.position(), @closed)))
+
+  claim if succeeds { @is_kept_as(result) and result.suits(machine.fitted()) }
+
+  fitted = machine.fitted()
+  closed = @closed.map(sent => sent.position())
+  always_closed = @always_closed?.position()
+  if closed.first_where(at => not fitted.has(at)) is some(at) { fail no_such_switch(at) }
+  if always_closed is some(at) {
+    if not fitted.has(at) { fail no_such_switch(at) }
+    if closed.has(at) {
+      fail error.bad_request(
+        "Row {at.row}, column {at.column} can't be both closed and always closed.",
+        code: "in_both_fields",
+      )
+    }
+  }
+
+  Rest { closed: Switches.of(closed), always_closed }
+}
+
+fn no_such_switch(at: Position) -> error.Error {
+  error.bad_request("Row {at.row}, column {at.column} has no switch.", code: "no_such_switch")
+}
+
+// The id isn't shown. It keeps a repeat from showing the names of a machine that's been deleted.
+data SavedRest { id: Id<Machines>? = none, rest: format.Flat<NamedRest> }
+
+SavedRest is Json {
+  skip id
+  writes_null = true
+}
+
+SavedRest is row_ids.Searchable { skip rest }
+
+fn set_rest(restorer: Restorer, edit tx: Tx, id: Id<Machines>, new: NewRest) -> SavedRest {
+  // It stores the rest that was sent, and only if that's valid for the machine that was named.
+  claim never uses Db.write except [store]
+  claim if succeeds { store returned _ }
+  claim before store(_, _, machine_id, rest) {
+    machine_id == id and new.is_kept_as(rest) and any machines.load(id: loaded) returned machine {
+      loaded == id and NewRest.checked(new, machine) returned rest
+    }
+  }
+
+  machine = machines.load(restorer.member, edit tx, id)
+  rest = new.checked(machine)
+  store(restorer, edit tx, id, rest)
+  named = NamedRest {
+    closed: rest.closed.list().map(at => machine.switch_at(at)),
+    always_closed: rest.always_closed.map(at => machine.switch_at(at)),
+  }
+
+  SavedRest { id, rest: format.Flat(named) }
+}
+
+data RestingRow is Row {
+  machine_id: Id<Machines>,
+  row_no: Line,
+  column_no: Line,
+  rests_as: RestsAs,
+}
+
+fn RestingRow.new(machine_id: Id<Machines>, at: Position, rests_as: RestsAs) -> RestingRow {
+  RestingRow { machine_id, row_no: at.row, column_no: at.column, rests_as }
+}
+
+fn store(restorer: Restorer, edit tx: Tx, id: Id<Machines>, rest: Rest) {
+  var rows = rest.closed.list().map(at => RestingRow(id, at, :closed))
+  if rest.always_closed is some(at) { rows.push(RestingRow(id, at, :always_closed)) }
+
+  tx.execute("delete from {access.editable_rests(restorer)} where machine_id = {id}")
+  _ = tx.insert_all(access.editable_rests(restorer), rows)
+}

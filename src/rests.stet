@@ -1,0 +1,15 @@
+// Which of a machine's switches are closed with nobody touching them.
+import ./grid { Position, Switches }
+
+pub data Rest {
+  closed: Switches = Switches {},  // Each of these is closed until someone opens it.
+  always_closed: Position? = none,
+}
+
+pub fn Rest.has(self, at: Position) -> Bool { @closed.has(at) or @always_closed == at }
+
+// Whether a machine with these switches can have this rest.
+pub fn Rest.suits(self, fitted: Switches) -> Bool {
+  fitted.has_all(@closed)
+    and (@always_closed is not some(at) or fitted.has(at) and not @closed.has(at))
+}
