@@ -153,7 +153,7 @@ pub type Tests {}
 
 Tests is tables.Shared {
   name = "test"
-  fixed = ["machine_id", "logged_by", "held", "registered"]
+  fixed = ["machine_id", "logged_by", "held", "opened", "registered"]
 }
 
 // ## Who may do what

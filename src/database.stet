@@ -133,5 +133,13 @@ pub Migrations is db.Schema {
           where rests_as = 'always_closed'
         """,
     ),
+    // This is a grid.Words too. A test's `held` still has every switch that was closed.
+    db.step(
+      "add_test_opened",
+      """
+        alter table test add column opened integer[] not null
+          default array_fill(0, array[16]) check (cardinality(opened) = 16)
+        """,
+    ),
   ]
 }

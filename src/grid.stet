@@ -54,6 +54,22 @@ pub fn Switches.intersection(self, others: Switches) -> Switches {
   both
 }
 
+pub fn Switches.union(self, others: Switches) -> Switches {
+  claim every at: Position { result.has(at) == (@has(at) or others.has(at)) }
+
+  var either = self
+  for i in 0..max_lines { either.words[i] |= others.words[i] }
+  either
+}
+
+pub fn Switches.difference(self, others: Switches) -> Switches {
+  claim every at: Position { result.has(at) == (@has(at) and not others.has(at)) }
+
+  var left = self
+  for i in 0..max_lines { left.words[i] &= ~others.words[i] }
+  left
+}
+
 // Lists them row by row.
 pub fn Switches.list(self) -> List<Position> {
   claim every at: Position { result.has(at) == @has(at) }

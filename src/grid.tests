@@ -21,6 +21,14 @@ test "an intersection has the positions that are in both sets" (a: Switches, b: 
   expect a.intersection(b).list() == a.list().filter(at => b.has(at))
 }
 
+test "a union has what either set has, and a difference what only the first has" (
+  a: Switches,
+  b: Switches,
+) {
+  expect a.union(b) == Switches.of(a.list() + b.list())
+  expect a.difference(b).list() == a.list().filter(at => not b.has(at))
+}
+
 test "a set has all of another just when it has each of its positions" (a: Switches, b: Switches) {
   expect a.has_all(b) == b.list().all(at => a.has(at))
   expect Switches.of(a.list() + b.list()).has_all(b)

@@ -1,4 +1,4 @@
-// Apprentices log which switches they held, and which registered.
+// Apprentices log which switches they held and opened, and which registered.
 import error
 import json { Json }
 import sql { Row }
@@ -14,8 +14,8 @@ import ./machines { Machine }
 import ./suspects { Test }
 
 pub fn add_routes(edit router: http.Router<Login>) {
-  // That's room for all of the largest grid in both lists, with every character of every name
-  // escaped.
+  // That's room for all of the largest grid to be held or opened and to register, with every
+  // character of every name escaped.
   router.with(http.Options { max_body: 1 << 20 }, group => {
     group.change("POST /machines/:id/tests", log_test)
   })
@@ -24,13 +24,21 @@ pub fn add_routes(edit router: http.Router<Login>) {
   router.change("DELETE /machines/:id/tests/:test_id", withdraw_test)
 }
 
-data EntryRow is Row { id: Int, logged_by: Int, logged_at: Moment, held: Words, registered: Words }
+data EntryRow is Row {
+  id: Int,
+  logged_by: Int,
+  logged_at: Moment,
+  held: Words,
+  opened: Words,
+  registered: Words,
+}
 
 data Entry is Json {
   id: Int,
   logged_by: Int,
   logged_at: Moment,
   held: List<Position>,
+  opened: List<Position>,
   registered: List<Position>,
 }
 
@@ -45,6 +53,7 @@ fn EntryRow.entry(self) -> Entry {
     logged_by: @logged_by,
     logged_at: @logged_at,
     held: test.held.list(),
+    opened: Switches { words: @opened }.list(),
     registered: test.registered.list(),
   }
 }
@@ -55,10 +64,16 @@ pub fn load(caller: Member, edit tx: Tx, id: Id<Machines>) -> List<Test> {
     .map(stored => stored.test())
 }
 
-// A name may be sent, so that a proposal's hold can be logged as it was given. It's ignored.
+// A name may be sent, so that a proposal can be logged as it was given. It's ignored.
 pub data SentPosition is Json { row: Line, column: Line, name: Text = "" }
 
-data NewTest is Json { held: List<SentPosition>, registered: List<SentPosition> }
+data NewTest is Json {
+  held: List<SentPosition>,
+  opened: List<SentPosition> = [],
+  registered: List<SentPosition>,
+}
+
+data CheckedTest { test: Test, opened: Switches }
 
 pub fn SentPosition.position(self) -> Position { Position { row: @row, column: @column } }
 
@@ -66,31 +81,52 @@ pub spec fn is_among(at: Position, sent: [SentPosition]) -> Bool {
   any one in sent { one.row == at.row and one.column == at.column }
 }
 
-spec fn NewTest.is_kept_as(self, test: Test) -> Bool {
+// A test keeps every switch that was closed, so it means the same whatever the rest becomes.
+spec fn NewTest.is_kept_as(self, kept: CheckedTest, machine: Machine) -> Bool {
   every at: Position {
-    test.held.has(at) == is_among(at, @held)
-      and test.registered.has(at) == is_among(at, @registered)
+    kept.test.held.has(at)
+        == ((is_among(at, @held) or machine.rest.positions().has(at)) and not is_among(at, @opened))
+      and kept.opened.has(at) == is_among(at, @opened)
+      and kept.test.registered.has(at) == is_among(at, @registered)
   }
 }
 
 // Only a fitted switch can be held, but a phantom can be anywhere that the menu shows.
-fn NewTest.checked(self, machine: Machine) -> Test {
+fn NewTest.checked(self, machine: Machine) -> CheckedTest {
   claim succeeds
     == (every at in @held { machine.fitted().has(at.position()) }
+      and every at in @opened {
+        machine.rest.positions().closed.has(at.position()) and not is_among(at.position(), @held)
+      }
       and every at in @registered { at.row <= machine.rows and at.column <= machine.columns }
       and every at in @registered {
         machine.fitted().has(at.position()) or not machine.hides_unfitted
       })
 
-  claim if succeeds { @is_kept_as(result) }
+  claim if succeeds { @is_kept_as(result, machine) }
 
   held = @held.map(sent => sent.position())
+  opened = @opened.map(sent => sent.position())
   registered = @registered.map(sent => sent.position())
-  menu = machine.menu()
+  (menu, rest, by_hand) = (machine.menu(), machine.rest.positions(), Switches.of(held))
   if held.first_where(at => not menu.fitted.has(at)) is some(at) {
     fail error.bad_request(
       "Row {at.row}, column {at.column} has no switch to hold.",
       code: "no_such_switch",
+    )
+  }
+
+  if opened.first_where(at => not rest.closed.has(at)) is some(at) {
+    fail error.bad_request(
+      "Row {at.row}, column {at.column} has no resting switch that can be opened.",
+      code: "cannot_open",
+    )
+  }
+
+  if opened.first_where(at => by_hand.has(at)) is some(at) {
+    fail error.bad_request(
+      "Row {at.row}, column {at.column} can't be both held and opened.",
+      code: "held_and_opened",
     )
   }
 
@@ -106,7 +142,11 @@ fn NewTest.checked(self, machine: Machine) -> Test {
     )
   }
 
-  Test { held: Switches.of(held), registered: Switches.of(registered) }
+  closed = rest.closed_with(by_hand, Switches.of(opened))
+  CheckedTest {
+    test: Test { held: closed, registered: Switches.of(registered) },
+    opened: Switches.of(opened),
+  }
 }
 
 // A test that no suspect explains is kept too, since the mistake may be in an earlier one.
@@ -114,13 +154,12 @@ fn log_test(caller: Member, edit tx: Tx, id: Id<Machines>, new: NewTest) -> Crea
   // A request writes one statement, to add the test that was sent.
   claim never uses Db.write except [Tx.execute_one]
   claim Tx.execute_one.calls.size <= 1
-  claim before add(_, _, _, test) { new.is_kept_as(test) }
   claim if succeeds { add returned _ }
 
-  // It goes under the machine that was named, and only if it's valid for that one.
+  // It goes under the machine that was named, with that one's rest, and only if it's valid there.
   claim before add(_, _, machine_id, test) {
     machine_id == id and any machines.load(id: loaded) returned machine {
-      loaded == id and NewTest.checked(new, machine) returned test
+      loaded == id and NewTest.checked(new, machine) returned test and new.is_kept_as(test, machine)
     }
   }
 
@@ -128,12 +167,13 @@ fn log_test(caller: Member, edit tx: Tx, id: Id<Machines>, new: NewTest) -> Crea
   Created(add(caller, edit tx, id, test).entry())
 }
 
-fn add(caller: Member, edit tx: Tx, id: Id<Machines>, test: Test) -> EntryRow {
-  held = test.held.words.map(word => Int(word))
-  registered = test.registered.words.map(word => Int(word))
+fn add(caller: Member, edit tx: Tx, id: Id<Machines>, checked: CheckedTest) -> EntryRow {
+  held = checked.test.held.words.map(word => Int(word))
+  opened = checked.opened.words.map(word => Int(word))
+  registered = checked.test.registered.words.map(word => Int(word))
   row.required(tx.execute_one<EntryRow>("""
-    insert into {access.own_tests(caller)} (machine_id, logged_by, held, registered)
-    values ({id}, {caller.account_id}, {held}::int4[], {registered}::int4[])
+    insert into {access.own_tests(caller)} (machine_id, logged_by, held, opened, registered)
+    values ({id}, {caller.account_id}, {held}::int4[], {opened}::int4[], {registered}::int4[])
     returning *
     """))
 }

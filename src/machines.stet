@@ -11,6 +11,7 @@ import server/verbs { Verbs }
 import ./access { Login, Machines, Member, Restorer }
 import ./grid { Line, Position, Switches }
 import ./menus { Menu }
+import ./rests { Rest }
 
 pub fn add_routes(edit router: http.Router<Login>) {
   // That's room for the largest grid, with every character of every name escaped.
@@ -38,6 +39,18 @@ pub fn Switch.position(self) -> Position { Position { row: @row, column: @column
 // The switches that are closed with nobody touching them.
 pub data NamedRest { closed: List<Switch> = [], always_closed: Switch? = none }
 pub NamedRest is Json { writes_null = true }
+
+pub fn NamedRest.positions(self) -> Rest {
+  claim every at: Position {
+    result.closed.has(at)
+      == any switch in @closed { switch.row == at.row and switch.column == at.column }
+  }
+
+  Rest {
+    closed: Switches.of(@closed.map(switch => switch.position())),
+    always_closed: @always_closed?.position(),
+  }
+}
 
 pub type RestsAs = closed | always_closed
 pub RestsAs is Row

@@ -342,11 +342,16 @@ test "a name has 1 to 100 characters, isn't blank, and is kept as it was written
 
 // ## The logbook
 
-fn log(client: TestClient, machine: Str, held: [Position], registered: [Position]) -> Reply {
-  client.post(
-    "{machine}/tests",
-    json.object().put("held", held).put("registered", registered).finish(),
-  )
+fn log(
+  client: TestClient,
+  machine: Str,
+  held: [Position],
+  registered: [Position],
+  opened: [Position] = [],
+) -> Reply {
+  var body = json.object().put("held", held).put("registered", registered)
+  if not opened.is_empty() { body = body.put("opened", opened) }
+  client.post("{machine}/tests", body.finish())
 }
 
 fn count_tests(machine: Str) -> Int { restorer().get("{machine}/tests").int_at("items.size") }
@@ -1077,6 +1082,98 @@ test "the database refuses a resting switch that isn't fitted, or a second that'
   })
 }
 
+// ## Testing a machine at rest
+
+test "a test's closed switches include the resting ones, and a phantom is traced through them" {
+  with_server(() => {
+    machine = add_resting_comet()
+    added = log(add_apprentice("ann"), machine, [at(1, 1), at(1, 2)], bench.full_grid(2, 2))
+    expect added.status() == 201 and added.json_at("opened") == "[]"
+    expect added.json_at("held") == json.encode([at(1, 1), at(1, 2), at(2, 1)])
+
+    found = diagnosis_of(machine)
+    expect found.text_at("verdict") == "found" and suspects_of(found) == [:shorted(at(1, 1))]
+    expect found.int_at("phantoms.size") == 1
+    expect found.json_at("phantoms.0.at") == json.encode(at(2, 2))
+    expect positions_at(found, "phantoms.0.through") == [at(1, 2), at(1, 1), at(2, 1)]
+  })
+}
+
+fn positions_at(reply: Reply, path: Str) -> List<Position> {
+  json.decode<List<Position>>(reply.json_at(path))
+}
+
+fn suspects_of(diagnosis: Reply) -> List<Suspect> {
+  List.filled_by(diagnosis.int_at("suspects.size"), i => {
+    kind = diagnosis.text_at("suspects.{i}.kind")
+    if kind == "healthy" { return Suspect.healthy }
+    diode = json.decode<Position>(diagnosis.json_at("suspects.{i}"))
+    if kind == "shorted" { :shorted(diode) } else { :reversed(diode) }
+  })
+}
+
+test "a resting switch that doesn't register is reversed" {
+  with_server(() => {
+    machine = add_resting_comet()
+    _ = log(restorer(), machine, [], [])
+    found = diagnosis_of(machine)
+    expect found.text_at("verdict") == "found" and suspects_of(found) == [:reversed(at(2, 1))]
+  })
+}
+
+test "a test is kept with what it opened, and as it was logged whatever the rest becomes" {
+  with_server(() => {
+    machine = add_machine(bench.full_grid(3, 4))
+    _ = set_rest(machine, [at(1, 1), at(1, 2), at(2, 2), at(3, 3)], at(3, 4))
+    closed = [at(1, 1), at(2, 1), at(2, 2), at(3, 4)]
+    opened = [at(3, 3), at(1, 2), at(3, 3)]
+    added = log(restorer(), machine, [at(2, 1), at(2, 2)], closed, opened)
+    expect positions_at(added, "held") == closed
+    expect positions_at(added, "opened") == [at(1, 2), at(3, 3)]
+
+    before = suspects_of(diagnosis_of(machine))
+    for resting in [bench.full_grid(3, 4), []] {
+      expect set_rest(machine, resting).status() == 200
+      expect restorer().get("{machine}/tests").json_at("items") == "[{added.body}]"
+      expect suspects_of(diagnosis_of(machine)) == before
+    }
+  })
+}
+
+test "a test may only open a switch that rests closed, can be opened, and isn't held" {
+  with_server(() => {
+    machine = add_resting_comet()
+    for (held, opened, problem) in [
+      (at(1, 2), at(1, 1), "cannot_open"),
+      (at(1, 2), at(3, 1), "cannot_open"),
+      (at(2, 1), at(2, 1), "held_and_opened"),
+    ] {
+      reply = log(restorer(), machine, [held], [], [opened])
+      expect reply.status() == 400 and reply.contains(problem)
+    }
+
+    null_opened = `{"held":[],"opened":null,"registered":[]}`
+    expect restorer().post("{machine}/tests", null_opened).status() == 400
+    expect rest_of(machine) == outhole_rest and diagnosis_of(machine).int_at("tests") == 0
+
+    expect set_rest(machine, [], at(2, 1)).status() == 200
+    expect log(restorer(), machine, [], [], opened: [at(2, 1)]).status() == 400
+    expect log(restorer(), machine, [at(2, 1)], [at(2, 1)]).status() == 201
+  })
+}
+
+test "a test that's sent again under its key counts once, even if the rest has changed" {
+  with_server(() => {
+    (ann, machine) =
+      (add_apprentice("ann").with_header("idempotency-key", "1"), add_resting_comet())
+    first = log(ann, machine, [], [], opened: [at(2, 1)])
+    _ = set_rest(machine, [at(1, 1)])
+    expect first.status() == 201
+      and log(ann, machine, [], [], opened: [at(2, 1)]).body == first.body
+    expect count_tests(machine) == 1
+  })
+}
+
 // ## Long lists
 
 data Listed is Json { id: Int }
@@ -1248,8 +1345,8 @@ test "of two tokens that are issued for an account at once, just one works" {
 fn set_up_apprentice(name: Str) -> Customer {
   (apprentice, machine) = (add_apprentice(name), add_machine(bench.full_grid(2, 2)))
   _ = restorer().put("{machine}/rest", set_rest(machine, [at(2, 2)], at(2, 1)).body)
-  _ = log(restorer(), machine, [at(1, 2)], [at(1, 2)])
-  id = log(apprentice, machine, [at(1, 1)], [at(1, 1)]).int_at("logged_by")
+  _ = log(restorer(), machine, [at(1, 2)], [at(1, 2), at(2, 1)], opened: [at(2, 2)])
+  id = log(apprentice, machine, [at(1, 1)], [at(1, 1), at(2, 1), at(2, 2)]).int_at("logged_by")
   mistake = log(apprentice, machine, [at(1, 1)], []).int_at("id")
   _ = apprentice.delete("{machine}/tests/{mistake}")
   Customer {
@@ -1278,9 +1375,10 @@ test "no route lets an apprentice change anything but their own tests" {
 
 fn set_up_restorer(name: Str) -> Customer {
   added = add_account(name, "restorer")
-  id = added.post("/machines", machine_body(1, 1, [at(1, 1)])).int_at("id")
-  _ = added.put("/machines/{id}/rest", set_rest("/machines/{id}", [], at(1, 1)).body)
-  _ = log(added, "/machines/{id}", [at(1, 1)], [at(1, 1)])
+  id = added.post("/machines", machine_body(1, 4, bench.full_grid(1, 4))).int_at("id")
+  (machine, resting) = ("/machines/{id}", [at(1, 2), at(1, 3)])
+  _ = added.put("{machine}/rest", set_rest(machine, resting, at(1, 4)).body)
+  _ = log(added, machine, [at(1, 1)], [at(1, 1), at(1, 4)], opened: resting)
   Customer {
     people: [added],
     staff: [restorer()],

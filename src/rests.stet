@@ -8,6 +8,17 @@ pub data Rest {
 
 pub fn Rest.has(self, at: Position) -> Bool { @closed.has(at) or @always_closed == at }
 
+// All the switches that are closed while someone holds some, and has opened others.
+pub fn Rest.closed_with(self, held: Switches, opened: Switches) -> Switches {
+  claim every at: Position {
+    result.has(at) == ((held.has(at) or @has(at)) and not opened.has(at))
+  }
+
+  var closed = held.union(@closed)
+  if @always_closed is some(at) { closed.add(at) }
+  closed.difference(opened)
+}
+
 // Whether a machine with these switches can have this rest.
 pub fn Rest.suits(self, fitted: Switches) -> Bool {
   fitted.has_all(@closed)

@@ -3,7 +3,7 @@ import ./circuit { Suspect }
 import ./grid { Position, Switches }
 import ./menus { Menu }
 
-// What an apprentice held, and what the machine reported.
+// The switches that were closed, by hand or at rest, and what the machine reported.
 pub data Test { held: Switches, registered: Switches }
 
 pub spec fn Test.has_phantom(self, at: Position) -> Bool {
