@@ -141,5 +141,15 @@ pub Migrations is db.Schema {
           default array_fill(0, array[16]) check (cardinality(opened) = 16)
         """,
     ),
+    db_rules.always(
+      "always_closed_is_held",
+      "test",
+      """
+        not exists (
+          select 1 from resting_switch as resting
+          where resting.machine_id = test.machine_id and resting.rests_as = 'always_closed'
+            and 1 is distinct from (test.held[resting.row_no] >> (resting.column_no - 1)) & 1)
+        """,
+    ),
   ]
 }

@@ -1174,6 +1174,66 @@ test "a test that's sent again under its key counts once, even if the rest has c
   })
 }
 
+test "a switch can't be called always closed while a test has it open" {
+  with_server(() => {
+    (machine, other) = (add_resting_comet(), add_comet())
+    _ = log(restorer(), other, [], [])  // Another machine's tests don't count.
+    _ = log(restorer(), machine, [at(1, 1)], [at(1, 1), at(2, 1)])
+    opening = log(restorer(), machine, [at(1, 1)], [at(1, 1)], opened: [at(2, 1)])
+    for was_open in [at(2, 1), at(1, 2)] {
+      refused = set_rest(machine, [], was_open)
+      expect refused.status() == 409 and refused.contains("was_open")
+    }
+
+    expect set_rest(machine, [at(3, 1)], at(2, 1)).status() == 400
+    expect rest_of(machine) == outhole_rest
+
+    expect set_rest(machine, [], at(1, 1)).status() == 200
+    expect restorer().delete("{machine}/tests/{opening.int_at("id")}").status() == 204
+    expect set_rest(machine, [], at(2, 1)).status() == 200
+  })
+}
+
+test "of a test that opens a switch and a rest that calls it always closed, just one is kept" {
+  set_time_limit(2m)
+  with_server(() => {
+    (ann, machine) = (add_apprentice("ann"), add_resting_comet())
+    (logged, saved) = simulate(only: [], () => {
+      tasks.all(
+        () => log(ann, machine, [], [], opened: [at(2, 1)]),
+        () => set_rest(machine, [], at(2, 1)),
+      )
+    })
+
+    outcome = (logged.status(), saved.status(), count_tests(machine), rest_of(machine))
+    expect outcome == (201, 409, 1, copy outhole_rest) or outcome == (400, 200, 0, saved.body)
+  })
+}
+
+test "a test that races a new rest takes all of the old one or all of the new" {
+  set_time_limit(2m)
+  with_server(() => {
+    (ann, machine) = (add_apprentice("ann"), add_resting_comet())
+    (logged, saved) = simulate(only: [], () => {
+      tasks.all(() => log(ann, machine, [], []), () => set_rest(machine, [at(1, 1)], at(1, 2)))
+    })
+
+    outcome = (positions_at(logged, "held"), saved.status())
+    expect outcome == ([at(2, 1)], 409) or outcome == ([at(1, 1), at(1, 2)], 200)
+  })
+}
+
+test "the database refuses a test in which the always-closed switch is open" {
+  with_server(() => {
+    _ = set_rest(add_machine([at(3, 1), at(3, 4)]), [at(3, 1)], at(3, 4))
+    expect refusal_of(stored_test(3, held: 0b1000, registered: 0)) is none
+    expect_refused("always_closed_is_held", stored_test(3, held: 0b1, registered: 0))
+
+    expect refusal_of("delete from resting_switch where column_no = 4") is none
+    expect_refused("always_closed_is_held", "update resting_switch set rests_as = 'always_closed'")
+  })
+}
+
 // ## Long lists
 
 data Listed is Json { id: Int }

@@ -12,6 +12,7 @@ import ./grid { Line, Position, Switches }
 import ./logbook { SentPosition, is_among }
 import ./machines { Machine, NamedRest, RestsAs }
 import ./rests { Rest }
+import ./suspects { Test }
 
 pub fn add_routes(edit router: http.Router<Login>) {
   // That's room for all of the largest grid, with every character of every name escaped.
@@ -56,6 +57,18 @@ fn no_such_switch(at: Position) -> error.Error {
   error.bad_request("Row {at.row}, column {at.column} has no switch.", code: "no_such_switch")
 }
 
+// A switch that was open in a test can evidently be opened.
+fn check_always_closed(at: Position, tests: [Test]) {
+  claim succeeds == every test in tests { test.held.has(at) }
+
+  if tests.any(test => not test.held.has(at)) {
+    fail error.conflict(
+      "Row {at.row}, column {at.column} was open in a test that's logged.",
+      code: "was_open",
+    )
+  }
+}
+
 // The id isn't shown. It keeps a repeat from showing the names of a machine that's been deleted.
 data SavedRest { id: Id<Machines>? = none, rest: format.Flat<NamedRest> }
 
@@ -76,8 +89,19 @@ fn set_rest(restorer: Restorer, edit tx: Tx, id: Id<Machines>, new: NewRest) -> 
     }
   }
 
+  // An always-closed switch has first been checked against that machine's tests.
+  claim before store(_, _, _, rest) {
+    rest.always_closed is not some(at) or any logbook.load(id: loaded) returned tests {
+      loaded == id and check_always_closed(at, tests) returned _
+    }
+  }
+
   machine = machines.load(restorer.member, edit tx, id)
   rest = new.checked(machine)
+  if rest.always_closed is some(at) {
+    check_always_closed(at, logbook.load(restorer.member, edit tx, id))
+  }
+
   store(restorer, edit tx, id, rest)
   named = NamedRest {
     closed: rest.closed.list().map(at => machine.switch_at(at)),

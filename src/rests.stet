@@ -8,6 +8,11 @@ pub data Rest {
 
 pub fn Rest.has(self, at: Position) -> Bool { @closed.has(at) or @always_closed == at }
 
+// Whether a test can have just these closed, as far as opening the others goes.
+pub fn Rest.allows(self, closed: Switches) -> Bool {
+  @always_closed is not some(at) or closed.has(at)
+}
+
 // All the switches that are closed while someone holds some, and has opened others.
 pub fn Rest.closed_with(self, held: Switches, opened: Switches) -> Switches {
   claim every at: Position {
