@@ -3,6 +3,7 @@
 import ./circuit { Suspect }
 import ./grid { Line, Position, Switches }
 import ./menus { Menu }
+import ./rests { Rest }
 
 pub fn at(row: Line, column: Line) -> Position { Position { row, column } }
 
@@ -40,7 +41,19 @@ pub fn scan(truth: Suspect, held: [Position]) -> List<Position> {
 }
 
 // A machine on the bench.
-pub data Rig { fitted: List<Position>, hides_unfitted: Bool = false }
+pub data Rig {
+  fitted: List<Position>,
+  hides_unfitted: Bool = false,
+  resting: List<Position> = [],  // These can be opened.
+  always_closed: Position? = none,
+}
+
+// The switches that are closed while someone holds some and opens others, row by row.
+pub fn Rig.closed(self, held: [Position], opened: [Position]) -> List<Position> {
+  @fitted.filter(switch => {
+    held.has(switch) or @always_closed == switch or @resting.has(switch) and not opened.has(switch)
+  })
+}
 
 // What its menu shows of a scan.
 pub fn Rig.read(self, truth: Suspect, held: [Position]) -> List<Position> {
@@ -54,6 +67,10 @@ pub fn Rig.read(self, truth: Suspect, held: [Position]) -> List<Position> {
 // The same machine, as the code under test is told of it.
 pub fn Rig.menu(self) -> Menu {
   Menu { fitted: Switches.of(@fitted), hides_unfitted: @hides_unfitted }
+}
+
+pub fn Rig.rest(self) -> Rest {
+  Rest { closed: Switches.of(@resting), always_closed: @always_closed }
 }
 
 // Everything that could be true of a machine with these switches.

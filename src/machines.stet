@@ -82,6 +82,8 @@ pub fn Machine.fitted(self) -> Switches {
 
 pub fn Machine.menu(self) -> Menu { Menu { fitted: @fitted(), hides_unfitted: @hides_unfitted } }
 
+pub fn Machine.at_rest(self) -> Rest { @rest.positions() }
+
 pub fn Machine.switch_at(self, at: Position) -> Switch {
   proved require @fitted().has(at)
   claim never panics

@@ -1234,6 +1234,50 @@ test "the database refuses a test in which the always-closed switch is open" {
   })
 }
 
+// ## Proposals for a machine at rest
+
+test "a proposal doesn't hold a resting switch, and its outcomes show it" {
+  with_server(() => {
+    machine = add_resting_comet()
+    _ = log(restorer(), machine, [], [at(2, 1)])
+    reply = diagnosis_of(machine)
+    expect reply.text_at("verdict") == "keep_testing"
+    expect suspects_of(reply)
+      == bench.truths(bench.full_grid(2, 2)).filter(truth => truth != :reversed(at(2, 1)))
+    expect reply.json_at("next_test.open") == "[]"
+    expect not positions_at(reply, "next_test.hold").has(at(2, 1))
+    for i in 0..reply.int_at("next_test.outcomes.size") {
+      expect positions_at(reply, "next_test.outcomes.{i}.registered").has(at(2, 1))
+    }
+  })
+}
+
+test "a machine from before rests keeps its tests and its diagnosis, and can be given one" {
+  // Its one test holds the sling and the outhole.
+  old_rows: Sql = """
+    insert into machine (name, rows, columns) values ('Comet', 2, 2);
+    insert into switch
+    select 1, row_no, column_no, 'Target ' || row_no || '-' || column_no
+    from generate_series(1, 2) as row_no, generate_series(1, 2) as column_no;
+    insert into test (machine_id, logged_by, held, registered)
+    values (1, 1, '\{1,1}' || array_fill(0, array[14]), '\{1,1}' || array_fill(0, array[14]))
+    """
+  test_db.run(main, database.Migrations.steps[..13], inserts: [old_rows], () => {
+    (machine, listed) = ("/machines/1", restorer().get("/machines/1/tests"))
+    expect rest_of(machine) == empty_rest and listed.json_at("items.0.opened") == "[]"
+    expect positions_at(listed, "items.0.held") == [at(1, 1), at(2, 1)]
+
+    before = diagnosis_of(machine)
+    expect suspects_of(before) == bench.truths(bench.full_grid(2, 2))
+      .filter(truth => truth != :reversed(at(1, 1)) and truth != :reversed(at(2, 1)))
+    expect before.json_at("next_test.hold") == switches_json([at(1, 2), at(1, 1), at(2, 2)])
+    expect before.json_at("next_test.open") == "[]"
+
+    expect set_rest(machine, [at(2, 2)], at(2, 1)).status() == 200
+    expect suspects_of(diagnosis_of(machine)) == suspects_of(before)
+  })
+}
+
 // ## Long lists
 
 data Listed is Json { id: Int }

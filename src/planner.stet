@@ -1,76 +1,90 @@
-// Chooses the next switches to hold.
+// Chooses the next test.
 import ./circuit { Suspect }
 import ./grid { Position, Switches }
 import ./menus { Menu }
+import ./rests { Rest }
 import ./suspects { is_possible }
-
-part proofs/planner
 
 // How many switches may be held at once. It takes three to make a phantom.
 pub type MaxHeld = Int where 3 <= it <= 16
 
+// What to do to a machine at rest.
+pub data Plan { hold: List<Position>, open: List<Position> = [] }
+
+pub fn Plan.closed(self, rest: Rest) -> Switches {
+  rest.closed_with(Switches.of(@hold), Switches.of(@open))
+}
+
+pub spec fn Plan.can_be_done(self, menu: Menu, rest: Rest, max_held: Int) -> Bool {
+  @hold.size <= max_held
+    and every at in @hold { menu.fitted.has(at) and not rest.has(at) }
+    and @open.size <= 2
+    and every at in @open { rest.closed.has(at) }
+}
+
 // Returns none if no test can tell any two of the suspects apart.
-pub fn next_hold(menu: Menu, remaining: [Suspect], max_held: MaxHeld) -> List<Position>? {
+pub fn next_plan(menu: Menu, rest: Rest, remaining: [Suspect], max_held: MaxHeld) -> Plan? {
+  proved require rest.suits(menu.fitted)
   proved require every suspect in remaining { is_possible(suspect, menu.fitted) }
 
   // A proposed test has different outcomes for at least two remaining suspects.
-  claim if result is some(hold) {
+  claim if result is some(plan) {
     any a in remaining {
       any b in remaining {
-        menu.reported(a, Switches.of(hold)) != menu.reported(b, Switches.of(hold))
+        menu.reported(a, plan.closed(rest)) != menu.reported(b, plan.closed(rest))
       }
     }
   }
 
-  // It can be carried out.
-  claim if result is some(hold) {
-    hold.size <= max_held and every at in hold { menu.fitted.has(at) }
-  }
+  claim if result is some(plan) { plan.can_be_done(menu, rest, max_held) }
 
-  // Testing only stops when no hold, however large, would teach anything.
-  claim if result is none { are_alike(remaining, menu) }
+  // Testing only stops when no test, however large, would teach anything.
+  claim if result is none { are_alike(remaining, menu, rest) }
 
   // Two suspects are only alike if neither does any harm.
   claim if result is none {
     every a in remaining {
-      every b in remaining { a == b or never_shows(a, menu) }
+      every b in remaining { a == b or never_shows(a, menu, rest) }
     }
   }
 
   diodes = Switches.of(remaining.filter_map(suspect => suspect.diode()))
 
-  // A switch that's still suspected comes first, since holding it tests its diode too.
-  choices = menu.fitted.list().sorted_by(at => not diodes.has(at))
-  best = best_probe(menu, remaining, choices) else {
-    proof probes_are_enough(menu, choices, remaining)
-    return none
-  }
-
-  widened(menu, best, remaining, diodes.list(), choices, max_held)
+  // A resting switch comes first, since it takes no hand. So does one that's still suspected, since
+  // holding it tests its diode too.
+  choices = menu.fitted.list().sorted_by(at => (not rest.has(at), not diodes.has(at)))
+  best = try best_probe(menu, rest, remaining, diodes.list(), choices)
+  widened(menu, rest, best, remaining, diodes.list(), choices, max_held)
 }
 
-// Whether the menu reports the same for all of these suspects, whichever fitted switches are held.
-pub spec fn are_alike(remaining: [Suspect], menu: Menu) -> Bool {
-  every held: Switches {
-    if held.is_within(menu.fitted) {
+// Whether holding and opening switches can leave just these closed.
+pub spec fn can_be_closed(closed: Switches, menu: Menu, rest: Rest) -> Bool {
+  closed.is_within(menu.fitted) and rest.allows(closed)
+}
+
+// Whether the menu reports the same for all of these suspects, whatever is held or opened.
+pub spec fn are_alike(remaining: [Suspect], menu: Menu, rest: Rest) -> Bool {
+  every closed: Switches {
+    if can_be_closed(closed, menu, rest) {
       every a in remaining {
-        every b in remaining { menu.reported(a, held) == menu.reported(b, held) }
+        every b in remaining { menu.reported(a, closed) == menu.reported(b, closed) }
       }
     }
   }
 }
 
-// Whether the menu reports just what's held, whichever of the fitted switches that is.
-pub spec fn never_shows(suspect: Suspect, menu: Menu) -> Bool {
-  every held: Switches {
-    if held.is_within(menu.fitted) { menu.reported(suspect, held) == held }
+// Whether the menu reports just what's closed, whatever is held or opened.
+pub spec fn never_shows(suspect: Suspect, menu: Menu, rest: Rest) -> Bool {
+  every closed: Switches {
+    if can_be_closed(closed, menu, rest) { menu.reported(suspect, closed) == closed }
   }
 }
 
 // The only fault that can't show is a short whose switch is alone in its row or in its column, or
-// whose phantoms would all fall on crossings that the menu hides.
-pub proof fn only_a_harmless_short_hides(fault: Suspect, diode: Position, menu: Menu) {
-  require fault.diode() == diode, menu.fitted.has(diode), never_shows(fault, menu)
+// whose phantoms would all fall on the always-closed switch or on crossings that the menu hides.
+pub proof fn only_a_harmless_short_hides(fault: Suspect, diode: Position, menu: Menu, rest: Rest) {
+  require fault.diode() == diode, menu.fitted.has(diode), rest.suits(menu.fitted)
+  require never_shows(fault, menu, rest)
   claim fault == :shorted(diode)
   claim every beside: Position {
     every below: Position {
@@ -80,119 +94,123 @@ pub proof fn only_a_harmless_short_hides(fault: Suspect, diode: Position, menu: 
           and below.column == diode.column {
         beside == diode
           or below == diode
+          or rest.always_closed == Position { row: below.row, column: beside.column }
           or menu.hides_unfitted
             and not menu.fitted.has(Position { row: below.row, column: beside.column })
       }
     }
   } by {
-    corner = Switches.of([diode, beside, below])
-    prove corner.is_within(menu.fitted)
-    prove circuit.registered(fault, corner).has(Position { row: below.row, column: beside.column })
+    closed = Rest { always_closed: rest.always_closed }.closed_with(
+      Switches.of([diode, beside, below]),
+      Switches {},
+    )
+    prove can_be_closed(closed, menu, rest)
+    prove circuit.registered(fault, closed).has(Position { row: below.row, column: beside.column })
   }
 }
 
-fn best_probe(menu: Menu, remaining: [Suspect], choices: [Position]) -> List<Position>? {
-  claim if result is some(hold) {
-    tells_apart(menu, remaining, Switches.of(hold)) and any suspect in remaining {
-      suspect.diode() is some(diode) and hold == probe(menu, diode, choices)
-    }
-  }
-
-  claim if result is none {
-    every suspect in remaining {
-      if suspect.diode() is some(diode) {
-        not tells_apart(menu, remaining, Switches.of(probe(menu, diode, choices)))
-      }
-    }
-  }
-
-  remaining
-    .filter_map(suspect => suspect.diode())
-    .map(diode => probe(menu, diode, choices))
-    .filter(hold => tells_apart(menu, remaining, Switches.of(hold)))
-    .min_by(hold => confusion(menu, remaining, Switches.of(hold)))
+fn best_probe(
+  menu: Menu,
+  rest: Rest,
+  remaining: [Suspect],
+  diodes: [Position],
+  choices: [Position],
+) -> Plan? {
+  diodes
+    .filter_map(diode => probe(menu, rest, remaining, diode, choices))
+    .min_by(plan => confusion(menu, remaining, plan.closed(rest)))
 }
 
-// Joins more probes to a hold while they fit and help, first the one that adds the fewest switches.
+// Holds more corners while they fit and help, first the one that adds the fewest switches.
 fn widened(
   menu: Menu,
-  take start: List<Position>,
+  rest: Rest,
+  take start: Plan,
   remaining: [Suspect],
   diodes: [Position],
   choices: [Position],
   max_held: MaxHeld,
-) -> List<Position> {
-  proved require start.size <= max_held, every at in start { choices.has(at) }
-  proved require every at in diodes { choices.has(at) }
-  proved require tells_apart(menu, remaining, Switches.of(start))
-  claim result.size <= max_held and every at in result { choices.has(at) }
-  claim tells_apart(menu, remaining, Switches.of(result))
+) -> Plan {
+  proved require start.can_be_done(menu, rest, max_held)
+  proved require every at in diodes { menu.fitted.has(at) }
+  proved require every at in choices { menu.fitted.has(at) }
+  proved require tells_apart(menu, remaining, start.closed(rest))
+  claim result.can_be_done(menu, rest, max_held) and result.open == (old start).open
+  claim tells_apart(menu, remaining, result.closed(rest))
 
-  var hold = start
-  while hold.size < max_held {
-    invariant hold.size <= max_held and every at in hold { choices.has(at) }
+  var plan = start
+  while plan.hold.size < max_held {
+    invariant plan.can_be_done(menu, rest, max_held)
 
-    to_beat = confusion(menu, remaining, Switches.of(hold))
-    hold = diodes
-        .map(diode => with_probe(menu, hold, diode, choices))
+    to_beat = confusion(menu, remaining, plan.closed(rest))
+    plan = diodes
+        .map(diode => with_corner(menu, rest, plan, diode, choices))
         .filter(
-          wider => wider.size <= max_held and tells_apart(menu, remaining, Switches.of(wider))
+          wider => wider.hold.size <= max_held and tells_apart(menu, remaining, wider.closed(rest))
         )
-        .filter(wider => confusion(menu, remaining, Switches.of(wider)) < to_beat)
-        .min_by(wider => (wider.size, confusion(menu, remaining, Switches.of(wider))))
+        .filter(wider => confusion(menu, remaining, wider.closed(rest)) < to_beat)
+        .min_by(wider => (wider.hold.size, confusion(menu, remaining, wider.closed(rest))))
       else break
   }
 
-  hold
+  plan
 }
 
-// The probe reuses switches that are held already, where it can.
-fn with_probe(
+// The corner reuses switches that are held already, where it can, and nothing more is opened.
+fn with_corner(menu: Menu, rest: Rest, plan: Plan, diode: Position, choices: [Position]) -> Plan {
+  claim result.open == plan.open
+  claim every at in result.hold {
+    plan.hold.has(at) or not rest.has(at) and (at == diode or choices.has(at))
+  }
+
+  covered = rest.closed_with(Switches {}, Switches.of(plan.open))
+  phantom = phantoms(menu, diode, plan.hold + choices).first_where(at => not covered.has(at))
+  needed: List<Position> = if phantom is some(at) { corner(diode, at) } else { [diode] }
+  Plan { ..plan, hold: plan.hold + needed.filter(at => not plan.hold.has(at) and not rest.has(at)) }
+}
+
+// The first test of one diode that tells suspects apart. A corner shows up either fault, unless a
+// resting switch covers its phantom, and the diode's own switch shows that it's reversed.
+fn probe(
   menu: Menu,
-  hold: [Position],
+  rest: Rest,
+  remaining: [Suspect],
   diode: Position,
   choices: [Position],
-) -> List<Position> {
-  claim every at in result { at == diode or hold.has(at) or choices.has(at) }
+) -> Plan? {
+  for phantom in phantoms(menu, diode, choices) {
+    plan = closing(rest, corner(diode, phantom))
+    closed = plan.closed(rest)
+    if not closed.has(phantom) and tells_apart(menu, remaining, closed) { return plan }
+  }
 
-  hold + probe(menu, diode, hold + choices).filter(at => not hold.has(at))
+  alone = closing(rest, [diode])
+  if tells_apart(menu, remaining, alone.closed(rest)) { alone } else { none }
 }
 
-// The fewest switches that show up any fault of one diode: its own, and the first of `choices` in
-// its row and in its column whose phantom the menu shows. With no such pair, a short can never
-// show.
-fn probe(menu: Menu, diode: Position, choices: [Position]) -> List<Position> {
-  claim every at in result { at == diode or choices.has(at) }
-  claim result.size <= 3 and result.has(diode)
+fn closing(rest: Rest, needed: [Position]) -> Plan {
+  Plan { hold: needed.filter(at => not rest.has(at)) }
+}
 
-  // If any two of `choices` would show a short, the probe has such a pair.
-  claim every beside in choices {
-    every below in choices {
-      if shows_short(menu, diode, beside, below) {
-        result is [first, second, third]
-          and first == diode
-          and shows_short(menu, diode, second, third)
-      }
+// Three corners of a rectangle. A short at the first makes the fourth register.
+fn corner(diode: Position, phantom: Position) -> List<Position> {
+  [diode, Position { ..diode, column: phantom.column }, Position { ..diode, row: phantom.row }]
+}
+
+// Where the menu could show a short's phantom, if two of `choices` were closed with its own switch.
+// They're in the order of those two.
+fn phantoms(menu: Menu, diode: Position, choices: [Position]) -> List<Position> {
+  in_column = choices.filter(at => at.column == diode.column and at != diode)
+  var found = List<Position>()
+  for beside in choices {
+    if beside.row != diode.row or beside == diode { continue }
+    for below in in_column {
+      phantom = Position { row: below.row, column: beside.column }
+      if menu.shows(phantom) { found.push(phantom) }
     }
   }
 
-  for beside in choices {
-    if beside.row != diode.row or beside == diode { continue }
-    below = choices.first_where(at => shows_short(menu, diode, beside, at)) else continue
-    return [diode, beside, below]
-  }
-
-  [diode]
-}
-
-// Whether these are three corners of a rectangle, and the menu shows the fourth, opposite the
-// diode.
-fn shows_short(menu: Menu, diode: Position, beside: Position, below: Position) -> Bool {
-  below.column == diode.column
-    and below != diode
-    and beside.row == diode.row
-    and beside != diode
-    and menu.shows(Position { row: below.row, column: beside.column })
+  found
 }
 
 fn tells_apart(menu: Menu, remaining: [Suspect], held: Switches) -> Bool {

@@ -6,9 +6,11 @@ data Search { tests: Int, remaining: List<Suspect> }
 // Carries out each proposal on the bench, until there are no more.
 fn search(rig: Rig, truth: Suspect, max_held: MaxHeld) -> Search {
   var tests = List<Test>(), remaining = suspects.remaining(rig.menu(), [])
-  while next_hold(rig.menu(), remaining, max_held) is some(hold) {
-    expect Set.of(hold).size == hold.size
-    tests.push(Test { held: Switches.of(hold), registered: Switches.of(rig.read(truth, hold)) })
+  while next_plan(rig.menu(), rig.rest(), remaining, max_held) is some(plan) {
+    expect Set.of(plan.hold).size == plan.hold.size and plan.hold.size <= max_held
+    expect plan.hold.all(switch => rig.fitted.has(switch) and not rig.closed([], []).has(switch))
+    closed = rig.closed(plan.hold, plan.open)
+    tests.push(Test { held: Switches.of(closed), registered: Switches.of(rig.read(truth, closed)) })
     fewer = suspects.remaining(rig.menu(), tests)
     expect fewer.size < remaining.size
     remaining = fewer
@@ -37,8 +39,8 @@ test "on any grid that hides its gaps, a short is found just if some hold would 
   rig = Rig { fitted: Switches.of(fitted.list() + [diode]).list(), hides_unfitted: true }
   cross = rig.fitted.filter(place => place.row == diode.row or place.column == diode.column)
   pair: List<Suspect> = [:healthy, :shorted(diode)]
-  if next_hold(rig.menu(), pair, 3) is some(hold) {
-    expect rig.read(:healthy, hold) != rig.read(:shorted(diode), hold)
+  if next_plan(rig.menu(), Rest {}, pair, 3) is some(plan) {
+    expect rig.read(:healthy, plan.hold) != rig.read(:shorted(diode), plan.hold)
   } else {
     expect rig.read(:shorted(diode), cross) == cross
   }
@@ -52,14 +54,14 @@ test "a full grid takes at most one test for each switch" {
 
 test "a switch that's alone in its row is held by itself" {
   menu = Rig { fitted: [at(1, 1), at(2, 1)] }.menu()
-  expect next_hold(menu, [:healthy, :reversed(at(2, 1))], 3) == some([at(2, 1)])
-  expect next_hold(menu, [:healthy, :shorted(at(2, 1))], 3) is none
+  expect next_plan(menu, Rest {}, [:healthy, :reversed(at(2, 1))], 3) == Plan { hold: [at(2, 1)] }
+  expect next_plan(menu, Rest {}, [:healthy, :shorted(at(2, 1))], 3) is none
 }
 
 test "nothing is proposed for one suspect, or for none" {
   menu = Rig { fitted: bench.full_grid(2, 2) }.menu()
-  expect next_hold(menu, [:shorted(at(1, 1))], 3) is none
-  expect next_hold(menu, [], 3) is none
+  expect next_plan(menu, Rest {}, [:shorted(at(1, 1))], 3) is none
+  expect next_plan(menu, Rest {}, [], 3) is none
 }
 
 test "holding more switches takes fewer tests" {
@@ -73,4 +75,22 @@ test "clearing a healthy 8 by 8 grid takes as many tests as README.md says" {
   (max_held, tests) = each((3, 64), (6, 15), (16, 5))
   expect search(Rig { fitted: bench.full_grid(8, 8) }, :healthy, max_held)
     == Search { tests, remaining: [:healthy] }
+}
+
+test "a phantom isn't looked for where a resting switch would cover it" {
+  rig = Rig { fitted: bench.full_grid(2, 3), resting: [at(2, 1), at(2, 2)] }
+  expect next_plan(rig.menu(), rig.rest(), [:healthy, :shorted(at(1, 1))], 3)
+    == Plan { hold: [at(1, 1), at(1, 3)] }
+}
+
+test "two shorts that share one phantom are told apart by another, with nothing opened" {
+  rig = Rig {
+    fitted: bench.full_grid(3, 4),
+    resting: [at(1, 1), at(1, 2), at(2, 1), at(2, 3), at(3, 2), at(3, 3)],
+  }
+
+  pair: List<Suspect> = [:shorted(at(1, 1)), :shorted(at(3, 3))]
+  plan = next_plan(rig.menu(), rig.rest(), pair, 3) else panic("nothing was proposed")
+  closed = rig.closed(plan.hold, [])
+  expect plan.open.is_empty() and rig.read(pair[0], closed) != rig.read(pair[1], closed)
 }

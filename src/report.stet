@@ -12,7 +12,7 @@ import ./grid { Position, Switches }
 import ./menus { Menu }
 import ./logbook
 import ./machines { Machine, Switch }
-import ./planner { MaxHeld }
+import ./planner { MaxHeld, Plan }
 import ./suspects { Test, fits }
 
 part proofs/report
@@ -36,7 +36,7 @@ Report is Json { writes_null = true }
 type NamedSuspect = healthy | shorted(Switch) | reversed(Switch)
 NamedSuspect is Json { tag = :member("kind") }
 
-data Proposal { hold: List<Switch>, outcomes: List<Outcome> }
+data Proposal { hold: List<Switch>, open: List<Switch>, outcomes: List<Outcome> }
 data Outcome { registered: List<Position>, suspects_left: Int }
 
 data Trace { at: Position, through: List<Switch> }
@@ -59,7 +59,17 @@ spec fn NamedSuspect.is_part_of(self, machine: Machine) -> Bool {
   }
 }
 
-fn Proposal.held(self) -> Switches { Switches.of(@hold.map(switch => switch.position())) }
+fn Proposal.plan(self) -> Plan {
+  Plan {
+    hold: @hold.map(switch => switch.position()),
+    open: @open.map(switch => switch.position()),
+  }
+}
+
+spec fn Proposal.is_part_of(self, machine: Machine) -> Bool {
+  every switch in @hold { machine.switches.has(switch) }
+    and every switch in @open { machine.switches.has(switch) }
+}
 
 // Whether the outcomes are what these suspects predict, each once and with its number of suspects.
 spec fn are_predicted(menu: Menu, listed: [Outcome], remaining: [Suspect], held: Switches) -> Bool {
@@ -109,8 +119,9 @@ fn show_report(
 }
 
 fn report(machine: Machine, tests: [Test], max_held: MaxHeld) -> Report {
-  require are_fitted(tests, machine.fitted())  // The database refuses any other test.
-  claim result.verdict == diagnosis.diagnose(machine.menu(), tests, max_held).verdict
+  require are_consistent(machine, tests)  // The database refuses any other rest or test.
+  claim result.verdict
+    == diagnosis.diagnose(machine.menu(), machine.at_rest(), tests, max_held).verdict
   claim result.tests == tests.size
 
   // A machine is never passed if a test has shown a phantom or missed a switch.
@@ -128,14 +139,23 @@ fn report(machine: Machine, tests: [Test], max_held: MaxHeld) -> Report {
 
   // A test is proposed for as long as one could help, and it can be carried out.
   claim (result.next_test is not none) == (result.verdict is :keep_testing)
-  claim if result.next_test is none { planner.are_alike(result.meant(), machine.menu()) }
+  claim if result.next_test is none {
+    planner.are_alike(result.meant(), machine.menu(), machine.at_rest())
+  }
+
   claim if result.next_test is some(next) {
-    next.hold.size <= max_held and every switch in next.hold { machine.switches.has(switch) }
+    next.plan().can_be_done(machine.menu(), machine.at_rest(), max_held)
+      and next.is_part_of(machine)
   }
 
   claim if result.next_test is some(next) {
     next.outcomes.size >= 2
-      and are_predicted(machine.menu(), next.outcomes, result.meant(), next.held())
+      and are_predicted(
+        machine.menu(),
+        next.outcomes,
+        result.meant(),
+        next.plan().closed(machine.at_rest()),
+      )
   }
 
   // Once a fault is found, each phantom that was logged is traced once, and nothing else is.
@@ -149,18 +169,19 @@ fn report(machine: Machine, tests: [Test], max_held: MaxHeld) -> Report {
     result.meant() is [fault] and trace.explains(fault, machine, tests)
   }
 
-  found = diagnosis.diagnose(machine.menu(), tests, max_held)
+  found = diagnosis.diagnose(machine.menu(), machine.at_rest(), tests, max_held)
   Report {
     verdict: found.verdict,
     tests: tests.size,
     suspects: found.remaining.map(suspect => named(machine, suspect)),
-    next_test: found.next_hold.map(hold => proposal(machine, found.remaining, hold)),
+    next_test: found.next_plan.map(plan => proposal(machine, found.remaining, plan)),
     phantoms: if found.failed_diode() is some(diode) { traces(machine, diode, tests) } else { [] },
   }
 }
 
-fn are_fitted(tests: [Test], fitted: Switches) -> Bool {
-  tests.all(test => fitted.has_all(test.held))
+fn are_consistent(machine: Machine, tests: [Test]) -> Bool {
+  (fitted, rest) = (machine.fitted(), machine.at_rest())
+  rest.suits(fitted) and tests.all(test => fitted.has_all(test.held) and rest.allows(test.held))
 }
 
 fn named(machine: Machine, suspect: Suspect) -> NamedSuspect {
@@ -174,15 +195,16 @@ fn named(machine: Machine, suspect: Suspect) -> NamedSuspect {
   }
 }
 
-fn proposal(machine: Machine, remaining: [Suspect], hold: [Position]) -> Proposal {
-  proved require every at in hold { machine.fitted().has(at) }
-  claim result.hold.map(switch => switch.position()) == hold
-  claim every switch in result.hold { machine.switches.has(switch) }
-  claim are_predicted(machine.menu(), result.outcomes, remaining, Switches.of(hold))
+fn proposal(machine: Machine, remaining: [Suspect], plan: Plan) -> Proposal {
+  proved require every at in plan.hold { machine.fitted().has(at) }
+  proved require every at in plan.open { machine.fitted().has(at) }
+  claim result.plan() == plan and result.is_part_of(machine)
+  claim are_predicted(machine.menu(), result.outcomes, remaining, plan.closed(machine.at_rest()))
 
   Proposal {
-    hold: hold.map(at => machine.switch_at(at)),
-    outcomes: outcomes(machine.menu(), remaining, Switches.of(hold)),
+    hold: plan.hold.map(at => machine.switch_at(at)),
+    open: plan.open.map(at => machine.switch_at(at)),
+    outcomes: outcomes(machine.menu(), remaining, plan.closed(machine.at_rest())),
   }
 }
 

@@ -21,7 +21,7 @@ spec fn look_alike(machine: Machine, a: Suspect, b: Suspect, held: Switches) -> 
 
 // The real fault is never ruled out by tests that are logged as the menu showed them.
 pub proof fn keeps_the_truth(machine: Machine, tests: [Test], max_held: MaxHeld, truth: Suspect) {
-  require are_fitted(tests, machine.fitted()), suspects.is_possible(truth, machine.fitted())
+  require are_consistent(machine, tests), suspects.is_possible(truth, machine.fitted())
   require every test in tests { is_logged_truly(machine, truth, test) }
   claim if report(machine, tests, max_held) returns shown { shown.meant().has(truth) }
 
@@ -32,15 +32,22 @@ pub proof fn keeps_the_truth(machine: Machine, tests: [Test], max_held: MaxHeld,
 
 // A proposed test would look different in the menu for at least two remaining suspects.
 pub proof fn wastes_no_test(machine: Machine, tests: [Test], max_held: MaxHeld, shown: Report) {
-  require are_fitted(tests, machine.fitted()), shown == report(machine, tests, max_held)
+  require are_consistent(machine, tests), shown == report(machine, tests, max_held)
   claim if shown.next_test is some(next) {
     any a in shown.meant() {
-      any b in shown.meant() { not look_alike(machine, a, b, next.held()) }
+      any b in shown.meant() {
+        not look_alike(machine, a, b, next.plan().closed(machine.at_rest()))
+      }
     }
   }
 
   if shown.next_test is some(next) {
-    two_outcomes_look_different(machine, next.outcomes, shown.meant(), next.held())
+    two_outcomes_look_different(
+      machine,
+      next.outcomes,
+      shown.meant(),
+      next.plan().closed(machine.at_rest()),
+    )
   }
 }
 
@@ -71,8 +78,9 @@ pub proof fn never_stops_early(
   shown: Report,
   held: Switches,
 ) {
-  require are_fitted(tests, machine.fitted()), shown == report(machine, tests, max_held)
-  require shown.verdict is not :keep_testing, held.is_within(machine.fitted())
+  require are_consistent(machine, tests), shown == report(machine, tests, max_held)
+  require shown.verdict is not :keep_testing,
+    planner.can_be_closed(held, machine.menu(), machine.at_rest())
   claim every a in shown.meant() {
     every b in shown.meant() { look_alike(machine, a, b, held) }
   }
