@@ -595,14 +595,34 @@ test "a database from before those rules is upgraded with its tests" {
 
 fn diagnosis_of(machine: Str) -> Reply { restorer().get("{machine}/diagnosis") }
 
+data RestReply is Json { closed: List<Position>, always_closed: Position? }
+
+// The switches that are closed while a diagnosis's proposal is carried out on the machine at rest.
+fn closed_by(diagnosis: Reply, machine: Str) -> List<Position> {
+  rest = json.decode<RestReply>(rest_of(machine))
+  rig = bench.Rig {
+    fitted: bench.full_grid(16, 16),
+    resting: rest.closed,
+    always_closed: rest.always_closed,
+  }
+
+  rig.closed(positions_at(diagnosis, "next_test.hold"), positions_at(diagnosis, "next_test.open"))
+}
+
+// Sends a proposal's `hold` and `open` back just as they were given.
+fn log_proposal(diagnosis: Reply, machine: Str, registered: [Position]) -> Reply {
+  (hold, open) = (diagnosis.json_at("next_test.hold"), diagnosis.json_at("next_test.open"))
+  body = "\{\"held\":{hold},\"opened\":{open},\"registered\":{json.encode(registered)}}"
+  restorer().post("{machine}/tests", body)
+}
+
 // Carries out each proposed test on the bench, and returns the last diagnosis. The machine's menu
 // never shows the `hidden` crossings.
 fn follow_proposals(machine: Str, truth: Suspect, hidden: [Position] = []) -> Reply {
   var latest = diagnosis_of(machine)
   while latest.text_at("verdict") == "keep_testing" {
-    held = json.decode<List<Position>>(latest.json_at("next_test.hold"))
-    reported = bench.scan(truth, held).filter(place => not hidden.has(place))
-    expect log(restorer(), machine, held, reported).status() == 201
+    reported = bench.scan(truth, closed_by(latest, machine)).filter(place => not hidden.has(place))
+    expect log_proposal(latest, machine, reported).status() == 201
     expect hidden.all(
       place => not latest.json_at("next_test.outcomes").contains(json.encode(place))
     )
@@ -612,6 +632,7 @@ fn follow_proposals(machine: Str, truth: Suspect, hidden: [Position] = []) -> Re
     outcome =
       json.object().put("registered", reported).put("suspects_left", next.int_at("suspects.size"))
     expect latest.int_at("next_test.outcomes.size") >= 2
+    expect next.int_at("suspects.size") < latest.int_at("suspects.size")
     expect latest.json_at("next_test.outcomes").contains(outcome.finish())
     latest = next
   }
@@ -1248,6 +1269,107 @@ test "a proposal doesn't hold a resting switch, and its outcomes show it" {
     expect not positions_at(reply, "next_test.hold").has(at(2, 1))
     for i in 0..reply.int_at("next_test.outcomes.size") {
       expect positions_at(reply, "next_test.outcomes.{i}.registered").has(at(2, 1))
+    }
+  })
+}
+
+// Returns a Comet on which only opening the Outhole can tell healthy from a short at the Spinner.
+fn add_nearly_cleared_comet() -> Text {
+  machine = add_resting_comet()
+  for held in [[at(1, 1), at(1, 2)], [at(1, 2), at(2, 2)], [at(1, 1), at(2, 2)]] {
+    expect log(restorer(), machine, held, held + [at(2, 1)]).status() == 201
+  }
+
+  machine
+}
+
+test "a resting switch is opened once nothing else would help, and that can be logged as given" {
+  with_server(() => {
+    (machine, three) = (add_nearly_cleared_comet(), [at(1, 1), at(1, 2), at(2, 2)])
+    proposed = diagnosis_of(machine)
+    expect suspects_of(proposed) == [:healthy, :shorted(at(1, 2))]
+    expect positions_at(proposed, "next_test.hold").sorted_by(held => (held.row, held.column))
+      == three
+    expect proposed.json_at("next_test.open") == `[{"row":2,"column":1,"name":"Outhole"}]`
+    outcomes = [copy three[..], bench.full_grid(2, 2)].map(
+      seen => json.object().put("registered", seen).put("suspects_left", 1).finish()
+    )
+    expect proposed.json_at("next_test.outcomes") == "[{outcomes.join(",")}]"
+
+    added = log_proposal(proposed, machine, bench.full_grid(2, 2))
+    expect positions_at(added, "held") == three and positions_at(added, "opened") == [at(2, 1)]
+    found = diagnosis_of(machine)
+    expect found.text_at("verdict") == "found" and suspects_of(found) == [:shorted(at(1, 2))]
+    expect found.int_at("phantoms.size") == 1
+    expect found.json_at("phantoms.0.at") == json.encode(at(2, 1))
+  })
+}
+
+test "changing the rest changes what's proposed, but not the tests or what they show" {
+  with_server(() => {
+    machine = add_nearly_cleared_comet()
+    proposed = diagnosis_of(machine)
+    fourth = log_proposal(proposed, machine, bench.full_grid(2, 2))
+    (tests, found) = (restorer().get("{machine}/tests"), diagnosis_of(machine))
+    expect set_rest(machine, []).status() == 200
+    expect restorer().get("{machine}/tests").body == tests.body
+    expect diagnosis_of(machine).body == found.body
+
+    expect set_rest(machine, [], at(2, 1)).status() == 409 and rest_of(machine) == empty_rest
+    expect restorer().delete("{machine}/tests/{fourth.int_at("id")}").status() == 204
+    expect set_rest(machine, [], at(2, 1)).status() == 200
+    passed = diagnosis_of(machine)
+    expect passed.text_at("verdict") == "no_fault_shows" and passed.json_at("next_test") == "null"
+    expect suspects_of(passed) == [:healthy, :shorted(at(1, 2))]
+
+    expect set_rest(machine, [at(2, 1)]).status() == 200
+    expect diagnosis_of(machine).body == proposed.body
+  })
+}
+
+test "two switches are opened to tell apart two shorts that share their only phantom" {
+  with_server(() => {
+    fitted = bench.full_grid(3, 3).filter(place => place != at(1, 3) and place != at(3, 1))
+    machine = add_machine(fitted, rows: 3, columns: 3)
+    _ = set_rest(machine, fitted)
+    first = diagnosis_of(machine)
+    expect first.json_at("next_test.hold") == "[]" and first.json_at("next_test.open") == "[]"
+
+    expect log(restorer(), machine, [], fitted, opened: [at(2, 2)]).status() == 201
+    second = diagnosis_of(machine)
+    expect suspects_of(second) == [:shorted(at(1, 1)), :shorted(at(3, 3))]
+    open = positions_at(second, "next_test.open")
+    expect second.json_at("next_test.hold") == "[]" and open.size == 2 and open.has(at(2, 2))
+    expect suspects_of(follow_proposals(machine, :shorted(at(3, 3)))) == [:shorted(at(3, 3))]
+  })
+}
+
+test "following the proposals on a machine at rest finds every fault" {
+  set_time_limit(2m)
+  with_server(() => {
+    for truth in bench.truths(bench.full_grid(3, 3)) {
+      machine = add_machine(bench.full_grid(3, 3), rows: 3, columns: 3)
+      expect set_rest(machine, [at(2, 1), at(2, 2), at(3, 3)], at(1, 3)).status() == 200
+      last = follow_proposals(machine, truth)
+      expect last.text_at("verdict") == if truth is :healthy { "no_fault_shows" } else { "found" }
+      expect suspects_of(last) == [truth]
+    }
+  })
+}
+
+test "a short stays listed if its phantoms are all hidden or on the always-closed switch" {
+  with_server(() => {
+    alike: List<Suspect> = [:healthy, :shorted(at(1, 1)), :shorted(at(1, 2))]
+    for truth in bench.truths(gapped()) {
+      machine = add_hiding_machine(gapped())
+      expect set_rest(machine, [], at(2, 3)).status() == 200
+      last = follow_proposals(machine, truth, hidden: [at(2, 2)])
+      expect (last.text_at("verdict"), last.json_at("suspects"))
+        == if alike.has(truth) {
+          ("no_fault_shows", suspects_json(alike))
+        } else {
+          ("found", suspects_json([truth]))
+        }
     }
   })
 }

@@ -8,6 +8,9 @@ import ./suspects { is_possible }
 // How many switches may be held at once. It takes three to make a phantom.
 pub type MaxHeld = Int where 3 <= it <= 16
 
+// One switch may cover a phantom, and another may let a second suspect cause it too.
+type MaxOpened = Int where 0 <= it <= 2
+
 // What to do to a machine at rest.
 pub data Plan { hold: List<Position>, open: List<Position> = [] }
 
@@ -38,6 +41,11 @@ pub fn next_plan(menu: Menu, rest: Rest, remaining: [Suspect], max_held: MaxHeld
 
   claim if result is some(plan) { plan.can_be_done(menu, rest, max_held) }
 
+  // Nothing is opened while holding switches could teach something.
+  claim if result is some(plan) and not plan.open.is_empty() {
+    are_alike_unopened(remaining, menu, rest)
+  }
+
   // Testing only stops when no test, however large, would teach anything.
   claim if result is none { are_alike(remaining, menu, rest) }
 
@@ -53,7 +61,9 @@ pub fn next_plan(menu: Menu, rest: Rest, remaining: [Suspect], max_held: MaxHeld
   // A resting switch comes first, since it takes no hand. So does one that's still suspected, since
   // holding it tests its diode too.
   choices = menu.fitted.list().sorted_by(at => (not rest.has(at), not diodes.has(at)))
-  best = try best_probe(menu, rest, remaining, diodes.list(), choices)
+  best = try (best_probe(menu, rest, remaining, diodes.list(), choices, max_opened: 0)
+    else best_probe(menu, rest, remaining, diodes.list(), choices, max_opened: 1)
+    else best_probe(menu, rest, remaining, diodes.list(), choices, max_opened: 2))
   widened(menu, rest, best, remaining, diodes.list(), choices, max_held)
 }
 
@@ -66,6 +76,17 @@ pub spec fn can_be_closed(closed: Switches, menu: Menu, rest: Rest) -> Bool {
 pub spec fn are_alike(remaining: [Suspect], menu: Menu, rest: Rest) -> Bool {
   every closed: Switches {
     if can_be_closed(closed, menu, rest) {
+      every a in remaining {
+        every b in remaining { menu.reported(a, closed) == menu.reported(b, closed) }
+      }
+    }
+  }
+}
+
+// Whether it reports the same for all of them, whatever is held, as long as nothing is opened.
+pub spec fn are_alike_unopened(remaining: [Suspect], menu: Menu, rest: Rest) -> Bool {
+  every closed: Switches {
+    if can_be_closed(closed, menu, rest) and rest.closed.is_within(closed) {
       every a in remaining {
         every b in remaining { menu.reported(a, closed) == menu.reported(b, closed) }
       }
@@ -115,9 +136,10 @@ fn best_probe(
   remaining: [Suspect],
   diodes: [Position],
   choices: [Position],
+  max_opened: MaxOpened,
 ) -> Plan? {
   diodes
-    .filter_map(diode => probe(menu, rest, remaining, diode, choices))
+    .filter_map(diode => probe(menu, rest, remaining, diode, choices, max_opened))
     .min_by(plan => confusion(menu, remaining, plan.closed(rest)))
 }
 
@@ -177,19 +199,40 @@ fn probe(
   remaining: [Suspect],
   diode: Position,
   choices: [Position],
+  max_opened: MaxOpened,
 ) -> Plan? {
+  rival = remaining.first_where(suspect => suspect.diode() is some(at) and at != diode)?.diode()
   for phantom in phantoms(menu, diode, choices) {
-    plan = closing(rest, corner(diode, phantom))
+    plan = corner_plan(rest, diode, phantom, rival, max_opened)
     closed = plan.closed(rest)
     if not closed.has(phantom) and tells_apart(menu, remaining, closed) { return plan }
   }
 
-  alone = closing(rest, [diode])
+  alone = Plan { hold: [diode].filter(at => not rest.has(at)) }
   if tells_apart(menu, remaining, alone.closed(rest)) { alone } else { none }
 }
 
-fn closing(rest: Rest, needed: [Position]) -> Plan {
-  Plan { hold: needed.filter(at => not rest.has(at)) }
+// Closes the diode's corner. As far as it may, it opens the phantom's own switch, and then one that
+// would let a short at `rival` cause the same phantom.
+fn corner_plan(
+  rest: Rest,
+  diode: Position,
+  phantom: Position,
+  rival: Position?,
+  max_opened: MaxOpened,
+) -> Plan {
+  needed = corner(diode, phantom)
+  var open = List<Position>()
+  if max_opened > 0 and rest.closed.has(phantom) { open.push(phantom) }
+  if open.size < max_opened
+      and rival is some(other)
+      and circuit.stray_path(other, phantom)
+          .first_where(at => rest.closed.has(at) and at != phantom and not needed.has(at))
+        is some(cut) {
+    open.push(cut)
+  }
+
+  Plan { hold: needed.filter(at => not rest.has(at)), open }
 }
 
 // Three corners of a rectangle. A short at the first makes the fourth register.

@@ -148,6 +148,10 @@ fn report(machine: Machine, tests: [Test], max_held: MaxHeld) -> Report {
       and next.is_part_of(machine)
   }
 
+  claim if result.next_test is some(next) and not next.open.is_empty() {
+    planner.are_alike_unopened(result.meant(), machine.menu(), machine.at_rest())
+  }
+
   claim if result.next_test is some(next) {
     next.outcomes.size >= 2
       and are_predicted(
