@@ -165,14 +165,15 @@ fn widened(
     invariant plan.can_be_done(menu, rest, max_held)
 
     to_beat = confusion(menu, remaining, plan.closed(rest))
-    plan = diodes
+    (best, _) = diodes
         .map(diode => with_corner(menu, rest, plan, diode, choices))
-        .filter(
-          wider => wider.hold.size <= max_held and tells_apart(menu, remaining, wider.closed(rest))
-        )
-        .filter(wider => confusion(menu, remaining, wider.closed(rest)) < to_beat)
-        .min_by(wider => (wider.hold.size, confusion(menu, remaining, wider.closed(rest))))
+        .filter(wider => plan.hold.size < wider.hold.size <= max_held)
+        .filter(wider => tells_apart(menu, remaining, wider.closed(rest)))
+        .map(wider => (wider, confusion(menu, remaining, wider.closed(rest))))
+        .filter(((_, score)) => score < to_beat)
+        .min_by(((wider, score)) => (wider.hold.size, score))
       else break
+    plan = best
   }
 
   plan
@@ -186,7 +187,7 @@ fn with_corner(menu: Menu, rest: Rest, plan: Plan, diode: Position, choices: [Po
   }
 
   covered = rest.closed_with(Switches {}, Switches.of(plan.open))
-  phantom = phantoms(menu, diode, plan.hold + choices).first_where(at => not covered.has(at))
+  phantom = first_phantom(menu, diode, plan.hold + choices, at => not covered.has(at))
   needed: List<Position> = if phantom is some(at) { corner(diode, at) } else { [diode] }
   Plan { ..plan, hold: plan.hold + needed.filter(at => not plan.hold.has(at) and not rest.has(at)) }
 }
@@ -202,11 +203,12 @@ fn probe(
   max_opened: MaxOpened,
 ) -> Plan? {
   rival = remaining.first_where(suspect => suspect.diode() is some(at) and at != diode)?.diode()
-  for phantom in phantoms(menu, diode, choices) {
-    plan = corner_plan(rest, diode, phantom, rival, max_opened)
-    closed = plan.closed(rest)
-    if not closed.has(phantom) and tells_apart(menu, remaining, closed) { return plan }
-  }
+  telling = first_phantom(menu, diode, choices, phantom => {
+    closed = corner_plan(rest, diode, phantom, rival, max_opened).closed(rest)
+    not closed.has(phantom) and tells_apart(menu, remaining, closed)
+  })
+
+  if telling is some(phantom) { return corner_plan(rest, diode, phantom, rival, max_opened) }
 
   alone = Plan { hold: [diode].filter(at => not rest.has(at)) }
   if tells_apart(menu, remaining, alone.closed(rest)) { alone } else { none }
@@ -240,20 +242,24 @@ fn corner(diode: Position, phantom: Position) -> List<Position> {
   [diode, Position { ..diode, column: phantom.column }, Position { ..diode, row: phantom.row }]
 }
 
-// Where the menu could show a short's phantom, if two of `choices` were closed with its own switch.
-// They're in the order of those two.
-fn phantoms(menu: Menu, diode: Position, choices: [Position]) -> List<Position> {
-  in_column = choices.filter(at => at.column == diode.column and at != diode)
-  var found = List<Position>()
+// The first crossing that will do, of those where the menu could show a short's phantom if two of
+// `choices` were closed with its own switch.
+fn first_phantom(
+  menu: Menu,
+  diode: Position,
+  choices: [Position],
+  will_do: pure fn(Position) -> Bool,
+) -> Position? {
   for beside in choices {
     if beside.row != diode.row or beside == diode { continue }
-    for below in in_column {
+    for below in choices {
+      if below.column != diode.column or below == diode { continue }
       phantom = Position { row: below.row, column: beside.column }
-      if menu.shows(phantom) { found.push(phantom) }
+      if menu.shows(phantom) and will_do(phantom) { return phantom }
     }
   }
 
-  found
+  none
 }
 
 fn tells_apart(menu: Menu, remaining: [Suspect], held: Switches) -> Bool {
