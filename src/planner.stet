@@ -5,6 +5,8 @@ import ./menus { Menu }
 import ./rests { Rest }
 import ./suspects { is_possible }
 
+part proofs/planner
+
 // How many switches may be held at once. It takes three to make a phantom.
 pub type MaxHeld = Int where 3 <= it <= 16
 
@@ -61,9 +63,17 @@ pub fn next_plan(menu: Menu, rest: Rest, remaining: [Suspect], max_held: MaxHeld
   // A resting switch comes first, since it takes no hand. So does one that's still suspected, since
   // holding it tests its diode too.
   choices = menu.fitted.list().sorted_by(at => (not rest.has(at), not diodes.has(at)))
-  best = try (best_probe(menu, rest, remaining, diodes.list(), choices, max_opened: 0)
-    else best_probe(menu, rest, remaining, diodes.list(), choices, max_opened: 1)
-    else best_probe(menu, rest, remaining, diodes.list(), choices, max_opened: 2))
+  if best_probe(menu, rest, remaining, diodes.list(), choices, max_opened: 0) is some(best) {
+    return widened(menu, rest, best, remaining, diodes.list(), choices, max_held)
+  }
+
+  proof holds_are_enough(menu, rest, remaining)
+  best = best_probe(menu, rest, remaining, diodes.list(), choices, max_opened: 1)
+    else best_probe(menu, rest, remaining, diodes.list(), choices, max_opened: 2) else {
+      proof probes_are_enough(menu, rest, remaining)
+      return none
+    }
+
   widened(menu, rest, best, remaining, diodes.list(), choices, max_held)
 }
 
@@ -138,9 +148,26 @@ fn best_probe(
   choices: [Position],
   max_opened: MaxOpened,
 ) -> Plan? {
-  diodes
-    .filter_map(diode => probe(menu, rest, remaining, diode, choices, max_opened))
-    .min_by(plan => confusion(menu, remaining, plan.closed(rest)))
+  proved require every at: Position { choices.has(at) == menu.fitted.has(at) }
+  proved require every at in diodes { menu.fitted.has(at) }
+  proved require every suspect in remaining {
+    if suspect.diode() is some(diode) { diodes.has(diode) }
+  }
+
+  claim if result is some(plan) {
+    plan.can_be_done(menu, rest, 3)
+      and plan.open.size <= max_opened
+      and tells_apart(menu, remaining, plan.closed(rest))
+  }
+
+  claim if result is none { all_are_exhausted(menu, rest, remaining, max_opened) }
+
+  probes = diodes.filter_map(diode => probe(menu, rest, remaining, diode, choices, max_opened))
+  prove every diode in diodes {
+    if probes.is_empty() { is_exhausted(menu, rest, remaining, diode, max_opened) }
+  }
+
+  probes.min_by(plan => confusion(menu, remaining, plan.closed(rest)))
 }
 
 // Holds more corners while they fit and help, first the one that adds the fewest switches.
@@ -163,28 +190,47 @@ fn widened(
   var plan = start
   while plan.hold.size < max_held {
     invariant plan.can_be_done(menu, rest, max_held)
+    invariant plan.open == (old start).open and tells_apart(menu, remaining, plan.closed(rest))
+
+    wider = diodes
+      .map(diode => with_corner(menu, rest, plan, diode, choices))
+      .filter(other => plan.hold.size < other.hold.size <= max_held)
+    prove every other in wider {
+      other.can_be_done(menu, rest, max_held) and other.open == plan.open
+    }
 
     to_beat = confusion(menu, remaining, plan.closed(rest))
-    (best, _) = diodes
-        .map(diode => with_corner(menu, rest, plan, diode, choices))
-        .filter(wider => plan.hold.size < wider.hold.size <= max_held)
-        .filter(wider => tells_apart(menu, remaining, wider.closed(rest)))
-        .map(wider => (wider, confusion(menu, remaining, wider.closed(rest))))
-        .filter(((_, score)) => score < to_beat)
-        .min_by(((wider, score)) => (wider.hold.size, score))
-      else break
-    plan = best
+    plan = smallest_helpful(menu, rest, remaining, wider, to_beat) else break
   }
 
   plan
 }
 
+fn smallest_helpful(
+  menu: Menu,
+  rest: Rest,
+  remaining: [Suspect],
+  plans: [Plan],
+  to_beat: Int,
+) -> Plan? {
+  claim if result is some(plan) {
+    plans.has(plan) and tells_apart(menu, remaining, plan.closed(rest))
+  }
+
+  (best, _) = try plans
+    .filter(plan => tells_apart(menu, remaining, plan.closed(rest)))
+    .map(plan => (plan, confusion(menu, remaining, plan.closed(rest))))
+    .filter(((_, score)) => score < to_beat)
+    .min_by(((plan, score)) => (plan.hold.size, score))
+  best
+}
+
 // The corner reuses switches that are held already, where it can, and nothing more is opened.
 fn with_corner(menu: Menu, rest: Rest, plan: Plan, diode: Position, choices: [Position]) -> Plan {
+  proved require menu.fitted.has(diode), every at in choices { menu.fitted.has(at) }
+  proved require every at in plan.hold { menu.fitted.has(at) and not rest.has(at) }
   claim result.open == plan.open
-  claim every at in result.hold {
-    plan.hold.has(at) or not rest.has(at) and (at == diode or choices.has(at))
-  }
+  claim every at in result.hold { menu.fitted.has(at) and not rest.has(at) }
 
   covered = rest.closed_with(Switches {}, Switches.of(plan.open))
   phantom = first_phantom(menu, diode, plan.hold + choices, at => not covered.has(at))
@@ -202,36 +248,92 @@ fn probe(
   choices: [Position],
   max_opened: MaxOpened,
 ) -> Plan? {
-  rival = remaining.first_where(suspect => suspect.diode() is some(at) and at != diode)?.diode()
+  proved require every at: Position { choices.has(at) == menu.fitted.has(at) }
+  proved require menu.fitted.has(diode)
+  claim if result is some(plan) {
+    plan.can_be_done(menu, rest, 3)
+      and plan.open.size <= max_opened
+      and tells_apart(menu, remaining, plan.closed(rest))
+  }
+
+  claim if result is none { is_exhausted(menu, rest, remaining, diode, max_opened) }
+
+  other = rival(remaining, diode)
   telling = first_phantom(menu, diode, choices, phantom => {
-    closed = corner_plan(rest, diode, phantom, rival, max_opened).closed(rest)
-    not closed.has(phantom) and tells_apart(menu, remaining, closed)
+    reveals(menu, rest, remaining, corner_plan(rest, diode, phantom, other, max_opened), phantom)
   })
 
-  if telling is some(phantom) { return corner_plan(rest, diode, phantom, rival, max_opened) }
+  if telling is some(phantom) { return corner_plan(rest, diode, phantom, other, max_opened) }
 
-  alone = Plan { hold: [diode].filter(at => not rest.has(at)) }
+  prove every phantom: Position {
+    if can_show(menu, diode, phantom) {
+      not reveals(
+        menu,
+        rest,
+        remaining,
+        corner_plan(rest, diode, phantom, other, max_opened),
+        phantom,
+      )
+    }
+  } by {
+    (beside, below) =
+      (Position { ..diode, column: phantom.column }, Position { ..diode, row: phantom.row })
+    prove choices.has(beside) and choices.has(below)
+  }
+
+  alone = lone_plan(rest, diode)
   if tells_apart(menu, remaining, alone.closed(rest)) { alone } else { none }
 }
 
+// Another diode that's still suspected.
+fn rival(remaining: [Suspect], diode: Position) -> Position? {
+  claim if result is some(other) {
+    other != diode and any suspect in remaining { suspect.diode() == other }
+  }
+
+  claim if result is none {
+    every suspect in remaining { suspect.diode() is none or suspect.diode() == diode }
+  }
+
+  remaining.first_where(suspect => suspect.diode() is some(at) and at != diode)?.diode()
+}
+
+fn reveals(menu: Menu, rest: Rest, remaining: [Suspect], plan: Plan, phantom: Position) -> Bool {
+  closed = plan.closed(rest)
+  not closed.has(phantom) and tells_apart(menu, remaining, closed)
+}
+
+fn lone_plan(rest: Rest, diode: Position) -> Plan {
+  if rest.has(diode) { Plan { hold: [] } } else { Plan { hold: [diode] } }
+}
+
 // Closes the diode's corner. As far as it may, it opens the phantom's own switch, and then one that
-// would let a short at `rival` cause the same phantom.
+// would let a short at `other` cause the same phantom.
 fn corner_plan(
   rest: Rest,
   diode: Position,
   phantom: Position,
-  rival: Position?,
+  other: Position?,
   max_opened: MaxOpened,
 ) -> Plan {
+  claim result.hold.size <= 3 and result.open.size <= max_opened
+  claim every at: Position {
+    result.hold.has(at) == (corner(diode, phantom).has(at) and not rest.has(at))
+  }
+
+  claim every at in result.open {
+    rest.closed.has(at) and (at == phantom or not corner(diode, phantom).has(at))
+  }
+
+  claim if max_opened > 0 and rest.closed.has(phantom) { result.open.has(phantom) }
+
   needed = corner(diode, phantom)
   var open = List<Position>()
   if max_opened > 0 and rest.closed.has(phantom) { open.push(phantom) }
-  if open.size < max_opened
-      and rival is some(other)
-      and circuit.stray_path(other, phantom)
-          .first_where(at => rest.closed.has(at) and at != phantom and not needed.has(at))
-        is some(cut) {
-    open.push(cut)
+  if open.size < max_opened and other is some(second) {
+    path = circuit.stray_path(second, phantom)
+    cut = path.first_where(at => rest.closed.has(at) and at != phantom and not needed.has(at))
+    if cut is some(at) { open.push(at) }
   }
 
   Plan { hold: needed.filter(at => not rest.has(at)), open }
@@ -250,9 +352,29 @@ fn first_phantom(
   choices: [Position],
   will_do: pure fn(Position) -> Bool,
 ) -> Position? {
-  for beside in choices {
+  claim if result is some(phantom) {
+    will_do(phantom)
+      and choices.has(Position { ..diode, column: phantom.column })
+      and choices.has(Position { ..diode, row: phantom.row })
+  }
+
+  claim if result is none {
+    every beside in choices {
+      every below in choices { is_passed_over(menu, diode, beside, below, will_do) }
+    }
+  }
+
+  for done, beside in choices {
+    invariant every earlier in choices[..done] {
+      every below in choices { is_passed_over(menu, diode, earlier, below, will_do) }
+    }
+
     if beside.row != diode.row or beside == diode { continue }
-    for below in choices {
+    for next, below in choices {
+      invariant every earlier in choices[..next] {
+        is_passed_over(menu, diode, beside, earlier, will_do)
+      }
+
       if below.column != diode.column or below == diode { continue }
       phantom = Position { row: below.row, column: beside.column }
       if menu.shows(phantom) and will_do(phantom) { return phantom }
