@@ -7,6 +7,24 @@ spec fn is_seen(machine: Machine, truth: Suspect, held: Switches, at: Position) 
     and (machine.fitted().has(at) or not machine.hides_unfitted)
 }
 
+spec fn can_be_opened(machine: Machine, at: Position) -> Bool {
+  any switch in machine.rest.closed { switch.row == at.row and switch.column == at.column }
+}
+
+spec fn is_always_closed(machine: Machine, at: Position) -> Bool {
+  machine.rest.always_closed is some(switch) and switch.row == at.row and switch.column == at.column
+}
+
+// Whether just these are closed, while someone at the machine holds some and tries to open others.
+spec fn are_closed(machine: Machine, closed: Switches, held: Switches, opened: Switches) -> Bool {
+  every at: Position {
+    closed.has(at)
+      == (held.has(at)
+        or is_always_closed(machine, at)
+        or can_be_opened(machine, at) and not opened.has(at))
+  }
+}
+
 spec fn is_logged_truly(machine: Machine, truth: Suspect, test: Test) -> Bool {
   every at: Position {
     test.registered.has(at) == is_seen(machine, truth, test.held, at)
@@ -30,25 +48,76 @@ pub proof fn keeps_the_truth(machine: Machine, tests: [Test], max_held: MaxHeld,
   }
 }
 
-// A proposed test would look different in the menu for at least two remaining suspects.
-pub proof fn wastes_no_test(machine: Machine, tests: [Test], max_held: MaxHeld, shown: Report) {
+// Whatever a machine's rest becomes, its tests leave the same suspects.
+pub proof fn rest_changes_no_suspect(
+  machine: Machine,
+  changed: Machine,
+  tests: [Test],
+  max_held: MaxHeld,
+  before: Report,
+  after: Report,
+) {
+  require changed.switches == machine.switches, changed.hides_unfitted == machine.hides_unfitted
+  require are_consistent(machine, tests), before == report(machine, tests, max_held)
+  require are_consistent(changed, tests), after == report(changed, tests, max_held)
+  claim every suspect: Suspect { after.meant().has(suspect) == before.meant().has(suspect) }
+
+  grid.same_members_are_equal(changed.fitted(), machine.fitted())
+}
+
+// A proposal asks for no more hands than I have, and for nothing that the machine won't let me do.
+pub proof fn can_be_carried_out(
+  machine: Machine,
+  tests: [Test],
+  max_held: MaxHeld,
+  shown: Report,
+  next: Proposal,
+) {
   require are_consistent(machine, tests), shown == report(machine, tests, max_held)
-  claim if shown.next_test is some(next) {
-    any a in shown.meant() {
-      any b in shown.meant() {
-        not look_alike(machine, a, b, next.plan().closed(machine.at_rest()))
-      }
-    }
+  require shown.next_test == next
+  claim next.hold.size <= max_held and next.open.size <= 2
+  claim every switch in next.hold {
+    machine.switches.has(switch)
+      and not can_be_opened(machine, switch.position())
+      and not is_always_closed(machine, switch.position())
   }
 
-  if shown.next_test is some(next) {
-    two_outcomes_look_different(
-      machine,
-      next.outcomes,
-      shown.meant(),
-      next.plan().closed(machine.at_rest()),
-    )
+  claim every switch in next.open {
+    can_be_opened(machine, switch.position()) and not is_always_closed(machine, switch.position())
   }
+}
+
+// Done on the machine at rest, it would look different in the menu for at least two remaining
+// suspects.
+pub proof fn wastes_no_test(
+  machine: Machine,
+  tests: [Test],
+  max_held: MaxHeld,
+  shown: Report,
+  next: Proposal,
+  closed: Switches,
+) {
+  require are_consistent(machine, tests), shown == report(machine, tests, max_held)
+  require shown.next_test == next
+  require are_closed(machine, closed, Switches.of(next.plan().hold), Switches.of(next.plan().open))
+  claim are_predicted(machine.menu(), next.outcomes, shown.meant(), closed)
+  claim any a in shown.meant() {
+    any b in shown.meant() { not look_alike(machine, a, b, closed) }
+  }
+
+  plan = next.plan()
+  prove plan.can_be_done(machine.menu(), machine.at_rest(), max_held)
+  closes_as_planned(machine, plan, max_held, closed)
+  two_outcomes_look_different(machine, next.outcomes, shown.meant(), closed)
+}
+
+proof fn closes_as_planned(machine: Machine, plan: Plan, max_held: MaxHeld, closed: Switches) {
+  require machine.at_rest().suits(machine.fitted())
+  require plan.can_be_done(machine.menu(), machine.at_rest(), max_held)
+  require are_closed(machine, closed, Switches.of(plan.hold), Switches.of(plan.open))
+  claim closed == plan.closed(machine.at_rest())
+
+  grid.same_members_are_equal(closed, plan.closed(machine.at_rest()))
 }
 
 proof fn two_outcomes_look_different(
@@ -70,18 +139,48 @@ proof fn two_outcomes_look_different(
   prove any b in remaining { menu.reported(b, held) == second }
 }
 
-// Nobody is told to stop while some test would.
+// Nobody is told to stop while some test would, whatever it holds and opens.
 pub proof fn never_stops_early(
   machine: Machine,
   tests: [Test],
   max_held: MaxHeld,
   shown: Report,
   held: Switches,
+  opened: Switches,
+  closed: Switches,
 ) {
   require are_consistent(machine, tests), shown == report(machine, tests, max_held)
-  require shown.verdict is not :keep_testing,
-    planner.can_be_closed(held, machine.menu(), machine.at_rest())
+  require shown.verdict is not :keep_testing
+  require held.is_within(machine.fitted()), are_closed(machine, closed, held, opened)
   claim every a in shown.meant() {
-    every b in shown.meant() { look_alike(machine, a, b, held) }
+    every b in shown.meant() { look_alike(machine, a, b, closed) }
   }
+
+  is_allowed(machine, closed, held, opened)
+}
+
+// Nobody is asked to open a switch while a test that opens nothing would.
+pub proof fn opens_only_if_needed(
+  machine: Machine,
+  tests: [Test],
+  max_held: MaxHeld,
+  shown: Report,
+  held: Switches,
+  closed: Switches,
+) {
+  require are_consistent(machine, tests), shown == report(machine, tests, max_held)
+  require shown.next_test is some(next) and not next.open.is_empty()
+  require held.is_within(machine.fitted()), are_closed(machine, closed, held, Switches {})
+  claim every a in shown.meant() {
+    every b in shown.meant() { look_alike(machine, a, b, closed) }
+  }
+
+  is_allowed(machine, closed, held, Switches {})
+}
+
+proof fn is_allowed(machine: Machine, closed: Switches, held: Switches, opened: Switches) {
+  require machine.at_rest().suits(machine.fitted())
+  require held.is_within(machine.fitted()), are_closed(machine, closed, held, opened)
+  claim planner.can_be_closed(closed, machine.menu(), machine.at_rest())
+  claim if opened == Switches {} { machine.at_rest().closed.is_within(closed) }
 }
