@@ -45,13 +45,18 @@ def wait_until_up(server):
     raise TimeoutError("the server didn't start")
 
 
-def check_largest_machine(hides_unfitted):
+def add_largest_machine(hides_unfitted):
     name = "\U0001F3B0" * 100  # JSON escapes each of these as 12 bytes.
     switches = [{**at, "name": name} for at in GRID]
     machine = {"name": name, "rows": 16, "columns": 16, "switches": switches}
     machine["hides_unfitted"] = hides_unfitted
     path = f"/machines/{timed('POST', '/machines', machine, 201)['id']}"
     assert timed("GET", path)["switches"] == switches
+    return path, switches
+
+
+def check_largest_machine(hides_unfitted):
+    path, switches = add_largest_machine(hides_unfitted)
 
     report = timed("GET", f"{path}/diagnosis?max_held=16")
     assert len(report["suspects"]) == 513 and len(report["next_test"]["hold"]) == 16
@@ -68,7 +73,31 @@ def check_largest_machine(hides_unfitted):
     report = timed("GET", f"{path}/diagnosis?max_held=16")
     assert report["tests"] == 1000 and len(report["suspects"]) == 257
     assert len(report["next_test"]["outcomes"]) >= 2
+
+    # An always-closed switch is checked against every test. With all the others resting too, no
+    # phantom shows until one is opened.
+    rest = {"closed": switches[1:], "always_closed": switches[0]}
+    assert timed("PUT", f"{path}/rest", rest) == rest
+    at_rest = timed("GET", f"{path}/diagnosis?max_held=16")
+    assert at_rest["suspects"] == report["suspects"]
+    assert at_rest["next_test"]["hold"] == [] and len(at_rest["next_test"]["open"]) == 1
     timed("DELETE", path, status=204)
+
+
+def check_largest_rest():
+    path, switches = add_largest_machine(hides_unfitted=False)
+
+    # The slowest proposal that's known has all but the first row and column resting.
+    inner = [at for at in switches if at["row"] > 1 and at["column"] > 1]
+    timed("PUT", f"{path}/rest", {"closed": inner})
+    proposal = timed("GET", f"{path}/diagnosis?max_held=16")["next_test"]
+    assert proposal["open"] == [] and not any(at in inner for at in proposal["hold"])
+
+    timed("PUT", f"{path}/rest", {"closed": switches})
+    assert timed("GET", path)["rest"] == {"closed": switches, "always_closed": None}
+    test = {"held": [], "opened": switches, "registered": switches}
+    entry = timed("POST", f"{path}/tests", test, 201)
+    assert entry["held"] == [] and entry["opened"] == GRID
 
 
 server = subprocess.Popen([os.environ["PROGRAM"]], env={**os.environ, "ADMIN_TOKEN": TOKEN})
@@ -76,6 +105,7 @@ try:
     wait_until_up(server)
     check_largest_machine(hides_unfitted=False)
     check_largest_machine(hides_unfitted=True)
+    check_largest_rest()
 finally:
     server.terminate()
     server.wait()
