@@ -364,11 +364,7 @@ fn first_phantom(
     }
   }
 
-  for done, beside in choices {
-    invariant every earlier in choices[..done] {
-      every below in choices { is_passed_over(menu, diode, earlier, below, will_do) }
-    }
-
+  for beside in choices {
     if beside.row != diode.row or beside == diode { continue }
     for next, below in choices {
       invariant every earlier in choices[..next] {

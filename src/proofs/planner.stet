@@ -73,8 +73,8 @@ proof fn reversed_is_singled_out(
     other != :reversed(diode)
   claim tells_apart(menu, remaining, lone_plan(rest, diode).closed(rest))
 
+  // Only this fault hides the diode's own switch.
   closed = lone_plan(rest, diode).closed(rest)
-  prove closed.has(diode)
   prove not menu.reported(:reversed(diode), closed).has(diode)
     and menu.reported(other, closed).has(diode)
 }
@@ -143,7 +143,7 @@ proof fn shows_no_more(
 
   if menu.reported(a, closed).has(at) and not menu.reported(b, closed).has(at) {
     if closed.has(at) {
-      prove b == :reversed(at)
+      prove b == :reversed(at)  // Nothing else misses a closed switch.
       reversed_is_singled_out(menu, rest, remaining, at, a)
     } else if a.diode() is some(diode) {
       corner_is_enough(menu, rest, remaining, closed, a, b, diode, at)

@@ -61,8 +61,6 @@ pub proof fn rest_changes_no_suspect(
   require are_consistent(machine, tests), before == report(machine, tests, max_held)
   require are_consistent(changed, tests), after == report(changed, tests, max_held)
   claim every suspect: Suspect { after.meant().has(suspect) == before.meant().has(suspect) }
-
-  grid.same_members_are_equal(changed.fitted(), machine.fitted())
 }
 
 // A proposal asks for no more hands than I have, and for nothing that the machine won't let me do.
@@ -106,7 +104,6 @@ pub proof fn wastes_no_test(
   }
 
   plan = next.plan()
-  prove plan.can_be_done(machine.menu(), machine.at_rest(), max_held)
   closes_as_planned(machine, plan, max_held, closed)
   two_outcomes_look_different(machine, next.outcomes, shown.meant(), closed)
 }
