@@ -1,7 +1,7 @@
 # Notes
 
 ## Open questions about the spec
-None.
+- May an apprentice's repair withdraw tests that someone else logged? The repair ticket lets any account send one, and has it withdraw every test in which the switch was closed. But rule 7 says that no other apprentice can take my test away, and the ticket doesn't name that rule. Keeping just those tests would break rule 13. So for now that one kind of repair gets 403 and changes nothing, and a restorer has to send it. If apprentices should be able to, rule 7 needs an exception.
 
 ## Rules that must always hold
 1. Every remaining suspect reproduces exactly the set of switches reported in every test.
@@ -16,6 +16,8 @@ None.
 10. Changing a machine's rest never changes a test that's already logged, or the suspects.
 11. I'm never asked to open a switch while a test that opens none would tell two remaining suspects apart.
 12. A machine's always-closed switch was closed in every one of its logged tests.
+13. Once my repair is accepted, no earlier test in which that switch was closed counts toward the diagnosis.
+14. A repair never loses or changes a test in which that switch was open, or a test of another machine.
 
 ## Other rules
 - One service is one workshop. Everyone with an account sees all of its machines and tests.
@@ -23,9 +25,9 @@ None.
 - Shorted and reversed are the only faults. An open diode or a dirty contact doesn't register when it's held, so it's taken for a reversed diode at the same switch. But once a test lacks a phantom that a reversed diode would have shown, the verdict is `nothing_fits`. With a larger `max_held` that's the usual result.
 - Rows and columns count from 1. A sound diode passes current from its column to its row. For a machine that's wired the other way, the suspects and proposals are the same, and only a phantom's path is listed backward.
 - A machine has at least one switch, and at most one at each position. Its name and its switches' names have 1 to 100 characters, aren't blank, and needn't be unique.
-- Only a machine's rest can be edited. To correct its grid or its `hides_unfitted`, or to start again after a repair, record it as a new machine.
+- Only a machine's rest can be edited. To correct its grid or its `hides_unfitted`, record it as a new machine.
 - `held`, `opened` and `registered` are sets, so order and repeats don't matter, and any of them may be empty. Only `opened` may be left out, and it can't be null. `registered` is all that the machine showed, including the held and the resting switches.
-- A position in a test or a rest may carry any text as its `name`, which is neither checked nor stored. Any other unknown field gets 400. A test's body may have up to 1 MiB, which holds the largest grid twice with its names, and a rest's up to 512 KiB.
+- A position in a test, a rest or a repair may carry any text as its `name`, which is neither checked nor stored. Any other unknown field gets 400, even a suspect's `kind`. A test's body may have up to 1 MiB, which holds the largest grid twice with its names, a rest's up to 512 KiB, and a repair's the usual 64 KiB.
 - A test takes the rest as it is when the test is logged, and not when it was done. So log a test before the rest is changed, or else withdraw it and do it again.
 - A switch that was closed but isn't in the recorded rest, such as one with a stray ball on it, goes in `held`.
 - A rest that would get both 400 and 409 gets 400.
@@ -34,6 +36,8 @@ None.
 - A test that no suspect explains is still kept, since the mistake may be in an earlier one.
 - Apprentices have no quota. One can fill a machine's 1,000 lines, and nobody can then log there until some are withdrawn.
 - An apprentice who tries to withdraw someone else's test gets 404.
+- A repair goes by the tests that are logged when it's saved, and not by when they were done. So log the old diode's tests before sending it, and the new diode's after. A test that's sent at the same time as a repair may fall on either side of it.
+- A repair that's sent again under its `Idempotency-Key` gets the first reply, and withdraws nothing more. Otherwise it's a second repair, which withdraws the tests of the new diode.
 - A new account's name has 1 to 100 characters, isn't blank, and needn't be unique. An older account keeps a blank one.
 - Accounts aren't deleted. To lock someone out, issue a new token for them and discard it. `ADMIN_TOKEN` always works, until the setting is changed.
 - A token works until it's replaced, whoever issued it and even if `ADMIN_TOKEN` changes. One that's issued for the admin's account has a restorer's powers and no more.
