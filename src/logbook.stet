@@ -1,4 +1,5 @@
-// Apprentices log which switches they held and opened, and which registered.
+// Apprentices log which switches they held and opened, and which registered. A repair withdraws
+// the tests that describe the old diode.
 import error
 import json { Json }
 import sql { Row }
@@ -22,6 +23,7 @@ pub fn add_routes(edit router: http.Router<Login>) {
 
   router.query("GET /machines/:id/tests", list_tests)
   router.change("DELETE /machines/:id/tests/:test_id", withdraw_test)
+  router.change("POST /machines/:id/repair", repair)
 }
 
 data EntryRow is Row {
@@ -60,8 +62,11 @@ fn EntryRow.entry(self) -> Entry {
 
 // All of a machine's tests, oldest first.
 pub fn load(caller: Member, edit tx: Tx, id: Id<Machines>) -> List<Test> {
+  load_rows(caller, edit tx, id).map(stored => stored.test())
+}
+
+fn load_rows(caller: Member, edit tx: Tx, id: Id<Machines>) -> List<EntryRow> {
   tx.all<EntryRow>("select * from {access.tests(caller)} where machine_id = {id} order by id")
-    .map(stored => stored.test())
 }
 
 // A name may be sent, so that a proposal can be logged as it was given. It's ignored.
@@ -214,4 +219,35 @@ fn withdraw_test(caller: Member, edit tx: Tx, id: Id<Machines>, test_id: Int) {
 
 fn find(caller: Member, edit tx: Tx, id: Id<Machines>, test_id: Int) -> EntryRow {
   error.found(tx.find<EntryRow>(access.tests(caller).where("machine_id = {id}"), test_id))
+}
+
+data Repaired is Json { withdrawn: List<Int> }
+
+// A switch's diode was replaced, so the tests in which it was closed no longer count.
+fn repair(caller: Member, edit tx: Tx, id: Id<Machines>, sent: SentPosition) -> Repaired {
+  at = sent.position()
+  if not machines.load(caller, edit tx, id).fitted().has(at) { fail machines.no_such_switch(at) }
+
+  withdrawn = outdated_ids(caller, load_rows(caller, edit tx, id), at)
+  remove_all(caller, edit tx, withdrawn)
+  Repaired { withdrawn }
+}
+
+// An apprentice can't take away someone else's test, and a repair can't leave an outdated one. So
+// if it would have to do either, it's refused.
+fn outdated_ids(caller: Member, rows: [EntryRow], at: Position) -> List<Int> {
+  outdated = rows.filter(stored => stored.test().held.has(at))
+  if not caller.is_restorer and outdated.any(stored => stored.logged_by != caller.account_id) {
+    fail error.new(
+      403,
+      "Row {at.row}, column {at.column} was closed in someone else's test. Ask a restorer to send this repair.",
+      code: "not_your_test",
+    )
+  }
+
+  outdated.map(stored => stored.id)
+}
+
+fn remove_all(caller: Member, edit tx: Tx, ids: [Int]) {
+  tx.execute("delete from {access.withdrawable_tests(caller)} where id = any({ids})")
 }

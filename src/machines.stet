@@ -132,6 +132,10 @@ pub fn outside_grid(at: Position) -> error.Error {
   error.bad_request("Row {at.row}, column {at.column} is outside the grid.", code: "outside_grid")
 }
 
+pub fn no_such_switch(at: Position) -> error.Error {
+  error.bad_request("Row {at.row}, column {at.column} has no switch.", code: "no_such_switch")
+}
+
 data SwitchRow is Row { machine_id: Id<Machines>, switch: Switch }
 
 fn add_machine(restorer: Restorer, edit tx: Tx, new: NewMachine) -> Created<Machine> {

@@ -25,6 +25,7 @@ claim never uses Db.write except [
   resting.set_rest,
   logbook.log_test,
   logbook.withdraw_test,
+  logbook.repair,
 ]
 
 fn add_routes(edit router: http.Router<Login>) {
@@ -33,12 +34,13 @@ fn add_routes(edit router: http.Router<Login>) {
     route.entry is :credential | :maybe_staff | :staff or route.text == "GET /healthz"
   }
 
-  // An apprentice can call no route that writes, except to log a test or to withdraw one.
+  // An apprentice can call no route that writes, except to log a test or to withdraw some.
   claim before http.Router.adds(_, route, _) {
     not route.writes
       or route.entry is :staff
       or route.text == "POST /machines/:id/tests"
       or route.text == "DELETE /machines/:id/tests/:test_id"
+      or route.text == "POST /machines/:id/repair"
   }
 
   accounts.add_routes(edit router)

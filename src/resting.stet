@@ -39,9 +39,9 @@ fn NewRest.checked(self, machine: Machine) -> Rest {
   fitted = machine.fitted()
   closed = @closed.map(sent => sent.position())
   always_closed = @always_closed?.position()
-  if closed.first_where(at => not fitted.has(at)) is some(at) { fail no_such_switch(at) }
+  if closed.first_where(at => not fitted.has(at)) is some(at) { fail machines.no_such_switch(at) }
   if always_closed is some(at) {
-    if not fitted.has(at) { fail no_such_switch(at) }
+    if not fitted.has(at) { fail machines.no_such_switch(at) }
     if closed.has(at) {
       fail error.bad_request(
         "Row {at.row}, column {at.column} can't be both closed and always closed.",
@@ -51,10 +51,6 @@ fn NewRest.checked(self, machine: Machine) -> Rest {
   }
 
   Rest { closed: Switches.of(closed), always_closed }
-}
-
-fn no_such_switch(at: Position) -> error.Error {
-  error.bad_request("Row {at.row}, column {at.column} has no switch.", code: "no_such_switch")
 }
 
 // A switch that was open in a test can evidently be opened.
