@@ -1578,6 +1578,69 @@ test "someone else's test only stops a repair if it's on that machine, with that
   })
 }
 
+test "a repair happens whole or not at all, and once under its key, whatever fails" {
+  set_time_limit(5m)
+  with_server(() => {
+    (ann, machine) = (add_apprentice("ann"), add_comet())
+    (first, sound, second) = (
+      log_sling_short(ann, machine),
+      log_without_sling(ann, machine),
+      log_sling_short(ann, machine),
+    )
+    keyed = ann.with_header("idempotency-key", "1")
+    reply = simulate(() => repair(keyed, machine, at(1, 1)))
+    left = count_tests(machine)
+    expect left == 1 or left == 3 and reply.end is not :status(200)
+
+    expect_withdrawn(repair(keyed, machine, at(1, 1)), [first, second])
+    expect_kept(machine, [sound])
+  })
+}
+
+test "a test that races a repair is either listed as withdrawn or kept, unless it isn't theirs to take" {
+  set_time_limit(2m)
+  is_restorer = each(false, true)
+  with_server(() => {
+    (ann, bo, machine) = (add_apprentice("ann"), add_apprentice("bo"), add_comet())
+    (older, sender) = (log_sling_short(ann, machine), if is_restorer { restorer() } else { ann })
+    (racing, repaired) = simulate(only: [], () => {
+      tasks.all(() => log_sling_short(bo, machine), () => repair(sender, machine, at(1, 1)))
+    })
+
+    expect racing.status() == 201
+    if count_tests(machine) == 1 {  // The repair came first.
+      expect_withdrawn(repaired, [older])
+      expect_kept(machine, [racing])
+    } else if is_restorer {
+      expect_withdrawn(repaired, [older, racing])
+      expect_kept(machine, [])
+    } else {
+      expect repaired.status() == 403
+      expect_kept(machine, [older, racing])
+    }
+  })
+}
+
+test "of two repairs and a withdrawal that race for a test, just one takes it" {
+  set_time_limit(2m)
+  with_server(() => {
+    (ann, rita, machine) = (add_apprentice("ann"), add_account("rita", "restorer"), add_comet())
+    (_, kept) = (log_sling_short(ann, machine), log(ann, machine, [], []))
+    replies = simulate(only: [], () => {
+      tasks.map_index(3, i => match i {
+        0 => repair(ann, machine, at(1, 1))
+        1 => repair(rita, machine, at(1, 2))
+        else => restorer().delete("{machine}/tests/1")
+      })
+    })
+
+    outcome =
+      (replies[0].json_at("withdrawn"), replies[1].json_at("withdrawn"), replies[2].status())
+    expect outcome is ("[1]", "[]", 404) | ("[]", "[1]", 404) | ("[]", "[]", 204)
+    expect_kept(machine, [kept])
+  })
+}
+
 // ## Long lists
 
 data Listed is Json { id: Int }
@@ -1663,13 +1726,14 @@ fn writes() -> List<Action> {
     Action { method: "PUT", path: "/machines/1/rest", body: rest_body([at(1, 1)]) },
     Action { method: "POST", path: "/machines/1/tests", body: `{"held":[],"registered":[]}` },
     Action { method: "DELETE", path: "/machines/1/tests/1" },
+    Action { method: "POST", path: "/machines/1/repair", body: `{"row":1,"column":1}` },
   ]
 }
 
 // Returns account 2, a restorer who could do each of those but write to the accounts.
 fn set_up_leaver() -> TestClient {
   rita = add_account("rita", "restorer")
-  _ = log(rita, add_machine([at(1, 1)]), [], [])
+  _ = log(rita, add_machine([at(1, 1)]), [at(1, 1)], [])
   rita
 }
 
@@ -1716,7 +1780,7 @@ test "a write that races a lock-out is saved before that is answered, or never" 
     expect all_rows() == at_lockout
     if action.path.starts_with("/accounts") {
       expect reply.status() is 403 | 401
-    } else if action.method == "PUT" {
+    } else if action.method == "PUT" or action.path.ends_with("/repair") {
       expect reply.status() is 200 | 401
     } else {
       expect reply.status() is 201 | 204 | 401
