@@ -100,12 +100,25 @@ def check_largest_rest():
     assert entry["held"] == [] and entry["opened"] == GRID
 
 
+def check_largest_repair():
+    path, switches = add_largest_machine(hides_unfitted=False)
+    test = {"held": GRID, "registered": GRID}
+    with ThreadPoolExecutor(4) as people:
+        logged = people.map(lambda _: call("POST", f"{path}/tests", test, 201), range(1000))
+        ids = sorted(entry["id"] for entry in logged)
+
+    assert timed("POST", f"{path}/repair", switches[-1]) == {"withdrawn": ids}
+    assert call("GET", f"{path}/diagnosis")["tests"] == 0
+    call("POST", f"{path}/tests", test, 201)
+
+
 server = subprocess.Popen([os.environ["PROGRAM"]], env={**os.environ, "ADMIN_TOKEN": TOKEN})
 try:
     wait_until_up(server)
     check_largest_machine(hides_unfitted=False)
     check_largest_machine(hides_unfitted=True)
     check_largest_rest()
+    check_largest_repair()
 finally:
     server.terminate()
     server.wait()
