@@ -225,6 +225,25 @@ data Repaired is Json { withdrawn: List<Int> }
 
 // A switch's diode was replaced, so the tests in which it was closed no longer count.
 fn repair(caller: Member, edit tx: Tx, id: Id<Machines>, sent: SentPosition) -> Repaired {
+  // It writes nothing but to remove the tests that its reply lists.
+  claim never uses Db.write except [remove_all]
+  claim remove_all.calls.size <= 1
+  claim if succeeds { remove_all(ids: result.withdrawn) returned _ }
+
+  // The machine that was named has that switch, and they're picked from all of its tests.
+  claim before remove_all {
+    any machines.load(id: loaded) returned machine {
+      loaded == id and machine.fitted().has(Position { row: sent.row, column: sent.column })
+    }
+  }
+
+  claim before remove_all(_, _, ids) {
+    any load_rows(id: loaded) returned rows {
+      loaded == id
+        and outdated_ids(caller, rows, Position { row: sent.row, column: sent.column }) returned ids
+    }
+  }
+
   at = sent.position()
   if not machines.load(caller, edit tx, id).fitted().has(at) { fail machines.no_such_switch(at) }
 
@@ -233,14 +252,38 @@ fn repair(caller: Member, edit tx: Tx, id: Id<Machines>, sent: SentPosition) -> 
   Repaired { withdrawn }
 }
 
+spec fn EntryRow.had_closed(self, at: Position) -> Bool { Switches { words: @held }.has(at) }
+
 // An apprentice can't take away someone else's test, and a repair can't leave an outdated one. So
 // if it would have to do either, it's refused.
 fn outdated_ids(caller: Member, rows: [EntryRow], at: Position) -> List<Int> {
+  claim succeeds == every stored in rows {
+    if stored.had_closed(at) { caller.is_restorer or stored.logged_by == caller.account_id }
+  }
+
+  claim if succeeds {
+    result == rows.filter(stored => stored.had_closed(at)).map(stored => stored.id)
+  }
+
+  // No test of the old diode is left.
+  claim if succeeds {
+    every stored in rows { result.has(stored.id) or not stored.had_closed(at) }
+  }
+
+  // Nobody loses a test that's still good, or loses any test to another apprentice.
+  claim if succeeds and rows.all_distinct(stored => stored.id) {
+    every stored in rows {
+      if result.has(stored.id) {
+        stored.had_closed(at) and (caller.is_restorer or stored.logged_by == caller.account_id)
+      }
+    }
+  }
+
   outdated = rows.filter(stored => stored.test().held.has(at))
   if not caller.is_restorer and outdated.any(stored => stored.logged_by != caller.account_id) {
     fail error.new(
       403,
-      "Row {at.row}, column {at.column} was closed in someone else's test. Ask a restorer to send this repair.",
+      "This repair would withdraw someone else's test, so a restorer has to send it.",
       code: "not_your_test",
     )
   }

@@ -48,6 +48,27 @@ pub proof fn keeps_the_truth(machine: Machine, tests: [Test], max_held: MaxHeld,
   }
 }
 
+// A test in which a switch was open is as true of its new diode as of the old one. So the tests
+// that a repair leaves never rule out what the machine has become, even if the new diode is bad.
+pub proof fn keeps_the_truth_after_repair(
+  machine: Machine,
+  kept: [Test],
+  max_held: MaxHeld,
+  repaired: Position,
+  was: Suspect,
+  now: Suspect,
+) {
+  require are_consistent(machine, kept), machine.fitted().has(repaired)
+  require was is :healthy or was.diode() == repaired, now is :healthy or now.diode() == repaired
+  require every test in kept {
+    is_logged_truly(machine, was, test) and not test.held.has(repaired)
+  }
+
+  claim if report(machine, kept, max_held) returns shown { shown.meant().has(now) }
+
+  keeps_the_truth(machine, kept, max_held, now)
+}
+
 // Whatever a machine's rest becomes, its tests leave the same suspects.
 pub proof fn rest_changes_no_suspect(
   machine: Machine,
