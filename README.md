@@ -42,6 +42,27 @@ To give an apprentice a token:
     api /accounts --json '{"name": "Ann", "role": "apprentice"}'
     api /accounts/2/token -X POST
 
+## After a repair
+
+Once the sling's diode is replaced, say so before you test again:
+
+    api /machines/1/repair --json '{"row": 1, "column": 1}'
+
+```json
+{"withdrawn": [1]}
+```
+
+That withdraws each test in which the sling was closed, whether held or resting, and lists their ids, oldest first. The other tests stay, and the new diode is a suspect until a test clears it. To check the work, hold the same three switches. This time the tilt doesn't register:
+
+    api /machines/1/tests --json '{
+      "held":       [{"row": 1, "column": 1}, {"row": 1, "column": 2}, {"row": 2, "column": 1}],
+      "registered": [{"row": 1, "column": 1}, {"row": 1, "column": 2}, {"row": 2, "column": 1}]}'
+    api /machines/1/diagnosis
+
+The sling is no longer a suspect, and the verdict is `keep_testing`. Follow the proposals to clear the other diodes, and it ends as `no_fault_shows`.
+
+Any fitted switch can be repaired, whatever the verdict, and a position with no switch gets 400. Any account can send a repair, but an apprentice can't take away someone else's test. If theirs would, it gets 403 and changes nothing, and a restorer has to send it. No history of repairs is kept.
+
 ## Menus that hide empty crossings
 
 A phantom can fall on a crossing where no switch is fitted, and some test menus never show those. Record such a machine with `"hides_unfitted": true`, or its short may be missed. Current flows in the same way, but only fitted switches are reported, and the suspects, the proposals, their `outcomes` and the `phantoms` all go by that. A test that registers an empty crossing there gets 400. If the setting is left out, it's false.
@@ -90,6 +111,7 @@ Lift the ball out, hold those three, and send `hold` and `open` back as the test
 | `POST /machines/:id/tests` | any account | Logs a test, up to 1,000 for a machine |
 | `GET /machines/:id/tests` | any account | Lists its tests, oldest first |
 | `DELETE /machines/:id/tests/:test_id` | its author, or a restorer | Withdraws a test |
+| `POST /machines/:id/repair` | any account, but only a restorer if it would withdraw someone else's test | Withdraws the tests in which a switch was closed, once its diode is replaced |
 | `GET /machines/:id/diagnosis` | any account | Shows the verdict, the suspects and the next test |
 | `GET /healthz` | anyone | Says that the server is up |
 
@@ -114,6 +136,7 @@ Of a diagnosis, for every grid, either kind of menu, every rest and every list o
 - A switch is predicted to register exactly when a path of any length carries current from its column to its row, and a healthy grid registers just what's closed (src/circuit.stet). All of those are reported, except the empty crossings of a machine that hides them (src/menus.stet).
 - A single shorted or reversed diode is never ruled out by tests that are logged as the menu showed them (src/proofs/report.stet).
 - The suspects are exactly those that reproduce the switches reported in every test. Each is listed once, with its kind and its switch's recorded name. Logging a test twice, or in another order, leaves the same suspects (src/report.stet, src/suspects.stet).
+- If the only diode that was bad, if any, is the one that was replaced, truly logged tests in which its switch was open never rule out what the machine has become: healthy, or with that diode shorted or reversed (src/proofs/report.stet).
 - Given the same tests, a machine has the same suspects whatever its rest is (src/proofs/report.stet).
 - A proposed test, done on the machine at rest, would look different in the menu for at least two remaining suspects. It holds only fitted switches that are open at rest, no more than `max_held`. It opens at most two, which rest closed and aren't the always-closed one. Its `outcomes` are what the suspects predict with the other resting switches closed, each once and with how many predict it (src/report.stet, src/proofs/report.stet).
 - If it opens a switch, no hold of any size would look different for two of them with nothing opened. If none is proposed, no test would, whatever it held and whichever of the rest's `closed` it opened (src/proofs/report.stet).
@@ -125,9 +148,10 @@ These proofs start from the machine and the tests as they were loaded, and end a
 Of the routes:
 - A grid is valid exactly when it has a switch, and all of its switches are inside it at different positions. A test is valid exactly when it holds only fitted switches, opens only switches from the rest's `closed` that it doesn't hold, and registers nothing outside the grid or on a crossing that the machine hides. Neither is stored unless it's valid, and a test is judged against the machine that it's logged under (src/machines.stet, src/logbook.stet).
 - A rest is valid exactly when it names only fitted switches, and none in both fields. It's stored only if it's valid, and if its always-closed switch was closed in each test that was loaded for its machine (src/resting.stet).
-- Every route but `/healthz` asks for a token. Every route that writes is for restorers, except logging a test and withdrawing one, and only seven listed functions of this program write to the database (src/main.stet).
+- Every route but `/healthz` asks for a token. Every route that writes is for restorers, except logging a test, withdrawing one and sending a repair, and only eight listed functions of this program write to the database (src/main.stet).
 - The routes that add an account and issue a token admit a restorer exactly when signing in marked them as having sent `ADMIN_TOKEN`. Looking up a stored token never gives that mark, even for the admin's account. Outside src/access.stet, the compiler refuses a write to the accounts for any other caller. Comparing a token with `ADMIN_TOKEN` is only tested (src/access.stet).
 - Logging sends at most one statement that writes, from a function that's given just the switches that were sent, with the loaded machine's resting ones added to `held` unless they were opened. Withdrawing only deletes the one test that was looked up, and only if the caller is its author or a restorer (src/logbook.stet).
+- A repair picks exactly the tests in which its switch was closed, from those that were loaded for its machine. Picking is refused exactly when the caller is an apprentice and one of those is someone else's. Its only write is one call that's given their ids, which are the ones in its reply, and only if the machine has that switch (src/logbook.stet).
 
 These proofs know which calls are made, but not what a SQL statement does, or that a token was matched to the right account and role.
 
@@ -151,6 +175,7 @@ Each diagnosis checks again that its rest and its tests have only fitted switche
 - That a replaced token stops working at once, even in a request that had begun, on every route and in races. The compiler refuses a handler that takes one of the library's signed-in callers, which would skip that check.
 - That a test counts once through retries, crashes and races, if it's sent with an `Idempotency-Key`.
 - That setting a rest leaves the logged tests as they were, and that it takes effect whole, even if it races a test or another rest.
+- That a repair deletes just the tests that it picked, lists them oldest first, and leaves the machine as it was. That it happens whole or not at all through crashes and races, and once if it's sent with an `Idempotency-Key`.
 - That a proposal's `hold` and `open`, or a machine's `switches`, can be logged unchanged.
 - That a proposal opens two switches only if one wouldn't do.
 - That a machine from before `hides_unfitted`, or from before rests, keeps its tests and its diagnosis.
