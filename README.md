@@ -132,28 +132,33 @@ A proposal holds up to three switches. With more hands or some tape, ask for `?m
 
 ### Proved
 
+The diagnosis assumes that at most one diode has failed, and that the machine and its tests were recorded truly. With two bad diodes, `found` can name a good one.
+
 Of a diagnosis, for every grid, either kind of menu, every rest and every list of tests:
-- A switch is predicted to register exactly when a path of any length carries current from its column to its row, and a healthy grid registers just what's closed (src/circuit.stet). All of those are reported, except the empty crossings of a machine that hides them (src/menus.stet).
+- A switch is predicted to register exactly when a path of any length carries current from its column to its row. A healthy grid registers just what's closed. The menu is predicted to show all that registers, except any empty crossings that it hides (src/circuit.stet, src/menus.stet).
 - A single shorted or reversed diode is never ruled out by tests that are logged as the menu showed them (src/proofs/report.stet).
 - The suspects are exactly those that reproduce the switches reported in every test. Each is listed once, with its kind and its switch's recorded name. Logging a test twice, or in another order, leaves the same suspects (src/report.stet, src/suspects.stet).
-- If the only diode that was bad, if any, is the one that was replaced, truly logged tests in which its switch was open never rule out what the machine has become: healthy, or with that diode shorted or reversed (src/proofs/report.stet).
+- After a diode is replaced, the tests in which its switch was open never rule out the truth, whether the new diode is good, shorted or reversed. The other diodes must have been good all along (src/proofs/report.stet).
 - Given the same tests, a machine has the same suspects whatever its rest is (src/proofs/report.stet).
-- A proposed test, done on the machine at rest, would look different in the menu for at least two remaining suspects. It holds only fitted switches that are open at rest, no more than `max_held`. It opens at most two, which rest closed and aren't the always-closed one. Its `outcomes` are what the suspects predict with the other resting switches closed, each once and with how many predict it (src/report.stet, src/proofs/report.stet).
-- If it opens a switch, no hold of any size would look different for two of them with nothing opened. If none is proposed, no test would, whatever it held and whichever of the rest's `closed` it opened (src/proofs/report.stet).
-- The verdict is `keep_testing` exactly when there's a proposal, `found` exactly when a fault is the one suspect left, and `nothing_fits` exactly when none is left. Otherwise it's `no_fault_shows`. Then every test registered just what was closed, and any fault still listed is a short that no test could make show a phantom on this machine (src/diagnosis.stet, src/planner.stet).
-- Once a fault is found, `phantoms` has each phantom that was logged, once, and nothing else. Its three switches, in order, carried the current in every test that showed it (src/report.stet).
-
-These proofs start from the machine and the tests as they were loaded, and end at the record that's written as JSON. The route is proved to reply with that record, made from all that it loaded for the machine that was named, and for the `max_held` that was asked for (src/report.stet). They cover the calls that return, so that a diagnosis comes back at all, and in time, is only tested.
+- A proposed test, done on the machine at rest, would look different in the menu for at least two remaining suspects. Its `outcomes` are what the suspects predict, each once and with how many predict it (src/report.stet, src/proofs/report.stet).
+- A proposal holds only fitted switches that are open at rest, and no more than `max_held`. It opens at most two, which rest closed and aren't the always-closed one (src/proofs/report.stet).
+- You're asked to open a switch only if holding switches, however many, couldn't tell two suspects apart. The proposals stop only when no test could, whatever you held or opened (src/proofs/report.stet).
+- The verdict is `keep_testing` exactly when there's a proposal, `found` exactly when a fault is the one suspect left, and `nothing_fits` exactly when none is left. Otherwise it's `no_fault_shows`. That means that no test had a phantom or missed a switch, and that any fault still listed is a short that no test could show on this machine (src/diagnosis.stet, src/planner.stet).
+- Once a fault is found, `phantoms` has each phantom that was logged, once, and nothing else. Its three switches, in order, are a path for the current in every test that showed it (src/report.stet).
+- The reply is the diagnosis of the machine that you named, from all the tests that were loaded for it, and for the `max_held` that you asked for (src/report.stet).
 
 Of the routes:
-- A grid is valid exactly when it has a switch, and all of its switches are inside it at different positions. A test is valid exactly when it holds only fitted switches, opens only switches from the rest's `closed` that it doesn't hold, and registers nothing outside the grid or on a crossing that the machine hides. Neither is stored unless it's valid, and a test is judged against the machine that it's logged under (src/machines.stet, src/logbook.stet).
-- A rest is valid exactly when it names only fitted switches, and none in both fields. It's stored only if it's valid, and if its always-closed switch was closed in each test that was loaded for its machine (src/resting.stet).
-- Every route but `/healthz` asks for a token. Every route that writes is for restorers, except logging a test, withdrawing one and sending a repair, and only eight listed functions of this program write to the database (src/main.stet).
-- The routes that add an account and issue a token admit a restorer exactly when signing in marked them as having sent `ADMIN_TOKEN`. Looking up a stored token never gives that mark, even for the admin's account. Outside src/access.stet, the compiler refuses a write to the accounts for any other caller. Comparing a token with `ADMIN_TOKEN` is only tested (src/access.stet).
-- Logging sends at most one statement that writes, from a function that's given just the switches that were sent, with the loaded machine's resting ones added to `held` unless they were opened. Withdrawing only deletes the one test that was looked up, and only if the caller is its author or a restorer (src/logbook.stet).
-- A repair picks exactly the tests in which its switch was closed, from those that were loaded for its machine. Picking is refused exactly when the caller is an apprentice and one of those is someone else's. Its only write is one call that's given their ids, which are the ones in its reply, and only if the machine has that switch (src/logbook.stet).
+- A machine is stored only if it has a switch, and all of its switches are inside its grid at different positions (src/machines.stet).
+- A test is stored only if it suits the machine that it's logged under. It has to hold only fitted switches, open only switches from the rest's `closed` that it doesn't hold, and register nothing outside the grid or on a hidden crossing (src/logbook.stet).
+- Logging makes at most one write. That's given the switches that you sent, with the resting ones added to `held` unless you opened them (src/logbook.stet).
+- A rest is stored only if it names only fitted switches, none in both fields, and no always-closed switch that was open in one of the machine's tests (src/resting.stet).
+- The checks of these rules for a machine, a test and a rest refuse nothing that keeps to them (in the same files).
+- Withdrawing deletes at most one test, and only for its author or a restorer (src/logbook.stet).
+- A repair goes ahead only if the machine has that switch. It picks exactly the tests in which the switch was closed, lists them in its reply, and asks to delete just those. It's refused if the caller is an apprentice and one of them is someone else's (src/logbook.stet).
+- Every route but `/healthz` asks for a token. Every route that writes is for restorers, except logging a test, withdrawing one and sending a repair. Only eight listed functions of this program write to the database (src/main.stet).
+- Only someone who signed in with `ADMIN_TOKEN` can add an account or issue a token. An issued token never counts as that one, even if it's for the admin's account (src/access.stet).
 
-These proofs know which calls are made, but not what a SQL statement does, or that a token was matched to the right account and role.
+All of these proofs stop at the database and at the JSON. They take the machine, its tests and the caller's account and role as they were loaded, and don't know what a SQL statement does. So it's only tested that the right rows are loaded, saved and deleted, and that a token is recognized, including `ADMIN_TOKEN`. It's also only tested that a valid request succeeds, and in good time.
 
 ### Checked at run time
 
