@@ -22,3 +22,27 @@ None of these breaks SPEC.md, README.md or NOTES.md, but each could hurt a user.
 5. **A stale rest, a dirty contact or an open diode is called a reversed diode.** Rest (2,1) on a healthy Comet, lift its ball out without saying so, and log (1,1) as held and registered. That one test gives `found`, reversed at (2,1). On an 8 by 8, a switch that never conducts gave `found` at 57 of 64 positions, and `nothing_fits` at the others. Should that verdict say to check the contact first?
 6. **Leaving out `hides_unfitted` can clear a real short.** Record a Comet with no (2,2), whose menu hides that crossing, and leave the setting out. With (1,1) shorted, one test gives `no_fault_shows`, and that short is no longer listed. Should the setting be required when a grid has empty crossings?
 7. **One apprentice can fill a logbook.** After their 1,000 empty tests, anyone else's gets 409. No repair withdraws those, so they have to be deleted one at a time, or with the machine.
+
+## 2027-01-08, at 003bcab
+**No bug found.** This review looked where the one above didn't, mostly at running the service over time.
+
+### What I tried
+All of it went through the built server, on Postgres.
+- Two copies on one database, with up to 32 people diagnosing their own machines, and 16 sharing one while its rest changed. No request got a 5xx, and no test was lost. One key sent to both copies at once counted once, and a lock-out on one held at once on the other.
+- Cutting the database's connections about 3,400 times, often around a commit, with keys and without. The logbooks matched the replies, and no write that was told to retry had been saved. One rest got 500 where the others got 503, and its retry worked.
+- Upgrading 60 machines from the first finished build (423b031), with two new copies starting at once, and then a dump and a restore. The tests and the suspects were the same after each.
+- The release build against the one from before rests, on 5,572 diagnoses with nothing resting. They differed only by the empty `open`.
+- A database of 6,000 machines and 300,000 tests. The slowest reply still took under 0.2 s, and `next` listed each machine once.
+- Locking out an apprentice who was sending 150 requests at a time. It took under 0.1 s.
+- Keys that were used again for another machine, route or account, or after a refusal or a deletion. Repeated JSON fields, cut-off bodies, other methods, and odd values of `ADMIN_TOKEN`. The tokens that I looked for weren't in the log or in a dump.
+- Plain SQL against the rules that README.md says the database keeps. Each bad write was refused.
+- README.md's first diagnosis and repair as they're written, its counts of tests, and a machine that's wired the other way.
+
+### For the owner to decide
+These follow on from the seven above, which still stand. None is a bug, but each could hurt a user.
+
+8. **A short that fails to show once is passed.** On a full 8 by 8 with one short, follow the proposals, and log the first test that should have a phantom without it, as if the fault came and went or the apprentice missed it. At all 64 positions the verdict was `no_fault_shows`, and never `nothing_fits`. Should that verdict suggest a second pass when phantoms have been seen in play?
+9. **A contact that's stuck closed can get a good diode blamed.** On a Comet with good diodes and (2,2) stuck, the first proposal gives `found`, shorted at (1,1). Any of its four switches gives a false `found`. On a full 8 by 8, one or two of the 64 did at `max_held` 3, 6 and 16, and the others gave `nothing_fits`. Should a search begin with a test that holds nothing, which would show it?
+10. **Setting a rest without `always_closed` clears it.** The ticket for rests asked for that, but README.md doesn't say that the field can be left out. Give a healthy Comet (2,2) as `always_closed`, and later send just `{"closed": [{"row": 2, "column": 1}]}` for a ball. The next proposal gives `found`, shorted at (1,1). Putting `always_closed` back then gets 409, until that test is withdrawn. Should the field be required?
+11. **Restoring a backup undoes a lock-out.** Dump the database, replace Ann's token, and restore the dump. Her old token logs tests again, and her new one gets 401. The next machine also gets the id of one that was recorded after the dump. Should README.md say to issue new tokens after a restore?
+12. **An older build still starts on today's database, with only a line in its log.** The one from before rests (01470c4) stored a correct test without its resting switch, and today's build then said `nothing_fits`. The first build (423b031) dropped a short that a hidden crossing had left open. Should those builds be refused at startup?
