@@ -297,6 +297,24 @@ test "a machine hides its empty crossings only if it's recorded so" {
   })
 }
 
+test "a grid with an empty crossing isn't recorded until its menu is described" {
+  with_server(() => {
+    (_, body) = (add_comet(), machine_body(2, 3, gapped()))
+    before = restorer().get("/machines").body
+    refused = restorer().post("/machines", body)
+    expect refused.status() == 400 and refused.contains("hides_unfitted")
+    expect restorer().get("/machines").body == before
+
+    menus: List<(Str, List<Position>)> = [("true", [at(2, 2)]), ("false", [])]
+    for (setting, hidden) in menus {
+      added = restorer().post("/machines", with_hides_unfitted(body, setting))
+      expect added.status() == 201
+      last = follow_proposals("/machines/{added.int_at("id")}", :shorted(at(1, 1)), hidden)
+      expect last.text_at("verdict") == "found" and suspects_of(last) == [:shorted(at(1, 1))]
+    }
+  })
+}
+
 test "a machine from before that setting hides nothing, and keeps its tests and its diagnosis" {
   // Its one test has a phantom at row 2, column 2, where there's no switch.
   old_rows: Sql = """
