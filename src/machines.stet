@@ -92,12 +92,22 @@ pub fn Machine.switch_at(self, at: Position) -> Switch {
   @switches.first_where(switch => switch.position() == at) else panic("no switch is fitted there")
 }
 
-data NewMachine is Json {
+data NewMachine {
   name: Name,
   rows: Line,
   columns: Line,
-  hides_unfitted: Bool = false,
+  hides_unfitted: Bool?,  // It's none if it was left out.
   switches: List<Switch>,
+}
+
+NewMachine is Json { null_is_none = false }
+
+spec fn NewMachine.is_full(self) -> Bool {
+  every at: Position {
+    if at.row <= @rows and at.column <= @columns {
+      any switch in @switches { switch.position() == at }
+    }
+  }
 }
 
 fn NewMachine.check(self) {
@@ -142,10 +152,17 @@ fn add_machine(restorer: Restorer, edit tx: Tx, new: NewMachine) -> Created<Mach
   // Nothing is stored for a grid that isn't valid.
   claim before Db.write { NewMachine.check(new) returned _ }
 
+  // A menu is never guessed at, unless it has no empty crossing to show or to hide.
+  claim before Db.write { new.hides_unfitted is not none or new.is_full() }
+  claim if succeeds {
+    result.value.hides_unfitted == (new.hides_unfitted is some(true))
+  }
+
   new.check()
+  hides_unfitted = new.hides_unfitted else false
   id = row.required(tx.execute_one<Id<Machines>>("""
     insert into {access.editable_machines(restorer)} (name, rows, columns, hides_unfitted)
-    values ({new.name}, {new.rows}, {new.columns}, {new.hides_unfitted}) returning id
+    values ({new.name}, {new.rows}, {new.columns}, {hides_unfitted}) returning id
     """))
   switches = new.switches.sorted_by(switch => (switch.row, switch.column))
   _ = tx.insert_all(
@@ -157,7 +174,7 @@ fn add_machine(restorer: Restorer, edit tx: Tx, new: NewMachine) -> Created<Mach
     name: new.name,
     rows: new.rows,
     columns: new.columns,
-    hides_unfitted: new.hides_unfitted,
+    hides_unfitted,
     switches,
     rest: NamedRest {},
   })
