@@ -65,7 +65,9 @@ Any fitted switch can be repaired, whatever the verdict, and a position with no 
 
 ## Menus that hide empty crossings
 
-A phantom can fall on a crossing where no switch is fitted, and some test menus never show those. Record such a machine with `"hides_unfitted": true`, or its short may be missed. Current flows in the same way, but only fitted switches are reported, and the suspects, the proposals, their `outcomes` and the `phantoms` all go by that. A test that registers an empty crossing there gets 400. If the setting is left out, it's false.
+A phantom can fall on a crossing where no switch is fitted, and some test menus never show those. So a grid with any empty crossing has to be recorded with `hides_unfitted`, true or false, and gets 400 without it. A full grid may leave it out, which means false. A machine that's already recorded keeps its setting, even if it was left out then.
+
+If the menu hides them, say true, or a short may be missed. Current flows in the same way, but only fitted switches are reported, and the suspects, the proposals, their `outcomes` and the `phantoms` all go by that. A test that registers an empty crossing there gets 400.
 
 ## Switches that rest closed
 
@@ -148,7 +150,7 @@ Of a diagnosis, for every grid, either kind of menu, every rest and every list o
 - The reply is the diagnosis of the machine that you named, from all the tests that were loaded for it, and for the `max_held` that you asked for (src/report.stet).
 
 Of the routes:
-- A machine is stored only if it has a switch, and all of its switches are inside its grid at different positions (src/machines.stet).
+- A machine is stored only if it has a switch, and all of its switches are inside its grid at different positions. If any crossing is empty, you must also have sent `hides_unfitted` (src/machines.stet).
 - A test is stored only if it suits the machine that it's logged under. It has to hold only fitted switches, open only switches from the rest's `closed` that it doesn't hold, and register nothing outside the grid or on a hidden crossing (src/logbook.stet).
 - Logging makes at most one write. That's given the switches that you sent, with the resting ones added to `held` unless you opened them (src/logbook.stet).
 - A rest is stored only if it names only fitted switches, none in both fields, and no always-closed switch that was open in one of the machine's tests (src/resting.stet).

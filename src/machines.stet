@@ -114,7 +114,8 @@ fn NewMachine.check(self) {
   claim succeeds
     == (@switches.size > 0
       and every switch in @switches { switch.row <= @rows and switch.column <= @columns }
-      and @switches.all_distinct(switch => switch.position()))
+      and @switches.all_distinct(switch => switch.position())
+      and (@hides_unfitted is not none or @is_full()))
 
   if @switches.is_empty() {
     fail error.bad_request("A machine needs a switch.", code: "no_switches")
@@ -135,6 +136,18 @@ fn NewMachine.check(self) {
     }
 
     taken.add(switch.position())
+  }
+
+  if @hides_unfitted is not none { return }
+  for row in 1..@rows + 1 {
+    for column in 1..@columns + 1 {
+      if not taken.has(Position { row, column }) {
+        fail error.bad_request(
+          "Row {row}, column {column} has no switch, so hides_unfitted has to be true or false.",
+          code: "hides_unfitted_needed",
+        )
+      }
+    }
   }
 }
 

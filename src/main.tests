@@ -56,8 +56,9 @@ test "a restorer who was added manages machines and tests, until their token is 
   with_server(() => {
     rita = add_account("rita", "restorer")
     (ann, sam) = (add_apprentice("ann"), add_account("sam", "restorer"))
-    expect ann.post("/machines", machine_body(3, 4, [at(1, 1)])).status() == 403
-    expect rita.post("/machines", machine_body(3, 4, [at(1, 1)])).status() == 201
+    body = with_hides_unfitted(machine_body(3, 4, [at(1, 1)]), "false")
+    expect ann.post("/machines", body).status() == 403
+    expect rita.post("/machines", body).status() == 201
 
     machine = "/machines/1"
     for author, client in [restorer(), rita, ann, sam] {
@@ -211,6 +212,7 @@ test "an older account with a blank name is still listed" {
 
 // ## Machines
 
+// This leaves out `hides_unfitted`.
 fn machine_body(rows: Int, columns: Int, fitted: [Position]) -> Text {
   switches = fitted.map(switch => {
     machines.Switch {
@@ -230,7 +232,8 @@ fn machine_body(rows: Int, columns: Int, fitted: [Position]) -> Text {
 
 // Returns the path of a new machine.
 fn add_machine(fitted: [Position], rows: Int = 3, columns: Int = 4) -> Text {
-  "/machines/{restorer().post("/machines", machine_body(rows, columns, fitted)).int_at("id")}"
+  body = with_hides_unfitted(machine_body(rows, columns, fitted), "false")
+  "/machines/{restorer().post("/machines", body).int_at("id")}"
 }
 
 // Adds the setting to a machine's body. Its value is JSON.
@@ -240,7 +243,8 @@ fn with_hides_unfitted(body: Str, value: Str) -> Text {
 
 test "only a restorer records or deletes a machine, and everyone signed in sees it" {
   with_server(() => {
-    (ann, body) = (add_apprentice("ann"), machine_body(3, 4, [at(3, 4), at(1, 2)]))
+    ann = add_apprentice("ann")
+    body = with_hides_unfitted(machine_body(3, 4, [at(3, 4), at(1, 2)]), "false")
     expect ann.post("/machines", body).status() == 403
     added = restorer().post("/machines", body)
     expect added.status() == 201
@@ -268,8 +272,10 @@ test "a grid that can't be wired is refused" {
       (machine_body(17, 4, [at(1, 1)]), "rows"),
       (machine_body(3, 0, [at(1, 1)]), "columns"),
     ] {
-      reply = restorer().post("/machines", body)
-      expect reply.status() == 400 and reply.contains(problem)
+      for sent in [copy body, with_hides_unfitted(body, "false")] {
+        reply = restorer().post("/machines", sent)
+        expect reply.status() == 400 and reply.contains(problem)
+      }
     }
 
     expect restorer().get("/machines").int_at("items.size") == 0
@@ -280,12 +286,16 @@ test "a machine hides its empty crossings only if it's recorded so" {
   with_server(() => {
     body = machine_body(2, 3, [at(1, 1)])
     for bad in [`"yes"`, `"true"`, "1", "null"] {
-      reply = restorer().post("/machines", with_hides_unfitted(body, bad))
-      expect reply.status() == 400 and reply.contains("hides_unfitted")
+      for grid in [body[..], comet] {
+        reply = restorer().post("/machines", with_hides_unfitted(grid, bad))
+        expect reply.status() == 400 and reply.contains("hides_unfitted")
+      }
     }
 
     for i, (sent, shown) in [
-      (copy body, "false"),
+      (copy comet, "false"),
+      (machine_body(16, 16, bench.full_grid(16, 16)), "false"),
+      (with_hides_unfitted(comet, "true"), "true"),
       (with_hides_unfitted(body, "true"), "true"),
       (with_hides_unfitted(body, "false"), "false"),
     ] {
@@ -312,6 +322,25 @@ test "a grid with an empty crossing isn't recorded until its menu is described" 
       last = follow_proposals("/machines/{added.int_at("id")}", :shorted(at(1, 1)), hidden)
       expect last.text_at("verdict") == "found" and suspects_of(last) == [:shorted(at(1, 1))]
     }
+  })
+}
+
+test "one empty crossing is enough to need the setting, wherever it is" {
+  with_server(() => {
+    for (rows, columns, empty) in [
+      (16, 16, at(16, 16)),
+      (16, 16, at(1, 1)),
+      (1, 2, at(1, 2)),
+      (2, 1, at(2, 1)),
+    ] {
+      fitted = bench.full_grid(rows, columns).filter(place => place != empty)
+      reply = restorer().post("/machines", machine_body(rows, columns, fitted))
+      expect reply.status() == 400 and reply.text_at("code") == "hides_unfitted_needed"
+      expect reply.text_at("error")
+        .contains("Row {empty.row}, column {empty.column} has no switch, so hides_unfitted")
+    }
+
+    expect restorer().get("/machines").int_at("items.size") == 0
   })
 }
 
@@ -978,7 +1007,7 @@ test "any list of switches that the service gives can be logged unchanged" (
   with_server(() => {
     corner = [at(1, 1), at(1, 2), at(2, 1)]
     fitted = Switches.of(corner + others).list()
-    body = machine_body(16, 16, fitted)
+    body = with_hides_unfitted(machine_body(16, 16, fitted), "false")
     recorded = restorer().post("/machines", body)
     machine = "/machines/{recorded.int_at("id")}"
     proposed = restorer().get("{machine}/diagnosis?max_held={max_held}")
