@@ -1042,6 +1042,11 @@ fn set_rest(machine: Str, closed: [Position], always_closed: Position? = none) -
   restorer().put("{machine}/rest", rest_body(closed, always_closed))
 }
 
+// Sets a rest, and leaves out `always_closed`.
+fn set_closed(machine: Str, closed: [Position]) -> Reply {
+  restorer().put("{machine}/rest", json.object().put("closed", closed).finish())
+}
+
 // Returns the path of a new Comet whose Outhole rests closed.
 fn add_resting_comet() -> Text {
   machine = add_comet()
@@ -1083,6 +1088,21 @@ test "a rest replaces the last, lists its switches row by row, and can be sent b
     renamed = saved.body.replace("Target", "Ignored")
     expect restorer().put("{machine}/rest", renamed).body == saved.body
     expect set_rest(machine, []).body == empty_rest and rest_of(machine) == empty_rest
+  })
+}
+
+test "moving a ball keeps the always-closed switch, so a healthy machine is passed" {
+  with_server(() => {
+    machine = add_comet()
+    expect set_rest(machine, [], at(2, 2)).status() == 200
+    saved = set_closed(machine, [at(2, 1)])
+    expect saved.status() == 200 and rest_of(machine) == saved.body
+    expect saved.json_at("closed") == `[{"row":2,"column":1,"name":"Outhole"}]`
+    expect saved.json_at("always_closed") == `{"row":2,"column":2,"name":"Tilt"}`
+
+    last = follow_proposals(machine, :healthy)
+    expect last.text_at("verdict") == "no_fault_shows"
+    expect suspects_of(last) == [:healthy, :shorted(at(1, 1))]
   })
 }
 
