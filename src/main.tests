@@ -1708,6 +1708,58 @@ test "of two repairs and a withdrawal that race for a test, just one takes it" {
   })
 }
 
+// ## Keeping the always-closed switch
+
+type CometLine = Int where 1 <= it <= 2
+data CometSwitch { row: CometLine, column: CometLine }
+
+fn CometSwitch.position(self) -> Position { at(@row, @column) }
+
+// Each write that can be made to a Comet, short of deleting it.
+type Chore =
+  | send_closed(CometSwitch?)
+  | send_both(CometSwitch?, CometSwitch?)
+  | log_test(CometSwitch?)
+  | withdraw_first
+  | replace_diode(CometSwitch)
+
+fn as_list(switch: CometSwitch?) -> List<Position> {
+  if switch is some(one) { [one.position()] } else { [] }
+}
+
+test "whatever is done to a machine, its always-closed switch is the last that was sent" (
+  first: CometSwitch?,
+  chores: List<Chore>,
+) {
+  set_time_limit(2m)
+  with_server(() => {
+    machine = add_comet()
+    var expected = first?.position()
+    expect set_rest(machine, [], expected).status() == 200
+    for chore in chores {
+      match chore {
+        :send_closed(closed) => {
+          names_it = as_list(closed).any(place => expected == place)
+          expect set_closed(machine, as_list(closed)).status() == if names_it { 400 } else { 200 }
+        }
+        :send_both(closed, always) => {
+          saved = set_rest(machine, as_list(closed), always?.position())
+          if saved.status() == 200 { expected = always?.position() }
+        }
+        :log_test(held) => expect log(restorer(), machine, as_list(held), []).status() == 201
+        :withdraw_first => if count_tests(machine) > 0 {
+          id = restorer().get("{machine}/tests").int_at("items.0.id")
+          expect restorer().delete("{machine}/tests/{id}").status() == 204
+        }
+        :replace_diode(switch) =>
+          expect repair(restorer(), machine, switch.position()).status() == 200
+      }
+
+      expect json.decode<RestReply>(rest_of(machine)).always_closed == expected
+    }
+  })
+}
+
 // ## Long lists
 
 data Listed is Json { id: Int }

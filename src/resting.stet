@@ -21,24 +21,31 @@ pub fn add_routes(edit router: http.Router<Login>) {
   })
 }
 
-data NewRest is Json { closed: List<SentPosition>, always_closed: SentPosition? = none }
+// `always_closed` is none if it was left out, and some(none) if it was null.
+data NewRest is Json { closed: List<SentPosition>, always_closed: SentPosition?? }
 
 spec fn NewRest.is_kept_as(self, rest: Rest) -> Bool {
-  rest.always_closed == @always_closed?.position()
+  (@always_closed is not some(sent) or rest.always_closed == sent?.position())
     and every at: Position { rest.closed.has(at) == is_among(at, @closed) }
+}
+
+// The always-closed switch that the machine would have with this rest.
+fn NewRest.always_closed_on(self, _machine: Machine) -> Position? {
+  sent = @always_closed else return none
+  sent?.position()
 }
 
 fn NewRest.checked(self, machine: Machine) -> Rest {
   claim succeeds
     == (every at in @closed { machine.fitted().has(at.position()) }
-      and (@always_closed is not some(always)
-        or machine.fitted().has(always.position()) and not is_among(always.position(), @closed)))
+      and (@always_closed_on(machine) is not some(always)
+        or machine.fitted().has(always) and not is_among(always, @closed)))
 
   claim if succeeds { @is_kept_as(result) and result.suits(machine.fitted()) }
 
   fitted = machine.fitted()
   closed = @closed.map(sent => sent.position())
-  always_closed = @always_closed?.position()
+  always_closed = @always_closed_on(machine)
   if closed.first_where(at => not fitted.has(at)) is some(at) { fail machines.no_such_switch(at) }
   if always_closed is some(at) {
     if not fitted.has(at) { fail machines.no_such_switch(at) }
@@ -82,6 +89,13 @@ fn set_rest(restorer: Restorer, edit tx: Tx, id: Id<Machines>, new: NewRest) -> 
   claim before store(_, _, machine_id, rest) {
     machine_id == id and new.is_kept_as(rest) and any machines.load(id: loaded) returned machine {
       loaded == id and NewRest.checked(new, machine) returned rest
+    }
+  }
+
+  // The machine's always-closed switch changes only if that field was sent.
+  claim before store(_, _, _, rest) {
+    new.always_closed is not none or any machines.load(id: loaded) returned machine {
+      loaded == id and rest.always_closed == machine.rest.always_closed?.position()
     }
   }
 
