@@ -73,9 +73,11 @@ If the menu hides them, say true, or a short may be missed. Current flows in the
 
 Some switches are closed with nobody touching them, such as one that a ball sits on. A restorer says which, and again whenever that changes. Record the Comet again, as machine 2, and put a ball in its outhole:
 
-    api /machines/2/rest -X PUT --json '{"closed": [{"row": 2, "column": 1}], "always_closed": null}'
+    api /machines/2/rest -X PUT --json '{"closed": [{"row": 2, "column": 1}]}'
 
 `closed` lists those that someone can open, and `always_closed` is the one that nobody can, if there is one. The reply has both with their names, and the machine is shown with the same as `rest`. A position with no switch, or one that's in both fields, gets 400. Naming an `always_closed` gets 409 if any logged test had it open.
+
+`closed` is always needed, and replaces the last list. Leaving out `always_closed` keeps the one that the machine has, if any, and null clears it. A `closed` that names the kept switch gets 400, as if it were in both fields.
 
 A test then needn't list them in `held`, but `registered` is still all that the menu showed:
 
@@ -154,6 +156,7 @@ Of the routes:
 - A test is stored only if it suits the machine that it's logged under. It has to hold only fitted switches, open only switches from the rest's `closed` that it doesn't hold, and register nothing outside the grid or on a hidden crossing (src/logbook.stet).
 - Logging makes at most one write. That's given the switches that you sent, with the resting ones added to `held` unless you opened them (src/logbook.stet).
 - A rest is stored only if it names only fitted switches, none in both fields, and no always-closed switch that was open in one of the machine's tests (src/resting.stet).
+- A rest is stored with the switches that you sent. If you left out `always_closed`, it has the one that the machine had (src/resting.stet).
 - The checks of these rules for a machine, a test and a rest refuse nothing that keeps to them (in the same files).
 - Withdrawing deletes at most one test, and only for its author or a restorer (src/logbook.stet).
 - A repair goes ahead only if the machine has that switch. It picks exactly the tests in which the switch was closed, lists them in its reply, and asks to delete just those. It's refused if the caller is an apprentice and one of them is someone else's (src/logbook.stet).
@@ -182,6 +185,7 @@ Each diagnosis checks again that its rest and its tests have only fitted switche
 - That a replaced token stops working at once, even in a request that had begun, on every route and in races. The compiler refuses a handler that takes one of the library's signed-in callers, which would skip that check.
 - That a test counts once through retries, crashes and races, if it's sent with an `Idempotency-Key`.
 - That setting a rest leaves the logged tests as they were, and that it takes effect whole, even if it races a test or another rest.
+- That a machine's always-closed switch is the last one that was sent, through tests, withdrawals, repairs and a race between two rests.
 - That a repair deletes just the tests that it picked, lists them oldest first, and leaves the machine as it was. That it happens whole or not at all through crashes and races, and once if it's sent with an `Idempotency-Key`.
 - That a proposal's `hold` and `open`, or a machine's `switches`, can be logged unchanged.
 - That a proposal opens two switches only if one wouldn't do.

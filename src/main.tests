@@ -1710,6 +1710,42 @@ test "of two repairs and a withdrawal that race for a test, just one takes it" {
 
 // ## Keeping the always-closed switch
 
+test "the always-closed switch can only be moved to closed if it's cleared too" {
+  with_server(() => {
+    machine = add_comet()
+    before = set_rest(machine, [at(2, 1)], at(2, 2))
+    refused = set_closed(machine, [at(2, 2)])
+    expect refused.status() == 400 and refused.contains("in_both_fields")
+    expect rest_of(machine) == before.body
+
+    cleared = set_rest(machine, [at(2, 2)], none)
+    expect cleared.status() == 200 and rest_of(machine) == cleared.body
+    expect cleared.body == `{"closed":[{"row":2,"column":2,"name":"Tilt"}],"always_closed":null}`
+
+    emptied = set_closed(machine, [])
+    expect emptied.status() == 200 and emptied.body == empty_rest and rest_of(machine) == empty_rest
+  })
+}
+
+test "a rest that leaves out the always-closed switch doesn't undo one that's sent at once" {
+  set_time_limit(2m)
+  first: Position? = each(some(at(2, 2)), none)
+  with_server(() => {
+    (rita, machine) = (add_account("rita", "restorer"), add_comet())
+    expect set_rest(machine, [], first).status() == 200
+    (ball, named) = simulate(only: [], () => {
+      tasks.all(
+        () => set_closed(machine, [at(2, 1)]),
+        () => rita.put("{machine}/rest", rest_body([], at(1, 2))),
+      )
+    })
+
+    expect ball.status() == 200 and named.status() == 200
+    expect [ball.body, named.body].has(rest_of(machine))
+    expect json.decode<RestReply>(rest_of(machine)).always_closed == at(1, 2)
+  })
+}
+
 type CometLine = Int where 1 <= it <= 2
 data CometSwitch { row: CometLine, column: CometLine }
 

@@ -30,8 +30,8 @@ spec fn NewRest.is_kept_as(self, rest: Rest) -> Bool {
 }
 
 // The always-closed switch that the machine would have with this rest.
-fn NewRest.always_closed_on(self, _machine: Machine) -> Position? {
-  sent = @always_closed else return none
+fn NewRest.always_closed_on(self, machine: Machine) -> Position? {
+  sent = @always_closed else return machine.at_rest().always_closed
   sent?.position()
 }
 

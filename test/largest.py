@@ -78,6 +78,7 @@ def check_largest_machine(hides_unfitted):
     # phantom shows until one is opened.
     rest = {"closed": switches[1:], "always_closed": switches[0]}
     assert timed("PUT", f"{path}/rest", rest) == rest
+    assert timed("PUT", f"{path}/rest", {"closed": rest["closed"]}) == rest
     at_rest = timed("GET", f"{path}/diagnosis?max_held=16")
     assert at_rest["suspects"] == report["suspects"]
     assert at_rest["next_test"]["hold"] == [] and len(at_rest["next_test"]["open"]) == 1
