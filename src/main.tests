@@ -1796,6 +1796,62 @@ test "whatever is done to a machine, its always-closed switch is the last that w
   })
 }
 
+// ## Older builds
+
+// The migrations that the last build from before rests had.
+type BeforeRests {}
+BeforeRests is Schema { steps = database.Migrations.steps[..13] }
+
+// Given "older", this starts as that build did, but exits with 0 where that would serve.
+fn either_build() -> u8 {
+  if not Env.args().any(word => word == "older") { return main() }
+
+  {
+    var opened = db.open_from_settings(db.all_serializable())
+    opened.migrate<BeforeRests>()
+  } catch e {
+    Log.line("{e}")
+    return 1
+  }
+
+  0
+}
+
+// Stops this build, and returns the exit codes of the older one.
+fn start_older_build() -> List<Int> {
+  scenarios.send_sigterm()
+  since = scenarios.checkpoint()
+  start(["older"])
+  since.exit_codes()
+}
+
+test "a build from before rests won't start once this one has, on a new database or on its own" {
+  migrations = each([], BeforeRests.steps)
+  test_db.run(either_build, migrations, () => {
+    expect start_older_build() == [1]
+    start(["this"])
+    expect rest_of(add_resting_comet()) == outhole_rest
+  })
+}
+
+test "a database that has rests but lets older builds start keeps its rows, and then refuses them" {
+  test_db.run(either_build, database.Migrations.steps, () => {
+    (ann, machine) = (add_apprentice("ann"), add_machine(gapped()))
+    _ = set_rest(machine, [at(2, 1)], at(2, 3))
+    _ = log(ann, machine, [at(1, 1)], [at(1, 1), at(2, 1), at(2, 3)])
+    (rows, diagnosis) = (all_rows(), diagnosis_of(machine))
+
+    // The first builds with rests left the database like this.
+    expect refusal_of("update st_step set blocks_rollback = false") is none
+    expect start_older_build() == [0]
+
+    start(["this"])
+    expect start_older_build() == [1]
+    start(["this"])
+    expect all_rows() == rows and ann.get("{machine}/diagnosis").body == diagnosis.body
+  })
+}
+
 // ## Long lists
 
 data Listed is Json { id: Int }
