@@ -20,6 +20,7 @@
 14. A repair never loses or changes a test in which that switch was open, or a test of another machine.
 15. A grid with an empty crossing is never recorded unless I've said whether its menu hides it.
 16. My machine's always-closed switch changes only when I send `always_closed`.
+17. A build from before rests never starts on a database that this one has used.
 
 ## Other rules
 - One service is one workshop. Everyone with an account sees all of its machines and tests.

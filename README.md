@@ -9,6 +9,8 @@ An HTTP service on Postgres that finds the failed diode behind a pinball machine
 
 Postgres 14 or later has to be installed. To deploy, build with `stet release`, and set `DATABASE_URL`, `ADMIN_TOKEN` and `HOSTS`, the names that it answers to. It listens on `HOST` and `PORT`, by default 127.0.0.1:8080.
 
+Once this build has started on a database, new or upgraded, any build from before [rests](#switches-that-rest-closed) refuses to start on it, since it would log tests without their resting switches. One that's already serving keeps going, so stop it before you upgrade.
+
 ## A first diagnosis
 
     api() { route=$1; shift; curl -s "127.0.0.1:8080$route" -H "Authorization: Bearer $ADMIN_TOKEN" "$@"; echo; }
@@ -190,6 +192,7 @@ Each diagnosis checks again that its rest and its tests have only fitted switche
 - That a proposal's `hold` and `open`, or a machine's `switches`, can be logged unchanged.
 - That a proposal opens two switches only if one wouldn't do.
 - That a machine from before `hides_unfitted`, or from before rests, keeps its tests and its diagnosis.
+- That a build from before rests won't start on a database that this one has used. The tests play that build by its list of migrations.
 - Following `next` through each list.
 - How few tests a search takes.
 

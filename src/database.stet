@@ -118,7 +118,7 @@ pub Migrations is db.Schema {
               where switch.machine_id = test.machine_id and switch.row_no = line.row_no))
         """,
     ),
-    // This isn't ignorable, since an older build would log tests without their resting switches.
+    // A build that lacks this won't start, since it would log tests without their resting switches.
     db.step(
       "create_resting_switch",
       """
@@ -132,7 +132,7 @@ pub Migrations is db.Schema {
         create unique index one_always_closed on resting_switch (machine_id)
           where rests_as = 'always_closed'
         """,
-    ),
+    ).block_rollback(),
     // This is a grid.Words too. A test's `held` still has every switch that was closed.
     db.step(
       "add_test_opened",
