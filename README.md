@@ -134,6 +134,8 @@ A suspect's `kind` is `healthy`, `shorted` or `reversed`.
 
 A proposal holds up to three switches. With more hands or some tape, ask for `?max_held=`, up to 16. Clearing a healthy 8 by 8 grid takes 64 tests of three switches, 15 of six, or 5 of sixteen.
 
+The more switches are closed at once, the likelier it is that two shorts look just like one short at a good diode. The verdict is then `found` at that diode, and again after each repair. So before you solder, hold just the three switches in a phantom's `through`, and log that. If other switches rest closed, open those that you can. If the verdict turns to `nothing_fits`, withdraw the tests and search again with three switches at a time.
+
 ## How sure it is
 
 ### Proved
@@ -194,6 +196,7 @@ Each diagnosis checks again that its rest and its tests have only fitted switche
 - That a machine from before `hides_unfitted`, or from before rests, keeps its tests and its diagnosis.
 - That a build from before rests won't start on a database that this one has used. The tests play that build by its list of migrations.
 - Following `next` through each list.
+- That the check with a phantom's three switches catches a good diode that two shorts got blamed, and that a new search finds both. That's tried on one machine.
 - How few tests a search takes.
 
 The tests also compare the predictions with a plain simulation of the wires (src/bench.tests), and test/largest.py runs the built server at its limits.

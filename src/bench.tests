@@ -17,7 +17,10 @@ pub fn full_grid(rows: Line, columns: Line) -> List<Position> {
 }
 
 // What the machine registers, row by row.
-pub fn scan(truth: Suspect, held: [Position]) -> List<Position> {
+pub fn scan(truth: Suspect, held: [Position]) -> List<Position> { scan_with([truth], held) }
+
+// The same, with any number of faults at once.
+pub fn scan_with(faults: [Suspect], held: [Position]) -> List<Position> {
   var reported = List<Position>()
   for driven in 1..=16 {
     var live_columns = Set<Line>(), live_rows = Set<Line>()
@@ -25,8 +28,8 @@ pub fn scan(truth: Suspect, held: [Position]) -> List<Position> {
     loop {
       live_before = live_columns.size + live_rows.size
       for switch in held {
-        passes_forward = truth != :reversed(switch)
-        passes_backward = truth == :reversed(switch) or truth == :shorted(switch)
+        passes_forward = not faults.has(:reversed(switch))
+        passes_backward = faults.has(:reversed(switch)) or faults.has(:shorted(switch))
         if passes_forward and live_columns.has(switch.column) { live_rows.add(switch.row) }
         if passes_backward and live_rows.has(switch.row) { live_columns.add(switch.column) }
       }

@@ -1796,6 +1796,49 @@ test "whatever is done to a machine, its always-closed switch is the last that w
   })
 }
 
+// ## Trouble that isn't one diode
+// These follow README.md's advice.
+
+test "three switches show that two shorts got a good diode blamed, and then find both" {
+  with_server(() => {
+    fitted = bench.full_grid(3, 3).filter(place => place != at(1, 3) and place != at(2, 3))
+    machine = add_machine(fitted, rows: 3, columns: 3)
+    var faults: List<Suspect> = [:shorted(at(1, 1)), :shorted(at(3, 2))]
+    (six, three) = (fitted.filter(place => place != at(2, 2)), [at(3, 3), at(3, 1), at(1, 1)])
+    expect bench.scan_with(faults, six) == bench.full_grid(3, 3)
+    wide = log(restorer(), machine, six, bench.full_grid(3, 3))
+    blamed = diagnosis_of(machine)
+    expect blamed.text_at("verdict") == "found" and suspects_of(blamed) == [:shorted(at(3, 1))]
+    expect blamed.json_at("phantoms.0.at") == json.encode(at(1, 3))
+    expect positions_at(blamed, "phantoms.0.through") == three
+
+    expect Switches.of(bench.scan_with(faults, three)) == Switches.of(three)
+    narrow = log(restorer(), machine, three, three)
+    expect diagnosis_of(machine).text_at("verdict") == "nothing_fits"
+    for test in [wide, narrow] {
+      expect restorer().delete("{machine}/tests/{test.int_at("id")}").status() == 204
+    }
+
+    var latest = diagnosis_of(machine)
+    while latest.text_at("verdict") is "keep_testing" | "found" {
+      if latest.text_at("verdict") == "keep_testing" {
+        reported = bench.scan_with(faults, closed_by(latest, machine))
+        expect log_proposal(latest, machine, reported).status() == 201
+      } else {
+        diode = json.decode<Position>(latest.json_at("suspects.0"))
+        expect faults.has(:shorted(diode)) and suspects_of(latest) == [:shorted(diode)]
+        faults.retain(fault => fault != :shorted(diode))
+        expect repair(restorer(), machine, diode).status() == 200
+      }
+
+      latest = diagnosis_of(machine)
+    }
+
+    expect faults.is_empty() and latest.text_at("verdict") == "no_fault_shows"
+    expect suspects_of(latest) == [:healthy, :shorted(at(3, 3))]
+  })
+}
+
 // ## Older builds
 
 // The migrations that the last build from before rests had.
