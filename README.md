@@ -11,6 +11,10 @@ Postgres 14 or later has to be installed. To deploy, build with `stet release`, 
 
 Once this build has started on a database, new or upgraded, any build from before [rests](#switches-that-rest-closed) refuses to start on it, since it would log tests without their resting switches. One that's already serving keeps going, so stop it before you upgrade.
 
+## Before a search
+
+The service can't tell a contact that's stuck closed from a phantom, so one can get a good diode blamed. Look at the machine's test menu with nothing held. Whatever shows has to be freed or put in the machine's [rest](#switches-that-rest-closed) before a search, as `always_closed` if nobody can open it. If four or more show, one may be a phantom of the others, so free what you can and look again.
+
 ## A first diagnosis
 
     api() { route=$1; shift; curl -s "127.0.0.1:8080$route" -H "Authorization: Bearer $ADMIN_TOKEN" "$@"; echo; }
@@ -197,6 +201,7 @@ Each diagnosis checks again that its rest and its tests have only fitted switche
 - That a build from before rests won't start on a database that this one has used. The tests play that build by its list of migrations.
 - Following `next` through each list.
 - That the check with a phantom's three switches catches a good diode that two shorts got blamed, and that a new search finds both. That's tried on one machine.
+- That a healthy Comet with a stuck contact is passed once that's in its rest.
 - How few tests a search takes.
 
 The tests also compare the predictions with a plain simulation of the wires (src/bench.tests), and test/largest.py runs the built server at its limits.

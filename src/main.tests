@@ -1839,6 +1839,21 @@ test "three switches show that two shorts got a good diode blamed, and then find
   })
 }
 
+test "a stuck contact gets a good diode blamed, unless it's put in the rest first" {
+  with_server(() => {
+    (unwarned, warned, stuck) = (add_comet(), add_comet(), at(2, 2))
+    first = diagnosis_of(unwarned)
+    _ = log_proposal(first, unwarned, bench.scan(:healthy, closed_by(first, unwarned) + [stuck]))
+    blamed = diagnosis_of(unwarned)
+    expect blamed.text_at("verdict") == "found" and suspects_of(blamed) == [:shorted(at(1, 1))]
+
+    expect set_rest(warned, [], stuck).status() == 200
+    last = follow_proposals(warned, :healthy)
+    expect last.text_at("verdict") == "no_fault_shows"
+    expect suspects_of(last) == [:healthy, :shorted(at(1, 1))]
+  })
+}
+
 // ## Older builds
 
 // The migrations that the last build from before rests had.
