@@ -1,7 +1,7 @@
 # Notes
 
 ## Open questions about the spec
-- May an apprentice's repair withdraw tests that someone else logged? The repair ticket lets any account send one, and has it withdraw every test in which the switch was closed. But rule 7 says that no other apprentice can take my test away, and the ticket doesn't name that rule. Keeping just those tests would break rule 13. So for now that one kind of repair gets 403 and changes nothing, and a restorer has to send it. If apprentices should be able to, rule 7 needs an exception.
+None.
 
 ## Rules that must always hold
 1. Every remaining suspect reproduces exactly the set of switches reported in every test.
