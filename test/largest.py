@@ -45,11 +45,12 @@ def wait_until_up(server):
     raise TimeoutError("the server didn't start")
 
 
-def add_largest_machine(hides_unfitted):
+def add_largest_machine(hides_unfitted=None):
     name = "\U0001F3B0" * 100  # JSON escapes each of these as 12 bytes.
     switches = [{**at, "name": name} for at in GRID]
     machine = {"name": name, "rows": 16, "columns": 16, "switches": switches}
-    machine["hides_unfitted"] = hides_unfitted
+    if hides_unfitted is not None:
+        machine["hides_unfitted"] = hides_unfitted
     path = f"/machines/{timed('POST', '/machines', machine, 201)['id']}"
     assert timed("GET", path)["switches"] == switches
     return path, switches
@@ -86,7 +87,7 @@ def check_largest_machine(hides_unfitted):
 
 
 def check_largest_rest():
-    path, switches = add_largest_machine(hides_unfitted=False)
+    path, switches = add_largest_machine()
 
     # The slowest proposal that's known has all but the first row and column resting.
     inner = [at for at in switches if at["row"] > 1 and at["column"] > 1]
