@@ -56,7 +56,7 @@ test "a restorer who was added manages machines and tests, until their token is 
   with_server(() => {
     rita = add_account("rita", "restorer")
     (ann, sam) = (add_apprentice("ann"), add_account("sam", "restorer"))
-    body = with_hides_unfitted(machine_body(3, 4, [at(1, 1)]), "false")
+    body = machine_body(3, 4, [at(1, 1)], hides_unfitted: false)
     expect ann.post("/machines", body).status() == 403
     expect rita.post("/machines", body).status() == 201
 
@@ -212,43 +212,52 @@ test "an older account with a blank name is still listed" {
 
 // ## Machines
 
-// This leaves out `hides_unfitted`.
-fn machine_body(rows: Int, columns: Int, fitted: [Position]) -> Text {
-  switches = fitted.map(switch => {
-    machines.Switch {
-      row: switch.row,
-      column: switch.column,
-      name: "Target {switch.row}-{switch.column}",
-    }
-  })
+// The first two rows and columns have the names of README.md's Comet.
+fn name_of(place: Position) -> Text {
+  match (place.row, place.column) {
+    (1, 1) => "Left sling"
+    (1, 2) => "Spinner"
+    (2, 1) => "Outhole"
+    (2, 2) => "Tilt"
+    else => "Target {place.row}-{place.column}"
+  }
+}
 
+// All of a machine's body but `hides_unfitted`.
+fn grid_fields(rows: Int, columns: Int, fitted: [Position]) -> json.Writer {
   json.object()
     .put("name", "Comet")
     .put("rows", rows)
     .put("columns", columns)
-    .put("switches", switches)
-    .finish()
+    .raw("switches", switches_json(fitted))
+}
+
+// `hides_unfitted` is left out if it's none.
+fn machine_body(rows: Int, columns: Int, fitted: [Position], hides_unfitted: Bool? = none) -> Text {
+  fields = grid_fields(rows, columns, fitted)
+  setting = hides_unfitted else return fields.finish()
+  fields.put("hides_unfitted", setting).finish()
 }
 
 // Returns the path of a new machine.
-fn add_machine(fitted: [Position], rows: Int = 3, columns: Int = 4) -> Text {
-  body = with_hides_unfitted(machine_body(rows, columns, fitted), "false")
-  "/machines/{restorer().post("/machines", body).int_at("id")}"
-}
-
-// Adds the setting to a machine's body. Its value is JSON.
-fn with_hides_unfitted(body: Str, value: Str) -> Text {
-  body.replace(`"switches":`, "\"hides_unfitted\":{value},\"switches\":")
+fn add_machine(
+  fitted: [Position],
+  rows: Int = 3,
+  columns: Int = 4,
+  hides_unfitted: Bool? = false,
+) -> Text {
+  added = restorer().post("/machines", machine_body(rows, columns, fitted, hides_unfitted))
+  "/machines/{added.int_at("id")}"
 }
 
 test "only a restorer records or deletes a machine, and everyone signed in sees it" {
   with_server(() => {
     ann = add_apprentice("ann")
-    body = with_hides_unfitted(machine_body(3, 4, [at(3, 4), at(1, 2)]), "false")
+    body = machine_body(3, 4, [at(3, 4), at(1, 2)], hides_unfitted: false)
     expect ann.post("/machines", body).status() == 403
     added = restorer().post("/machines", body)
     expect added.status() == 201
-    expect added.json_at("switches.0") == `{"row":1,"column":2,"name":"Target 1-2"}`
+    expect added.json_at("switches.0") == `{"row":1,"column":2,"name":"Spinner"}`
     _ = add_machine([at(2, 2)])
 
     expect ann.get("/machines/1").body == added.body
@@ -264,16 +273,17 @@ test "only a restorer records or deletes a machine, and everyone signed in sees 
 
 test "a grid that can't be wired is refused" {
   with_server(() => {
-    for (body, problem) in [
-      (machine_body(3, 4, []), "no_switches"),
-      (machine_body(3, 4, [at(4, 1)]), "outside_grid"),
-      (machine_body(3, 4, [at(1, 5)]), "outside_grid"),
-      (machine_body(3, 4, [at(1, 2), at(1, 2)]), "duplicate_switch"),
-      (machine_body(17, 4, [at(1, 1)]), "rows"),
-      (machine_body(3, 0, [at(1, 1)]), "columns"),
-    ] {
-      for sent in [copy body, with_hides_unfitted(body, "false")] {
-        reply = restorer().post("/machines", sent)
+    grids: List<(Int, Int, List<Position>, Str)> = [
+      (3, 4, [], "no_switches"),
+      (3, 4, [at(4, 1)], "outside_grid"),
+      (3, 4, [at(1, 5)], "outside_grid"),
+      (3, 4, [at(1, 2), at(1, 2)], "duplicate_switch"),
+      (17, 4, [at(1, 1)], "rows"),
+      (3, 0, [at(1, 1)], "columns"),
+    ]
+    for (rows, columns, fitted, problem) in grids {
+      for setting in [none, some(false)] {
+        reply = restorer().post("/machines", machine_body(rows, columns, fitted, setting))
         expect reply.status() == 400 and reply.contains(problem)
       }
     }
@@ -284,20 +294,20 @@ test "a grid that can't be wired is refused" {
 
 test "a machine hides its empty crossings only if it's recorded so" {
   with_server(() => {
-    body = machine_body(2, 3, [at(1, 1)])
+    (lone, square) = ([at(1, 1)], bench.full_grid(2, 2))
     for bad in [`"yes"`, `"true"`, "1", "null"] {
-      for grid in [body[..], comet] {
-        reply = restorer().post("/machines", with_hides_unfitted(grid, bad))
+      for fields in take [grid_fields(2, 3, lone), grid_fields(2, 2, square)] {
+        reply = restorer().post("/machines", fields.raw("hides_unfitted", bad).finish())
         expect reply.status() == 400 and reply.contains("hides_unfitted")
       }
     }
 
     for i, (sent, shown) in [
-      (copy comet, "false"),
+      (machine_body(2, 2, square), "false"),
       (machine_body(16, 16, bench.full_grid(16, 16)), "false"),
-      (with_hides_unfitted(comet, "true"), "true"),
-      (with_hides_unfitted(body, "true"), "true"),
-      (with_hides_unfitted(body, "false"), "false"),
+      (machine_body(2, 2, square, hides_unfitted: true), "true"),
+      (machine_body(2, 3, lone, hides_unfitted: true), "true"),
+      (machine_body(2, 3, lone, hides_unfitted: false), "false"),
     ] {
       added = restorer().post("/machines", sent)
       expect added.json_at("hides_unfitted") == shown
@@ -315,9 +325,9 @@ test "a grid with an empty crossing isn't recorded until its menu is described" 
     expect refused.status() == 400 and refused.contains("hides_unfitted")
     expect restorer().get("/machines").body == before
 
-    menus: List<(Str, List<Position>)> = [("true", [at(2, 2)]), ("false", [])]
+    menus: List<(Bool, List<Position>)> = [(true, [at(2, 2)]), (false, [])]
     for (setting, hidden) in menus {
-      added = restorer().post("/machines", with_hides_unfitted(body, setting))
+      added = restorer().post("/machines", machine_body(2, 3, gapped(), setting))
       expect added.status() == 201
       last = follow_proposals("/machines/{added.int_at("id")}", :shorted(at(1, 1)), hidden)
       expect last.text_at("verdict") == "found" and suspects_of(last) == [:shorted(at(1, 1))]
@@ -365,9 +375,13 @@ test "a machine from before that setting hides nothing, and keeps its tests and 
 }
 
 fn named_machine(machine_name: Str, switch_name: Str) -> Text {
-  machine_body(1, 1, [at(1, 1)])
-    .replace(`"Comet"`, json.quote(machine_name))
-    .replace(`"Target 1-1"`, json.quote(switch_name))
+  switch = json.object().put("row", 1).put("column", 1).text("name", switch_name).finish()
+  json.object()
+    .text("name", machine_name)
+    .put("rows", 1)
+    .put("columns", 1)
+    .raw_list("switches", [switch])
+    .finish()
 }
 
 test "a name has 1 to 100 characters, isn't blank, and is kept as it was written" {
@@ -598,7 +612,7 @@ test "the database refuses a test that holds an unfitted switch or leaves its gr
 
 test "the database refuses a test that registers a crossing that its machine hides" {
   with_server(() => {
-    (hiding, plain) = (add_hiding_machine(gapped()), add_machine([at(2, 2)]))
+    (hiding, plain) = (add_machine(gapped(), 2, 3, hides_unfitted: true), add_machine([at(2, 2)]))
     expect refusal_of(stored_test(2, held: 0, registered: 0b101)) is none
     expect_refused("registered_is_shown", stored_test(2, held: 0, registered: 0b111))
     expect_refused("registered_is_shown", "delete from switch where row_no = 2 and column_no = 3")
@@ -749,7 +763,7 @@ test "a phantom is traced once, even where no switch is fitted" {
 fn position_fields(place: Position) -> Text { "\"row\":{place.row},\"column\":{place.column}" }
 
 fn switch_fields(place: Position) -> Text {
-  "{position_fields(place)},\"name\":\"Target {place.row}-{place.column}\""
+  "{position_fields(place)},\"name\":\"{name_of(place)}\""
 }
 
 fn trace_json(phantom: Position, diode: Position) -> Text {
@@ -846,16 +860,15 @@ test "a proposal holds three switches, unless more can be held" {
 
 fn gapped() -> List<Position> { bench.full_grid(2, 3).filter(place => place != at(2, 2)) }
 
-fn add_hiding_machine(fitted: [Position], rows: Int = 2, columns: Int = 3) -> Text {
-  body = with_hides_unfitted(machine_body(rows, columns, fitted), "true")
-  "/machines/{restorer().post("/machines", body).int_at("id")}"
-}
-
 test "a short is found on a machine that hides one of its phantoms" {
   with_server(() => {
-    last = follow_proposals(add_hiding_machine(gapped()), :shorted(at(1, 1)), hidden: [at(2, 2)])
+    last = follow_proposals(
+      add_machine(gapped(), 2, 3, hides_unfitted: true),
+      :shorted(at(1, 1)),
+      hidden: [at(2, 2)],
+    )
     expect last.text_at("verdict") == "found"
-    expect last.json_at("suspects") == `[{"kind":"shorted","row":1,"column":1,"name":"Target 1-1"}]`
+    expect last.json_at("suspects") == `[{"kind":"shorted","row":1,"column":1,"name":"Left sling"}]`
   })
 }
 
@@ -872,7 +885,10 @@ fn suspects_json(suspects: [Suspect]) -> Text {
 
 test "a phantom that's missing from an empty crossing only clears a short if the menu would show it" {
   with_server(() => {
-    (hiding, plain) = (add_hiding_machine(gapped()), add_machine(gapped(), rows: 2, columns: 3))
+    (hiding, plain) = (
+      add_machine(gapped(), 2, 3, hides_unfitted: true),
+      add_machine(gapped(), rows: 2, columns: 3),
+    )
     first = [at(1, 1), at(1, 2), at(2, 1)]
     for machine in [hiding, plain] {
       _ = log(restorer(), machine, first, first)
@@ -908,7 +924,8 @@ fn expect_short_at_corner(machine: Str) {
 
 test "a test that registers a hidden crossing is refused" {
   with_server(() => {
-    (machine, held) = (add_hiding_machine(gapped()), [at(1, 1), at(1, 2), at(1, 3), at(2, 1)])
+    (machine, held) =
+      (add_machine(gapped(), 2, 3, hides_unfitted: true), [at(1, 1), at(1, 2), at(1, 3), at(2, 1)])
     refused = log(restorer(), machine, held, held + [at(2, 2), at(2, 3)])
     expect refused.status() == 400 and refused.contains("hidden_crossing")
     expect diagnosis_of(machine).int_at("tests") == 0
@@ -922,7 +939,9 @@ test "following the proposals finds every fault that the menu can show" {
   with_server(() => {
     alike: List<Suspect> = [:healthy, :shorted(at(1, 2))]
     for truth in bench.truths(gapped()) {
-      last = follow_proposals(add_hiding_machine(gapped()), truth, hidden: [at(2, 2)])
+      last = follow_proposals(add_machine(gapped(), 2, 3, hides_unfitted: true), truth, hidden: [
+        at(2, 2),
+      ])
       expect (last.text_at("verdict"), last.json_at("suspects"))
         == if alike.has(truth) {
           ("no_fault_shows", suspects_json(alike))
@@ -936,7 +955,7 @@ test "following the proposals finds every fault that the menu can show" {
 test "no test is proposed for a short whose only phantom is hidden" {
   with_server(() => {
     fitted = [at(1, 1), at(1, 2), at(2, 1)]
-    machine = add_hiding_machine(fitted, columns: 2)
+    machine = add_machine(fitted, 2, 2, hides_unfitted: true)
     _ = log(restorer(), machine, fitted, fitted)
 
     last = diagnosis_of(machine)
@@ -952,12 +971,6 @@ test "no test is proposed for a short whose only phantom is hidden" {
 fn log_json(machine: Str, held: Str, registered: Str) -> Reply {
   restorer().post("{machine}/tests", "\{\"held\":{held},\"registered\":{registered}}")
 }
-
-const comet: Str = """
-  \{"name": "Comet", "rows": 2, "columns": 2, "switches": [
-    \{"row": 1, "column": 1, "name": "Left sling"}, \{"row": 1, "column": 2, "name": "Spinner"},
-    \{"row": 2, "column": 1, "name": "Outhole"},    \{"row": 2, "column": 2, "name": "Tilt"}]}
-  """
 
 test "a proposal's hold is logged as it was given, and its names aren't stored" {
   with_server(() => {
@@ -1007,7 +1020,7 @@ test "any list of switches that the service gives can be logged unchanged" (
   with_server(() => {
     corner = [at(1, 1), at(1, 2), at(2, 1)]
     fitted = Switches.of(corner + others).list()
-    body = with_hides_unfitted(machine_body(16, 16, fitted), "false")
+    body = machine_body(16, 16, fitted, hides_unfitted: false)
     recorded = restorer().post("/machines", body)
     machine = "/machines/{recorded.int_at("id")}"
     proposed = restorer().get("{machine}/diagnosis?max_held={max_held}")
@@ -1030,8 +1043,9 @@ test "any list of switches that the service gives can be logged unchanged" (
 
 // ## Saying what rests closed
 
+// Records README.md's Comet as it's written there, without `hides_unfitted`.
 fn add_comet() -> Text {
-  "/machines/{restorer().post("/machines", comet).int_at("id")}"
+  add_machine(bench.full_grid(2, 2), 2, 2, hides_unfitted: none)
 }
 
 fn rest_body(closed: [Position], always_closed: Position? = none) -> Text {
@@ -1065,7 +1079,8 @@ fn switches_json(places: [Position]) -> Text {
 
 test "a new machine has an empty rest, and is shown with the one that's set" {
   with_server(() => {
-    expect restorer().post("/machines", comet).json_at("rest") == empty_rest
+    added = restorer().post("/machines", machine_body(2, 2, bench.full_grid(2, 2)))
+    expect added.json_at("rest") == empty_rest
     other = add_comet()
     saved = restorer().put("/machines/1/rest", `{"closed":[{"row":2,"column":1}]}`)
     expect saved.status() == 200 and saved.body == outhole_rest
@@ -1085,7 +1100,7 @@ test "a rest replaces the last, lists its switches row by row, and can be sent b
     expect saved.json_at("always_closed") == "\{{switch_fields(at(2, 2))}}"
     expect rest_of(machine) == saved.body
 
-    renamed = saved.body.replace("Target", "Ignored")
+    renamed = saved.body.replace(`"name":"`, `"name":"Ignored `)
     expect restorer().put("{machine}/rest", renamed).body == saved.body
     expect set_rest(machine, []).body == empty_rest and rest_of(machine) == empty_rest
   })
@@ -1428,7 +1443,7 @@ test "a short stays listed if its phantoms are all hidden or on the always-close
   with_server(() => {
     alike: List<Suspect> = [:healthy, :shorted(at(1, 1)), :shorted(at(1, 2))]
     for truth in bench.truths(gapped()) {
-      machine = add_hiding_machine(gapped())
+      machine = add_machine(gapped(), 2, 3, hides_unfitted: true)
       expect set_rest(machine, [], at(2, 3)).status() == 200
       last = follow_proposals(machine, truth, hidden: [at(2, 2)])
       expect (last.text_at("verdict"), last.json_at("suspects"))
@@ -1446,8 +1461,7 @@ test "a machine from before rests keeps its tests and its diagnosis, and can be 
   old_rows: Sql = """
     insert into machine (name, rows, columns) values ('Comet', 2, 2);
     insert into switch
-    select 1, row_no, column_no, 'Target ' || row_no || '-' || column_no
-    from generate_series(1, 2) as row_no, generate_series(1, 2) as column_no;
+    values (1, 1, 1, 'Left sling'), (1, 1, 2, 'Spinner'), (1, 2, 1, 'Outhole'), (1, 2, 2, 'Tilt');
     insert into test (machine_id, logged_by, held, registered)
     values (1, 1, '\{1,1}' || array_fill(0, array[14]), '\{1,1}' || array_fill(0, array[14]))
     """
