@@ -330,7 +330,7 @@ test "a grid with an empty crossing isn't recorded until its menu is described" 
       added = restorer().post("/machines", machine_body(2, 3, gapped(), setting))
       expect added.status() == 201
       last = follow_proposals("/machines/{added.int_at("id")}", :shorted(at(1, 1)), hidden)
-      expect last.text_at("verdict") == "found" and suspects_of(last) == [:shorted(at(1, 1))]
+      expect_verdict(last, "found", [:shorted(at(1, 1))])
     }
   })
 }
@@ -358,7 +358,7 @@ test "a machine from before that setting hides nothing, and keeps its tests and 
   // Its one test has a phantom at row 2, column 2, where there's no switch.
   old_rows: Sql = """
     insert into machine (name, rows, columns) values ('Comet', 2, 2);
-    insert into switch values (1, 1, 1, 'Sling'), (1, 1, 2, 'Spinner'), (1, 2, 1, 'Outhole');
+    insert into switch values (1, 1, 1, 'Left sling'), (1, 1, 2, 'Spinner'), (1, 2, 1, 'Outhole');
     insert into test (machine_id, logged_by, held, registered)
     values (1, 1, '\{3,1}' || array_fill(0, array[14]), '\{3,3}' || array_fill(0, array[14]))
     """
@@ -368,8 +368,7 @@ test "a machine from before that setting hides nothing, and keeps its tests and 
     expect count_tests("/machines/1") == 1
 
     found = diagnosis_of("/machines/1")
-    expect found.text_at("verdict") == "found"
-    expect found.json_at("suspects") == `[{"kind":"shorted","row":1,"column":1,"name":"Sling"}]`
+    expect_verdict(found, "found", [:shorted(at(1, 1))])
     expect found.json_at("phantoms.0.at") == `{"row":2,"column":2}`
   })
 }
@@ -656,6 +655,18 @@ test "a database from before those rules is upgraded with its tests" {
 
 fn diagnosis_of(machine: Str) -> Reply { restorer().get("{machine}/diagnosis") }
 
+// The diagnosis has this verdict, and lists just these suspects, in order and by name.
+fn expect_verdict(diagnosis: Reply, verdict: Str, suspects: [Suspect]) {
+  listed = suspects.map(suspect => match suspect {
+    :healthy => "\{\"kind\":\"healthy\"}"
+    :shorted(diode) => "\{\"kind\":\"shorted\",{switch_fields(diode)}}"
+    :reversed(diode) => "\{\"kind\":\"reversed\",{switch_fields(diode)}}"
+  })
+
+  expect diagnosis.text_at("verdict") == verdict
+  expect diagnosis.json_at("suspects") == "[{listed.join(",")}]"
+}
+
 data RestReply is Json { closed: List<Position>, always_closed: Position? }
 
 // The switches that are closed while a diagnosis's proposal is carried out on the machine at rest.
@@ -704,14 +715,9 @@ fn follow_proposals(machine: Str, truth: Suspect, hidden: [Position] = []) -> Re
 
 test "following the proposals finds the failed diode" {
   with_server(() => {
-    for (truth, kind) in [
-      (Suspect.shorted(at(2, 4)), "shorted"),
-      (Suspect.reversed(at(2, 4)), "reversed"),
-    ] {
+    for truth in [Suspect.shorted(at(2, 4)), :reversed(at(2, 4))] {
       last = follow_proposals(add_machine(bench.full_grid(3, 4)), truth)
-      expect last.text_at("verdict") == "found"
-      expect last.json_at("suspects")
-        == `[{"kind":"` + kind + `","row":2,"column":4,"name":"Target 2-4"}]`
+      expect_verdict(last, "found", [truth])
     }
   })
 }
@@ -719,13 +725,10 @@ test "following the proposals finds the failed diode" {
 test "a healthy machine has no diode blamed, and keeps a short that can't show as a suspect" {
   with_server(() => {
     square = follow_proposals(add_machine(bench.full_grid(2, 2)), :healthy)
-    expect square.text_at("verdict") == "no_fault_shows"
-    expect square.json_at("suspects") == `[{"kind":"healthy"}]`
+    expect_verdict(square, "no_fault_shows", [:healthy])
 
     lone = follow_proposals(add_machine([at(3, 1)]), :healthy)
-    expect lone.text_at("verdict") == "no_fault_shows"
-    expect lone.json_at("suspects")
-      == `[{"kind":"healthy"},{"kind":"shorted","row":3,"column":1,"name":"Target 3-1"}]`
+    expect_verdict(lone, "no_fault_shows", [:healthy, :shorted(at(3, 1))])
   })
 }
 
@@ -777,12 +780,7 @@ test "a fault in any row or column is named, with all 225 phantoms of its tests"
   with_server(() => {
     for line in 1..=16 {
       diode = at(line, 17 - line)
-      (kind, truth) = if line % 3 == 0 {
-        ("reversed", Suspect.reversed(diode))
-      } else {
-        ("shorted", Suspect.shorted(diode))
-      }
-
+      truth: Suspect = if line % 3 == 0 { :reversed(diode) } else { :shorted(diode) }
       (cross, phantoms) = (
         bench.full_grid(16, 16).filter(place => place.row == line or place.column == diode.column),
         bench.full_grid(16, 16).filter(place => place.row != line and place.column != diode.column),
@@ -798,8 +796,8 @@ test "a fault in any row or column is named, with all 225 phantoms of its tests"
       }
 
       found = diagnosis_of(machine)
-      expect found.text_at("verdict") == "found" and found.int_at("tests") == 2
-      expect found.json_at("suspects") == "[\{\"kind\":\"{kind}\",{switch_fields(diode)}}]"
+      expect_verdict(found, "found", [truth])
+      expect found.int_at("tests") == 2
       expect found.json_at("phantoms")
         == "[{phantoms.map(phantom => trace_json(phantom, diode)).join(",")}]"
     }
@@ -810,14 +808,9 @@ test "following the proposals finds a fault in the far corners of the largest gr
   set_time_limit(2m)
   with_server(() => {
     fitted = [at(1, 1), at(1, 16), at(9, 9), at(9, 16), at(16, 1), at(16, 9), at(16, 16)]
-    for (truth, kind, diode) in [
-      (Suspect.shorted(at(16, 16)), "shorted", at(16, 16)),
-      (Suspect.shorted(at(9, 16)), "shorted", at(9, 16)),
-      (Suspect.reversed(at(16, 9)), "reversed", at(16, 9)),
-    ] {
+    for truth in [Suspect.shorted(at(16, 16)), :shorted(at(9, 16)), :reversed(at(16, 9))] {
       last = follow_proposals(add_machine(fitted, rows: 16, columns: 16), truth)
-      expect last.text_at("verdict") == "found"
-      expect last.json_at("suspects") == "[\{\"kind\":\"{kind}\",{switch_fields(diode)}}]"
+      expect_verdict(last, "found", [truth])
     }
   })
 }
@@ -867,20 +860,8 @@ test "a short is found on a machine that hides one of its phantoms" {
       :shorted(at(1, 1)),
       hidden: [at(2, 2)],
     )
-    expect last.text_at("verdict") == "found"
-    expect last.json_at("suspects") == `[{"kind":"shorted","row":1,"column":1,"name":"Left sling"}]`
+    expect_verdict(last, "found", [:shorted(at(1, 1))])
   })
-}
-
-// What a reply should list for these suspects.
-fn suspects_json(suspects: [Suspect]) -> Text {
-  listed = suspects.map(suspect => match suspect {
-    :healthy => "\{\"kind\":\"healthy\"}"
-    :shorted(diode) => "\{\"kind\":\"shorted\",{switch_fields(diode)}}"
-    :reversed(diode) => "\{\"kind\":\"reversed\",{switch_fields(diode)}}"
-  })
-
-  "[{listed.join(",")}]"
 }
 
 test "a phantom that's missing from an empty crossing only clears a short if the menu would show it" {
@@ -890,10 +871,7 @@ test "a phantom that's missing from an empty crossing only clears a short if the
       add_machine(gapped(), rows: 2, columns: 3),
     )
     first = [at(1, 1), at(1, 2), at(2, 1)]
-    for machine in [hiding, plain] {
-      _ = log(restorer(), machine, first, first)
-      expect diagnosis_of(machine).text_at("verdict") == "keep_testing"
-    }
+    for machine in [hiding, plain] { _ = log(restorer(), machine, first, first) }
 
     others: List<Suspect> = [
       :shorted(at(1, 2)),
@@ -903,9 +881,8 @@ test "a phantom that's missing from an empty crossing only clears a short if the
       :shorted(at(2, 3)),
       :reversed(at(2, 3)),
     ]
-    expect diagnosis_of(hiding).json_at("suspects")
-      == suspects_json([:healthy, :shorted(at(1, 1))] + others)
-    expect diagnosis_of(plain).json_at("suspects") == suspects_json([:healthy] + others)
+    expect_verdict(diagnosis_of(hiding), "keep_testing", [:healthy, :shorted(at(1, 1))] + others)
+    expect_verdict(diagnosis_of(plain), "keep_testing", [:healthy] + others)
 
     second = [at(1, 1), at(1, 3), at(2, 1)]
     for machine in [hiding, plain] { _ = log(restorer(), machine, second, second + [at(2, 3)]) }
@@ -917,8 +894,7 @@ test "a phantom that's missing from an empty crossing only clears a short if the
 // The gapped machine's short at row 1, column 1 is found, with the one phantom that its menu shows.
 fn expect_short_at_corner(machine: Str) {
   found = diagnosis_of(machine)
-  expect found.text_at("verdict") == "found"
-  expect found.json_at("suspects") == suspects_json([:shorted(at(1, 1))])
+  expect_verdict(found, "found", [:shorted(at(1, 1))])
   expect found.json_at("phantoms") == "[{trace_json(at(2, 3), at(1, 1))}]"
 }
 
@@ -942,12 +918,11 @@ test "following the proposals finds every fault that the menu can show" {
       last = follow_proposals(add_machine(gapped(), 2, 3, hides_unfitted: true), truth, hidden: [
         at(2, 2),
       ])
-      expect (last.text_at("verdict"), last.json_at("suspects"))
-        == if alike.has(truth) {
-          ("no_fault_shows", suspects_json(alike))
-        } else {
-          ("found", suspects_json([truth]))
-        }
+      if alike.has(truth) {
+        expect_verdict(last, "no_fault_shows", alike)
+      } else {
+        expect_verdict(last, "found", [truth])
+      }
     }
   })
 }
@@ -959,9 +934,8 @@ test "no test is proposed for a short whose only phantom is hidden" {
     _ = log(restorer(), machine, fitted, fitted)
 
     last = diagnosis_of(machine)
-    expect last.text_at("verdict") == "no_fault_shows" and last.json_at("next_test") == "null"
-    expect last.json_at("suspects")
-      == suspects_json([:healthy, :shorted(at(1, 1)), :shorted(at(1, 2)), :shorted(at(2, 1))])
+    expect_verdict(last, "no_fault_shows", [:healthy] + fitted.map(diode => Suspect.shorted(diode)))
+    expect last.json_at("next_test") == "null"
   })
 }
 
@@ -1116,8 +1090,7 @@ test "moving a ball keeps the always-closed switch, so a healthy machine is pass
     expect saved.json_at("always_closed") == `{"row":2,"column":2,"name":"Tilt"}`
 
     last = follow_proposals(machine, :healthy)
-    expect last.text_at("verdict") == "no_fault_shows"
-    expect suspects_of(last) == [:healthy, :shorted(at(1, 1))]
+    expect_verdict(last, "no_fault_shows", [:healthy, :shorted(at(1, 1))])
   })
 }
 
@@ -1195,7 +1168,7 @@ test "a test's closed switches include the resting ones, and a phantom is traced
     expect added.json_at("held") == json.encode([at(1, 1), at(1, 2), at(2, 1)])
 
     found = diagnosis_of(machine)
-    expect found.text_at("verdict") == "found" and suspects_of(found) == [:shorted(at(1, 1))]
+    expect_verdict(found, "found", [:shorted(at(1, 1))])
     expect found.int_at("phantoms.size") == 1
     expect found.json_at("phantoms.0.at") == json.encode(at(2, 2))
     expect positions_at(found, "phantoms.0.through") == [at(1, 2), at(1, 1), at(2, 1)]
@@ -1206,21 +1179,12 @@ fn positions_at(reply: Reply, path: Str) -> List<Position> {
   json.decode<List<Position>>(reply.json_at(path))
 }
 
-fn suspects_of(diagnosis: Reply) -> List<Suspect> {
-  List.filled_by(diagnosis.int_at("suspects.size"), i => {
-    kind = diagnosis.text_at("suspects.{i}.kind")
-    if kind == "healthy" { return Suspect.healthy }
-    diode = json.decode<Position>(diagnosis.json_at("suspects.{i}"))
-    if kind == "shorted" { :shorted(diode) } else { :reversed(diode) }
-  })
-}
-
 test "a resting switch that doesn't register is reversed" {
   with_server(() => {
     machine = add_resting_comet()
     _ = log(restorer(), machine, [], [])
     found = diagnosis_of(machine)
-    expect found.text_at("verdict") == "found" and suspects_of(found) == [:reversed(at(2, 1))]
+    expect_verdict(found, "found", [:reversed(at(2, 1))])
   })
 }
 
@@ -1234,11 +1198,11 @@ test "a test is kept with what it opened, and as it was logged whatever the rest
     expect positions_at(added, "held") == closed
     expect positions_at(added, "opened") == [at(1, 2), at(3, 3)]
 
-    before = suspects_of(diagnosis_of(machine))
+    before = diagnosis_of(machine).json_at("suspects")
     for resting in [bench.full_grid(3, 4), []] {
       expect set_rest(machine, resting).status() == 200
       expect restorer().get("{machine}/tests").json_at("items") == "[{added.body}]"
-      expect suspects_of(diagnosis_of(machine)) == before
+      expect diagnosis_of(machine).json_at("suspects") == before
     }
   })
 }
@@ -1344,9 +1308,11 @@ test "a proposal doesn't hold a resting switch, and its outcomes show it" {
     machine = add_resting_comet()
     _ = log(restorer(), machine, [], [at(2, 1)])
     reply = diagnosis_of(machine)
-    expect reply.text_at("verdict") == "keep_testing"
-    expect suspects_of(reply)
-      == bench.truths(bench.full_grid(2, 2)).filter(truth => truth != :reversed(at(2, 1)))
+    expect_verdict(
+      reply,
+      "keep_testing",
+      bench.truths(bench.full_grid(2, 2)).filter(truth => truth != :reversed(at(2, 1))),
+    )
     expect reply.json_at("next_test.open") == "[]"
     expect not positions_at(reply, "next_test.hold").has(at(2, 1))
     for i in 0..reply.int_at("next_test.outcomes.size") {
@@ -1369,7 +1335,7 @@ test "a resting switch is opened once nothing else would help, and that can be l
   with_server(() => {
     (machine, three) = (add_nearly_cleared_comet(), [at(1, 1), at(1, 2), at(2, 2)])
     proposed = diagnosis_of(machine)
-    expect suspects_of(proposed) == [:healthy, :shorted(at(1, 2))]
+    expect_verdict(proposed, "keep_testing", [:healthy, :shorted(at(1, 2))])
     expect positions_at(proposed, "next_test.hold").sorted_by(held => (held.row, held.column))
       == three
     expect proposed.json_at("next_test.open") == `[{"row":2,"column":1,"name":"Outhole"}]`
@@ -1381,7 +1347,7 @@ test "a resting switch is opened once nothing else would help, and that can be l
     added = log_proposal(proposed, machine, bench.full_grid(2, 2))
     expect positions_at(added, "held") == three and positions_at(added, "opened") == [at(2, 1)]
     found = diagnosis_of(machine)
-    expect found.text_at("verdict") == "found" and suspects_of(found) == [:shorted(at(1, 2))]
+    expect_verdict(found, "found", [:shorted(at(1, 2))])
     expect found.int_at("phantoms.size") == 1
     expect found.json_at("phantoms.0.at") == json.encode(at(2, 1))
   })
@@ -1401,8 +1367,8 @@ test "changing the rest changes what's proposed, but not the tests or what they 
     expect restorer().delete("{machine}/tests/{fourth.int_at("id")}").status() == 204
     expect set_rest(machine, [], at(2, 1)).status() == 200
     passed = diagnosis_of(machine)
-    expect passed.text_at("verdict") == "no_fault_shows" and passed.json_at("next_test") == "null"
-    expect suspects_of(passed) == [:healthy, :shorted(at(1, 2))]
+    expect_verdict(passed, "no_fault_shows", [:healthy, :shorted(at(1, 2))])
+    expect passed.json_at("next_test") == "null"
 
     expect set_rest(machine, [at(2, 1)]).status() == 200
     expect diagnosis_of(machine).body == proposed.body
@@ -1419,10 +1385,11 @@ test "two switches are opened to tell apart two shorts that share their only pha
 
     expect log(restorer(), machine, [], fitted, opened: [at(2, 2)]).status() == 201
     second = diagnosis_of(machine)
-    expect suspects_of(second) == [:shorted(at(1, 1)), :shorted(at(3, 3))]
+    expect_verdict(second, "keep_testing", [:shorted(at(1, 1)), :shorted(at(3, 3))])
     open = positions_at(second, "next_test.open")
     expect second.json_at("next_test.hold") == "[]" and open.size == 2 and open.has(at(2, 2))
-    expect suspects_of(follow_proposals(machine, :shorted(at(3, 3)))) == [:shorted(at(3, 3))]
+    last = follow_proposals(machine, :shorted(at(3, 3)))
+    expect_verdict(last, "found", [:shorted(at(3, 3))])
   })
 }
 
@@ -1433,8 +1400,7 @@ test "following the proposals on a machine at rest finds every fault" {
       machine = add_machine(bench.full_grid(3, 3), rows: 3, columns: 3)
       expect set_rest(machine, [at(2, 1), at(2, 2), at(3, 3)], at(1, 3)).status() == 200
       last = follow_proposals(machine, truth)
-      expect last.text_at("verdict") == if truth is :healthy { "no_fault_shows" } else { "found" }
-      expect suspects_of(last) == [truth]
+      expect_verdict(last, if truth is :healthy { "no_fault_shows" } else { "found" }, [truth])
     }
   })
 }
@@ -1446,12 +1412,11 @@ test "a short stays listed if its phantoms are all hidden or on the always-close
       machine = add_machine(gapped(), 2, 3, hides_unfitted: true)
       expect set_rest(machine, [], at(2, 3)).status() == 200
       last = follow_proposals(machine, truth, hidden: [at(2, 2)])
-      expect (last.text_at("verdict"), last.json_at("suspects"))
-        == if alike.has(truth) {
-          ("no_fault_shows", suspects_json(alike))
-        } else {
-          ("found", suspects_json([truth]))
-        }
+      if alike.has(truth) {
+        expect_verdict(last, "no_fault_shows", alike)
+      } else {
+        expect_verdict(last, "found", [truth])
+      }
     }
   })
 }
@@ -1471,13 +1436,14 @@ test "a machine from before rests keeps its tests and its diagnosis, and can be 
     expect positions_at(listed, "items.0.held") == [at(1, 1), at(2, 1)]
 
     before = diagnosis_of(machine)
-    expect suspects_of(before) == bench.truths(bench.full_grid(2, 2))
+    suspects = bench.truths(bench.full_grid(2, 2))
       .filter(truth => truth != :reversed(at(1, 1)) and truth != :reversed(at(2, 1)))
+    expect_verdict(before, "keep_testing", suspects)
     expect before.json_at("next_test.hold") == switches_json([at(1, 2), at(1, 1), at(2, 2)])
     expect before.json_at("next_test.open") == "[]"
 
     expect set_rest(machine, [at(2, 2)], at(2, 1)).status() == 200
-    expect suspects_of(diagnosis_of(machine)) == suspects_of(before)
+    expect_verdict(diagnosis_of(machine), "keep_testing", suspects)
   })
 }
 
@@ -1515,17 +1481,22 @@ test "a repair withdraws the old diode's tests, and the search goes on from the 
     (ann, machine) = (add_apprentice("ann"), add_comet())
     (sound, short) = (log_without_sling(ann, machine), log_sling_short(ann, machine))
     found = diagnosis_of(machine)
-    expect found.text_at("verdict") == "found" and suspects_of(found) == [:shorted(at(1, 1))]
+    expect_verdict(found, "found", [:shorted(at(1, 1))])
 
     expect_withdrawn(repair(ann, machine, at(1, 1)), [short])
     expect_kept(machine, [sound])
     after = diagnosis_of(machine)
-    expect after.text_at("verdict") == "keep_testing" and after.int_at("tests") == 1
-    expect suspects_of(after)
-      == [:healthy, :shorted(at(1, 1)), :reversed(at(1, 1)), :shorted(at(1, 2)), :shorted(at(2, 1))]
+    expect after.int_at("tests") == 1
+    expect_verdict(after, "keep_testing", [
+      :healthy,
+      :shorted(at(1, 1)),
+      :reversed(at(1, 1)),
+      :shorted(at(1, 2)),
+      :shorted(at(2, 1)),
+    ])
 
     last = follow_proposals(machine, :healthy)
-    expect last.text_at("verdict") == "no_fault_shows" and suspects_of(last) == [:healthy]
+    expect_verdict(last, "no_fault_shows", [:healthy])
   })
 }
 
@@ -1537,7 +1508,7 @@ test "a new diode that went in backward is found, and can be replaced again" {
 
     dead = log(ann, machine, [at(1, 1)], [])
     found = diagnosis_of(machine)
-    expect found.text_at("verdict") == "found" and suspects_of(found) == [:reversed(at(1, 1))]
+    expect_verdict(found, "found", [:reversed(at(1, 1))])
     expect found.json_at("phantoms") == "[]"
 
     named = `{"row":1,"column":1,"name":"Left sling"}`
@@ -1558,7 +1529,7 @@ test "a repair keeps a test where its switch was only a phantom, and another mac
     clean = log(ann, machine, held, held)
     expect diagnosis_of(machine).text_at("verdict") == "nothing_fits"
     expect_withdrawn(repair(restorer(), machine, at(1, 1)), [short, clean])
-    expect suspects_of(diagnosis_of(machine)) == bench.truths(bench.full_grid(2, 2))
+    expect_verdict(diagnosis_of(machine), "keep_testing", bench.truths(bench.full_grid(2, 2)))
     expect_kept(other, [elsewhere])
   })
 }
@@ -1822,7 +1793,7 @@ test "three switches show that two shorts got a good diode blamed, and then find
     expect bench.scan_with(faults, six) == bench.full_grid(3, 3)
     wide = log(restorer(), machine, six, bench.full_grid(3, 3))
     blamed = diagnosis_of(machine)
-    expect blamed.text_at("verdict") == "found" and suspects_of(blamed) == [:shorted(at(3, 1))]
+    expect_verdict(blamed, "found", [:shorted(at(3, 1))])
     expect blamed.json_at("phantoms.0.at") == json.encode(at(1, 3))
     expect positions_at(blamed, "phantoms.0.through") == three
 
@@ -1840,7 +1811,8 @@ test "three switches show that two shorts got a good diode blamed, and then find
         expect log_proposal(latest, machine, reported).status() == 201
       } else {
         diode = json.decode<Position>(latest.json_at("suspects.0"))
-        expect faults.has(:shorted(diode)) and suspects_of(latest) == [:shorted(diode)]
+        expect faults.has(:shorted(diode))
+        expect_verdict(latest, "found", [:shorted(diode)])
         faults.retain(fault => fault != :shorted(diode))
         expect repair(restorer(), machine, diode).status() == 200
       }
@@ -1848,8 +1820,8 @@ test "three switches show that two shorts got a good diode blamed, and then find
       latest = diagnosis_of(machine)
     }
 
-    expect faults.is_empty() and latest.text_at("verdict") == "no_fault_shows"
-    expect suspects_of(latest) == [:healthy, :shorted(at(3, 3))]
+    expect faults.is_empty()
+    expect_verdict(latest, "no_fault_shows", [:healthy, :shorted(at(3, 3))])
   })
 }
 
@@ -1859,12 +1831,11 @@ test "a stuck contact gets a good diode blamed, unless it's put in the rest firs
     first = diagnosis_of(unwarned)
     _ = log_proposal(first, unwarned, bench.scan(:healthy, closed_by(first, unwarned) + [stuck]))
     blamed = diagnosis_of(unwarned)
-    expect blamed.text_at("verdict") == "found" and suspects_of(blamed) == [:shorted(at(1, 1))]
+    expect_verdict(blamed, "found", [:shorted(at(1, 1))])
 
     expect set_rest(warned, [], stuck).status() == 200
     last = follow_proposals(warned, :healthy)
-    expect last.text_at("verdict") == "no_fault_shows"
-    expect suspects_of(last) == [:healthy, :shorted(at(1, 1))]
+    expect_verdict(last, "no_fault_shows", [:healthy, :shorted(at(1, 1))])
   })
 }
 
