@@ -58,13 +58,12 @@ pub fn Rig.closed(self, held: [Position], opened: [Position]) -> List<Position> 
   })
 }
 
+// Whether its menu can show this crossing.
+pub fn Rig.shows(self, place: Position) -> Bool { not @hides_unfitted or @fitted.has(place) }
+
 // What its menu shows of a scan.
 pub fn Rig.read(self, truth: Suspect, held: [Position]) -> List<Position> {
-  if @hides_unfitted {
-    scan(truth, held).filter(place => @fitted.has(place))
-  } else {
-    scan(truth, held)
-  }
+  scan(truth, held).filter(place => @shows(place))
 }
 
 // The same machine, as the code under test is told of it.

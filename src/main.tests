@@ -8,7 +8,7 @@ import server/db { Schema }
 import server/request_search
 import server/scenarios { Reply, TestClient, anonymous, as_user, kill, start }
 import server/test_db
-import ./bench { at }
+import ./bench { Rig, at }
 import ./circuit { Suspect }
 import ./grid { Line, Position, Switches }
 import ./planner
@@ -250,6 +250,16 @@ fn add_machine(
   "/machines/{added.int_at("id")}"
 }
 
+// Records a machine that's on the bench, with its rest if it has one.
+fn add_rig(rig: Rig, rows: Int = 3, columns: Int = 4) -> Text {
+  machine = add_machine(rig.fitted, rows, columns, rig.hides_unfitted)
+  if not rig.closed([], []).is_empty() {
+    expect set_rest(machine, rig.resting, rig.always_closed).status() == 200
+  }
+
+  machine
+}
+
 test "only a restorer records or deletes a machine, and everyone signed in sees it" {
   with_server(() => {
     ann = add_apprentice("ann")
@@ -325,11 +335,11 @@ test "a grid with an empty crossing isn't recorded until its menu is described" 
     expect refused.status() == 400 and refused.contains("hides_unfitted")
     expect restorer().get("/machines").body == before
 
-    menus: List<(Bool, List<Position>)> = [(true, [at(2, 2)]), (false, [])]
-    for (setting, hidden) in menus {
-      added = restorer().post("/machines", machine_body(2, 3, gapped(), setting))
+    for hides_unfitted in [true, false] {
+      added = restorer().post("/machines", machine_body(2, 3, gapped(), hides_unfitted))
       expect added.status() == 201
-      last = follow_proposals("/machines/{added.int_at("id")}", :shorted(at(1, 1)), hidden)
+      rig = Rig { fitted: gapped(), hides_unfitted }
+      last = follow_proposals("/machines/{added.int_at("id")}", rig, :shorted(at(1, 1)))
       expect_verdict(last, "found", [:shorted(at(1, 1))])
     }
   })
@@ -611,7 +621,7 @@ test "the database refuses a test that holds an unfitted switch or leaves its gr
 
 test "the database refuses a test that registers a crossing that its machine hides" {
   with_server(() => {
-    (hiding, plain) = (add_machine(gapped(), 2, 3, hides_unfitted: true), add_machine([at(2, 2)]))
+    (hiding, plain) = (add_rig(hiding_rig(), 2, 3), add_machine([at(2, 2)]))
     expect refusal_of(stored_test(2, held: 0, registered: 0b101)) is none
     expect_refused("registered_is_shown", stored_test(2, held: 0, registered: 0b111))
     expect_refused("registered_is_shown", "delete from switch where row_no = 2 and column_no = 3")
@@ -667,17 +677,8 @@ fn expect_verdict(diagnosis: Reply, verdict: Str, suspects: [Suspect]) {
   expect diagnosis.json_at("suspects") == "[{listed.join(",")}]"
 }
 
-data RestReply is Json { closed: List<Position>, always_closed: Position? }
-
-// The switches that are closed while a diagnosis's proposal is carried out on the machine at rest.
-fn closed_by(diagnosis: Reply, machine: Str) -> List<Position> {
-  rest = json.decode<RestReply>(rest_of(machine))
-  rig = bench.Rig {
-    fitted: bench.full_grid(16, 16),
-    resting: rest.closed,
-    always_closed: rest.always_closed,
-  }
-
+// The switches that are closed while a diagnosis's proposal is carried out on the rig.
+fn closed_by(diagnosis: Reply, rig: Rig) -> List<Position> {
   rig.closed(positions_at(diagnosis, "next_test.hold"), positions_at(diagnosis, "next_test.open"))
 }
 
@@ -688,16 +689,16 @@ fn log_proposal(diagnosis: Reply, machine: Str, registered: [Position]) -> Reply
   restorer().post("{machine}/tests", body)
 }
 
-// Carries out each proposed test on the bench, and returns the last diagnosis. The machine's menu
-// never shows the `hidden` crossings.
-fn follow_proposals(machine: Str, truth: Suspect, hidden: [Position] = []) -> Reply {
+// Carries out each proposed test on the rig, and returns the last diagnosis.
+fn follow_proposals(machine: Str, rig: Rig, truth: Suspect) -> Reply {
   var latest = diagnosis_of(machine)
   while latest.text_at("verdict") == "keep_testing" {
-    reported = bench.scan(truth, closed_by(latest, machine)).filter(place => not hidden.has(place))
+    reported = rig.read(truth, closed_by(latest, rig))
     expect log_proposal(latest, machine, reported).status() == 201
-    expect hidden.all(
-      place => not latest.json_at("next_test.outcomes").contains(json.encode(place))
-    )
+    for i in 0..latest.int_at("next_test.outcomes.size") {
+      expect positions_at(latest, "next_test.outcomes.{i}.registered")
+        .all(place => rig.shows(place))
+    }
 
     // What happened is one of the several outcomes that were foretold.
     next = diagnosis_of(machine)
@@ -715,20 +716,22 @@ fn follow_proposals(machine: Str, truth: Suspect, hidden: [Position] = []) -> Re
 
 test "following the proposals finds the failed diode" {
   with_server(() => {
+    rig = Rig { fitted: bench.full_grid(3, 4) }
     for truth in [Suspect.shorted(at(2, 4)), :reversed(at(2, 4))] {
-      last = follow_proposals(add_machine(bench.full_grid(3, 4)), truth)
-      expect_verdict(last, "found", [truth])
+      expect_verdict(follow_proposals(add_rig(rig), rig, truth), "found", [truth])
     }
   })
 }
 
 test "a healthy machine has no diode blamed, and keeps a short that can't show as a suspect" {
   with_server(() => {
-    square = follow_proposals(add_machine(bench.full_grid(2, 2)), :healthy)
-    expect_verdict(square, "no_fault_shows", [:healthy])
+    (square, lone) = (Rig { fitted: bench.full_grid(2, 2) }, Rig { fitted: [at(3, 1)] })
+    expect_verdict(follow_proposals(add_rig(square), square, :healthy), "no_fault_shows", [
+      :healthy,
+    ])
 
-    lone = follow_proposals(add_machine([at(3, 1)]), :healthy)
-    expect_verdict(lone, "no_fault_shows", [:healthy, :shorted(at(3, 1))])
+    last = follow_proposals(add_rig(lone), lone, :healthy)
+    expect_verdict(last, "no_fault_shows", [:healthy, :shorted(at(3, 1))])
   })
 }
 
@@ -808,8 +811,9 @@ test "following the proposals finds a fault in the far corners of the largest gr
   set_time_limit(2m)
   with_server(() => {
     fitted = [at(1, 1), at(1, 16), at(9, 9), at(9, 16), at(16, 1), at(16, 9), at(16, 16)]
+    rig = Rig { fitted }
     for truth in [Suspect.shorted(at(16, 16)), :shorted(at(9, 16)), :reversed(at(16, 9))] {
-      last = follow_proposals(add_machine(fitted, rows: 16, columns: 16), truth)
+      last = follow_proposals(add_rig(rig, 16, 16), rig, truth)
       expect_verdict(last, "found", [truth])
     }
   })
@@ -853,23 +857,19 @@ test "a proposal holds three switches, unless more can be held" {
 
 fn gapped() -> List<Position> { bench.full_grid(2, 3).filter(place => place != at(2, 2)) }
 
+// A 2 by 3 whose menu hides its one empty crossing.
+fn hiding_rig() -> Rig { Rig { fitted: gapped(), hides_unfitted: true } }
+
 test "a short is found on a machine that hides one of its phantoms" {
   with_server(() => {
-    last = follow_proposals(
-      add_machine(gapped(), 2, 3, hides_unfitted: true),
-      :shorted(at(1, 1)),
-      hidden: [at(2, 2)],
-    )
+    last = follow_proposals(add_rig(hiding_rig(), 2, 3), hiding_rig(), :shorted(at(1, 1)))
     expect_verdict(last, "found", [:shorted(at(1, 1))])
   })
 }
 
 test "a phantom that's missing from an empty crossing only clears a short if the menu would show it" {
   with_server(() => {
-    (hiding, plain) = (
-      add_machine(gapped(), 2, 3, hides_unfitted: true),
-      add_machine(gapped(), rows: 2, columns: 3),
-    )
+    (hiding, plain) = (add_rig(hiding_rig(), 2, 3), add_machine(gapped(), rows: 2, columns: 3))
     first = [at(1, 1), at(1, 2), at(2, 1)]
     for machine in [hiding, plain] { _ = log(restorer(), machine, first, first) }
 
@@ -900,8 +900,7 @@ fn expect_short_at_corner(machine: Str) {
 
 test "a test that registers a hidden crossing is refused" {
   with_server(() => {
-    (machine, held) =
-      (add_machine(gapped(), 2, 3, hides_unfitted: true), [at(1, 1), at(1, 2), at(1, 3), at(2, 1)])
+    (machine, held) = (add_rig(hiding_rig(), 2, 3), [at(1, 1), at(1, 2), at(1, 3), at(2, 1)])
     refused = log(restorer(), machine, held, held + [at(2, 2), at(2, 3)])
     expect refused.status() == 400 and refused.contains("hidden_crossing")
     expect diagnosis_of(machine).int_at("tests") == 0
@@ -915,9 +914,7 @@ test "following the proposals finds every fault that the menu can show" {
   with_server(() => {
     alike: List<Suspect> = [:healthy, :shorted(at(1, 2))]
     for truth in bench.truths(gapped()) {
-      last = follow_proposals(add_machine(gapped(), 2, 3, hides_unfitted: true), truth, hidden: [
-        at(2, 2),
-      ])
+      last = follow_proposals(add_rig(hiding_rig(), 2, 3), hiding_rig(), truth)
       if alike.has(truth) {
         expect_verdict(last, "no_fault_shows", alike)
       } else {
@@ -1017,10 +1014,10 @@ test "any list of switches that the service gives can be logged unchanged" (
 
 // ## Saying what rests closed
 
+fn comet() -> Rig { Rig { fitted: bench.full_grid(2, 2) } }
+
 // Records README.md's Comet as it's written there, without `hides_unfitted`.
-fn add_comet() -> Text {
-  add_machine(bench.full_grid(2, 2), 2, 2, hides_unfitted: none)
-}
+fn add_comet() -> Text { add_machine(comet().fitted, 2, 2, hides_unfitted: none) }
 
 fn rest_body(closed: [Position], always_closed: Position? = none) -> Text {
   "\{\"closed\":{json.encode(closed)},\"always_closed\":{json.encode(always_closed)}}"
@@ -1043,6 +1040,10 @@ fn add_resting_comet() -> Text {
 }
 
 fn rest_of(machine: Str) -> Text { restorer().get(machine).json_at("rest") }
+
+fn always_closed_of(machine: Str) -> Position? {
+  json.decode<Position?>(restorer().get(machine).json_at("rest.always_closed"))
+}
 
 const empty_rest: Str = `{"closed":[],"always_closed":null}`
 const outhole_rest: Str = `{"closed":[{"row":2,"column":1,"name":"Outhole"}],"always_closed":null}`
@@ -1089,7 +1090,8 @@ test "moving a ball keeps the always-closed switch, so a healthy machine is pass
     expect saved.json_at("closed") == `[{"row":2,"column":1,"name":"Outhole"}]`
     expect saved.json_at("always_closed") == `{"row":2,"column":2,"name":"Tilt"}`
 
-    last = follow_proposals(machine, :healthy)
+    rig = Rig { ..comet(), resting: [at(2, 1)], always_closed: at(2, 2) }
+    last = follow_proposals(machine, rig, :healthy)
     expect_verdict(last, "no_fault_shows", [:healthy, :shorted(at(1, 1))])
   })
 }
@@ -1378,8 +1380,8 @@ test "changing the rest changes what's proposed, but not the tests or what they 
 test "two switches are opened to tell apart two shorts that share their only phantom" {
   with_server(() => {
     fitted = bench.full_grid(3, 3).filter(place => place != at(1, 3) and place != at(3, 1))
-    machine = add_machine(fitted, rows: 3, columns: 3)
-    _ = set_rest(machine, fitted)
+    rig = Rig { fitted, resting: fitted }
+    machine = add_rig(rig, 3, 3)
     first = diagnosis_of(machine)
     expect first.json_at("next_test.hold") == "[]" and first.json_at("next_test.open") == "[]"
 
@@ -1388,7 +1390,7 @@ test "two switches are opened to tell apart two shorts that share their only pha
     expect_verdict(second, "keep_testing", [:shorted(at(1, 1)), :shorted(at(3, 3))])
     open = positions_at(second, "next_test.open")
     expect second.json_at("next_test.hold") == "[]" and open.size == 2 and open.has(at(2, 2))
-    last = follow_proposals(machine, :shorted(at(3, 3)))
+    last = follow_proposals(machine, rig, :shorted(at(3, 3)))
     expect_verdict(last, "found", [:shorted(at(3, 3))])
   })
 }
@@ -1396,10 +1398,14 @@ test "two switches are opened to tell apart two shorts that share their only pha
 test "following the proposals on a machine at rest finds every fault" {
   set_time_limit(2m)
   with_server(() => {
-    for truth in bench.truths(bench.full_grid(3, 3)) {
-      machine = add_machine(bench.full_grid(3, 3), rows: 3, columns: 3)
-      expect set_rest(machine, [at(2, 1), at(2, 2), at(3, 3)], at(1, 3)).status() == 200
-      last = follow_proposals(machine, truth)
+    rig = Rig {
+      fitted: bench.full_grid(3, 3),
+      resting: [at(2, 1), at(2, 2), at(3, 3)],
+      always_closed: at(1, 3),
+    }
+
+    for truth in bench.truths(rig.fitted) {
+      last = follow_proposals(add_rig(rig, 3, 3), rig, truth)
       expect_verdict(last, if truth is :healthy { "no_fault_shows" } else { "found" }, [truth])
     }
   })
@@ -1408,10 +1414,9 @@ test "following the proposals on a machine at rest finds every fault" {
 test "a short stays listed if its phantoms are all hidden or on the always-closed switch" {
   with_server(() => {
     alike: List<Suspect> = [:healthy, :shorted(at(1, 1)), :shorted(at(1, 2))]
-    for truth in bench.truths(gapped()) {
-      machine = add_machine(gapped(), 2, 3, hides_unfitted: true)
-      expect set_rest(machine, [], at(2, 3)).status() == 200
-      last = follow_proposals(machine, truth, hidden: [at(2, 2)])
+    rig = Rig { ..hiding_rig(), always_closed: at(2, 3) }
+    for truth in bench.truths(rig.fitted) {
+      last = follow_proposals(add_rig(rig, 2, 3), rig, truth)
       if alike.has(truth) {
         expect_verdict(last, "no_fault_shows", alike)
       } else {
@@ -1495,7 +1500,7 @@ test "a repair withdraws the old diode's tests, and the search goes on from the 
       :shorted(at(2, 1)),
     ])
 
-    last = follow_proposals(machine, :healthy)
+    last = follow_proposals(machine, comet(), :healthy)
     expect_verdict(last, "no_fault_shows", [:healthy])
   })
 }
@@ -1727,7 +1732,7 @@ test "a rest that leaves out the always-closed switch doesn't undo one that's se
 
     expect ball.status() == 200 and named.status() == 200
     expect [ball.body, named.body].has(rest_of(machine))
-    expect json.decode<RestReply>(rest_of(machine)).always_closed == at(1, 2)
+    expect always_closed_of(machine) == at(1, 2)
   })
 }
 
@@ -1776,7 +1781,7 @@ test "whatever is done to a machine, its always-closed switch is the last that w
           expect repair(restorer(), machine, switch.position()).status() == 200
       }
 
-      expect json.decode<RestReply>(rest_of(machine)).always_closed == expected
+      expect always_closed_of(machine) == expected
     }
   })
 }
@@ -1807,7 +1812,7 @@ test "three switches show that two shorts got a good diode blamed, and then find
     var latest = diagnosis_of(machine)
     while latest.text_at("verdict") is "keep_testing" | "found" {
       if latest.text_at("verdict") == "keep_testing" {
-        reported = bench.scan_with(faults, closed_by(latest, machine))
+        reported = bench.scan_with(faults, closed_by(latest, Rig { fitted }))
         expect log_proposal(latest, machine, reported).status() == 201
       } else {
         diode = json.decode<Position>(latest.json_at("suspects.0"))
@@ -1829,12 +1834,12 @@ test "a stuck contact gets a good diode blamed, unless it's put in the rest firs
   with_server(() => {
     (unwarned, warned, stuck) = (add_comet(), add_comet(), at(2, 2))
     first = diagnosis_of(unwarned)
-    _ = log_proposal(first, unwarned, bench.scan(:healthy, closed_by(first, unwarned) + [stuck]))
+    _ = log_proposal(first, unwarned, bench.scan(:healthy, closed_by(first, comet()) + [stuck]))
     blamed = diagnosis_of(unwarned)
     expect_verdict(blamed, "found", [:shorted(at(1, 1))])
 
     expect set_rest(warned, [], stuck).status() == 200
-    last = follow_proposals(warned, :healthy)
+    last = follow_proposals(warned, Rig { ..comet(), always_closed: stuck }, :healthy)
     expect_verdict(last, "no_fault_shows", [:healthy, :shorted(at(1, 1))])
   })
 }
