@@ -23,6 +23,11 @@ with Keys, KeyChecks =
 
 fn with_server(scene: fn()) { test_db.run(main, database.Migrations.steps, scene) }
 
+// The migrations that older builds had. Each list stops just short of the step that's named.
+const before_grid_rules = database.Migrations.steps[..7]       // switch_is_in_grid
+const before_hides_unfitted = database.Migrations.steps[..11]  // add_machine_hides_unfitted
+const before_rests = database.Migrations.steps[..13]           // create_resting_switch
+
 // ## Accounts
 
 fn with_token(name: Str, token: Str) -> TestClient {
@@ -205,7 +210,7 @@ test "the list of accounts has names and roles, and no tokens" {
 
 test "an older account with a blank name is still listed" {
   blank: Sql = "insert into account (name, role) values ('  ', 'apprentice')"
-  test_db.run(main, database.Migrations.steps[..11], inserts: [blank], () => {
+  test_db.run(main, before_hides_unfitted, inserts: [blank], () => {
     expect restorer().get("/accounts").text_at("items.1.name") == "  "
   })
 }
@@ -372,7 +377,7 @@ test "a machine from before that setting hides nothing, and keeps its tests and 
     insert into test (machine_id, logged_by, held, registered)
     values (1, 1, '\{3,1}' || array_fill(0, array[14]), '\{3,3}' || array_fill(0, array[14]))
     """
-  test_db.run(main, database.Migrations.steps[..11], inserts: [old_rows], () => {
+  test_db.run(main, before_hides_unfitted, inserts: [old_rows], () => {
     expect restorer().get("/machines/1").json_at("hides_unfitted") == "false"
     expect restorer().get("/machines").json_at("items.0.hides_unfitted") == "false"
     expect count_tests("/machines/1") == 1
@@ -655,7 +660,7 @@ test "a database from before those rules is upgraded with its tests" {
     insert into test (machine_id, logged_by, held, registered)
     values (1, 1, array_fill(0, array[15]) || 32768, array_fill(65535, array[16]))
     """
-  test_db.run(main, database.Migrations.steps[..7], inserts: [old_rows], () => {
+  test_db.run(main, before_grid_rules, inserts: [old_rows], () => {
     expect count_tests("/machines/1") == 1
     expect_refused("test_is_final", "update test set registered = held")
   })
@@ -1435,7 +1440,7 @@ test "a machine from before rests keeps its tests and its diagnosis, and can be 
     insert into test (machine_id, logged_by, held, registered)
     values (1, 1, '\{1,1}' || array_fill(0, array[14]), '\{1,1}' || array_fill(0, array[14]))
     """
-  test_db.run(main, database.Migrations.steps[..13], inserts: [old_rows], () => {
+  test_db.run(main, before_rests, inserts: [old_rows], () => {
     (machine, listed) = ("/machines/1", restorer().get("/machines/1/tests"))
     expect rest_of(machine) == empty_rest and listed.json_at("items.0.opened") == "[]"
     expect positions_at(listed, "items.0.held") == [at(1, 1), at(2, 1)]
@@ -1846,9 +1851,8 @@ test "a stuck contact gets a good diode blamed, unless it's put in the rest firs
 
 // ## Older builds
 
-// The migrations that the last build from before rests had.
 type BeforeRests {}
-BeforeRests is Schema { steps = database.Migrations.steps[..13] }
+BeforeRests is Schema { steps = before_rests }
 
 // Given "older", this starts as that build did, but exits with 0 where that would serve.
 fn either_build() -> u8 {
@@ -1874,7 +1878,7 @@ fn start_older_build() -> List<Int> {
 }
 
 test "a build from before rests won't start once this one has, on a new database or on its own" {
-  migrations = each([], BeforeRests.steps)
+  migrations = each([], before_rests)
   test_db.run(either_build, migrations, () => {
     expect start_older_build() == [1]
     start(["this"])
