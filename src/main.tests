@@ -6,16 +6,28 @@ import tasks
 import server/access_test { Customer }
 import server/db { Schema }
 import server/request_search
-import server/scenarios { Reply, TestClient, anonymous, as_user, kill, start }
+import server/scenarios { Reply, TestClient, anonymous, kill, start }
 import server/test_db
 import ./bench { Rig, at }
 import ./circuit { Suspect }
 import ./grid { Line, Position, Switches }
 import ./planner
+import ./scenes/helpers/replies {
+  empty_rest, expect_verdict, outhole_rest, position_fields, positions_at, switch_fields,
+  switches_json, trace_json,
+}
+import ./scenes/helpers/requests {
+  account_body, add_account, add_apprentice, add_machine, admin_token, always_closed_of,
+  count_tests, diagnosis_of, grid_fields, log, machine_body, repair, rest_body, rest_of, restorer,
+  set_closed, set_rest, with_token,
+}
+import ./scenes/helpers/rigs {
+  add_comet, add_resting_comet, add_rig, closed_by, comet, follow_proposals, gapped, hiding_rig,
+  log_proposal,
+}
+import ./scenes/helpers/rows { all_rows, expect_refused, refusal_of }
 
 with scenarios
-
-const admin_token: Str = "the admin's token for tests"
 
 // The test database accepts any client, so its password is empty.
 with Keys, KeyChecks =
@@ -29,23 +41,6 @@ const before_hides_unfitted = database.Migrations.steps[..11]  // add_machine_hi
 const before_rests = database.Migrations.steps[..13]           // create_resting_switch
 
 // ## Accounts
-
-fn with_token(name: Str, token: Str) -> TestClient {
-  as_user(name).with_header("authorization", "Bearer {token}")
-}
-
-fn restorer() -> TestClient { with_token("admin", admin_token) }
-
-fn account_body(name: Str, role: Str) -> Text {
-  json.object().text("name", name).text("role", role).finish()
-}
-
-fn add_account(name: Str, role: Str) -> TestClient {
-  id = restorer().post("/accounts", account_body(name, role)).int_at("id")
-  with_token(name, restorer().post("/accounts/{id}/token", "").text_at("token"))
-}
-
-fn add_apprentice(name: Str) -> TestClient { add_account(name, "apprentice") }
 
 test "the admin hands out tokens, and a new token ends the last one" {
   with_server(() => {
@@ -212,54 +207,6 @@ test "an older account with a blank name is still listed" {
 
 // ## Machines
 
-// The first two rows and columns have the names of README.md's Comet.
-fn name_of(place: Position) -> Text {
-  match (place.row, place.column) {
-    (1, 1) => "Left sling"
-    (1, 2) => "Spinner"
-    (2, 1) => "Outhole"
-    (2, 2) => "Tilt"
-    else => "Target {place.row}-{place.column}"
-  }
-}
-
-// All of a machine's body but `hides_unfitted`.
-fn grid_fields(rows: Int, columns: Int, fitted: [Position]) -> json.Writer {
-  json.object()
-    .put("name", "Comet")
-    .put("rows", rows)
-    .put("columns", columns)
-    .raw("switches", switches_json(fitted))
-}
-
-// `hides_unfitted` is left out if it's none.
-fn machine_body(rows: Int, columns: Int, fitted: [Position], hides_unfitted: Bool? = none) -> Text {
-  fields = grid_fields(rows, columns, fitted)
-  setting = hides_unfitted else return fields.finish()
-  fields.put("hides_unfitted", setting).finish()
-}
-
-// Returns the path of a new machine.
-fn add_machine(
-  fitted: [Position],
-  rows: Int = 3,
-  columns: Int = 4,
-  hides_unfitted: Bool? = false,
-) -> Text {
-  added = restorer().post("/machines", machine_body(rows, columns, fitted, hides_unfitted))
-  "/machines/{added.int_at("id")}"
-}
-
-// Records a machine that's on the bench, with its rest if it has one.
-fn add_rig(rig: Rig, rows: Int = 3, columns: Int = 4) -> Text {
-  machine = add_machine(rig.fitted, rows, columns, rig.hides_unfitted)
-  if not rig.closed([], []).is_empty() {
-    expect set_rest(machine, rig.resting, rig.always_closed).status() == 200
-  }
-
-  machine
-}
-
 test "only a restorer records or deletes a machine, and everyone signed in sees it" {
   with_server(() => {
     ann = add_apprentice("ann")
@@ -412,20 +359,6 @@ test "a name has 1 to 100 characters, isn't blank, and is kept as it was written
 
 // ## The logbook
 
-fn log(
-  client: TestClient,
-  machine: Str,
-  held: [Position],
-  registered: [Position],
-  opened: [Position] = [],
-) -> Reply {
-  var body = json.object().put("held", held).put("registered", registered)
-  if not opened.is_empty() { body = body.put("opened", opened) }
-  client.post("{machine}/tests", body.finish())
-}
-
-fn count_tests(machine: Str) -> Int { restorer().get("{machine}/tests").int_at("items.size") }
-
 test "a test is kept as two sets, under its machine and its author" {
   with_server(() => {
     (ann, fitted) = (add_apprentice("ann"), [at(1, 2), at(3, 1)])
@@ -575,19 +508,6 @@ test "of two apprentices who race for a logbook's last line, one is refused" {
 // ## The database's own rules
 // No route can break these, so the tests send plain statements.
 
-// Returns why the database refused the statement, or none if it didn't.
-fn refusal_of(statement: sql.Statement) -> Text? {
-  with db.Pool = db.new_pool(), db.Db = test_db.of_scene() {
-    _ = db.execute(statement) catch e { return "{e.detail()}" }
-  }
-
-  none
-}
-
-fn expect_refused(rule: Str, statement: sql.Statement) {
-  expect (refusal_of(statement) else "it was accepted").contains(rule)
-}
-
 // Adds a test to the first machine, with one word in each of its sets.
 fn stored_test(row: Line, held: Int?, registered: Int?) -> sql.Statement {
   """
@@ -663,57 +583,6 @@ test "a database from before those rules is upgraded with its tests" {
 
 // ## Diagnoses
 
-fn diagnosis_of(machine: Str) -> Reply { restorer().get("{machine}/diagnosis") }
-
-// The diagnosis has this verdict, and lists just these suspects, in order and by name.
-fn expect_verdict(diagnosis: Reply, verdict: Str, suspects: [Suspect]) {
-  listed = suspects.map(suspect => match suspect {
-    :healthy => "\{\"kind\":\"healthy\"}"
-    :shorted(diode) => "\{\"kind\":\"shorted\",{switch_fields(diode)}}"
-    :reversed(diode) => "\{\"kind\":\"reversed\",{switch_fields(diode)}}"
-  })
-
-  expect diagnosis.text_at("verdict") == verdict
-  expect diagnosis.json_at("suspects") == "[{listed.join(",")}]"
-}
-
-// The switches that are closed while a diagnosis's proposal is carried out on the rig.
-fn closed_by(diagnosis: Reply, rig: Rig) -> List<Position> {
-  rig.closed(positions_at(diagnosis, "next_test.hold"), positions_at(diagnosis, "next_test.open"))
-}
-
-// Sends a proposal's `hold` and `open` back just as they were given.
-fn log_proposal(diagnosis: Reply, machine: Str, registered: [Position]) -> Reply {
-  (hold, open) = (diagnosis.json_at("next_test.hold"), diagnosis.json_at("next_test.open"))
-  body = "\{\"held\":{hold},\"opened\":{open},\"registered\":{json.encode(registered)}}"
-  restorer().post("{machine}/tests", body)
-}
-
-// Carries out each proposed test on the rig, and returns the last diagnosis.
-fn follow_proposals(machine: Str, rig: Rig, truth: Suspect) -> Reply {
-  var latest = diagnosis_of(machine)
-  while latest.text_at("verdict") == "keep_testing" {
-    reported = rig.read(truth, closed_by(latest, rig))
-    expect log_proposal(latest, machine, reported).status() == 201
-    for i in 0..latest.int_at("next_test.outcomes.size") {
-      expect positions_at(latest, "next_test.outcomes.{i}.registered")
-        .all(place => rig.shows(place))
-    }
-
-    // What happened is one of the several outcomes that were foretold.
-    next = diagnosis_of(machine)
-    outcome =
-      json.object().put("registered", reported).put("suspects_left", next.int_at("suspects.size"))
-    expect latest.int_at("next_test.outcomes.size") >= 2
-    expect next.int_at("suspects.size") < latest.int_at("suspects.size")
-    expect latest.json_at("next_test.outcomes").contains(outcome.finish())
-    latest = next
-  }
-
-  expect latest.json_at("next_test") == "null"
-  latest
-}
-
 test "following the proposals finds the failed diode" {
   with_server(() => {
     rig = Rig { fitted: bench.full_grid(3, 4) }
@@ -763,19 +632,6 @@ test "a phantom is traced once, even where no switch is fitted" {
     expect json.decode<List<Position>>(found.json_at("phantoms.0.through"))
       == [at(1, 4), at(1, 2), at(3, 2)]
   })
-}
-
-// What a reply should say of a position, and of the switch that `machine_body` puts there.
-fn position_fields(place: Position) -> Text { "\"row\":{place.row},\"column\":{place.column}" }
-
-fn switch_fields(place: Position) -> Text {
-  "{position_fields(place)},\"name\":\"{name_of(place)}\""
-}
-
-fn trace_json(phantom: Position, diode: Position) -> Text {
-  path = [at(diode.row, phantom.column), diode, at(phantom.row, diode.column)]
-  through = path.map(step => "\{{switch_fields(step)}}").join(",")
-  "\{\"at\":\{{position_fields(phantom)}},\"through\":[{through}]}"
 }
 
 test "a fault in any row or column is named, with all 225 phantoms of its tests" {
@@ -854,11 +710,6 @@ test "a proposal holds three switches, unless more can be held" {
 }
 
 // ## Machines that hide their empty crossings
-
-fn gapped() -> List<Position> { bench.full_grid(2, 3).filter(place => place != at(2, 2)) }
-
-// A 2 by 3 whose menu hides its one empty crossing.
-fn hiding_rig() -> Rig { Rig { fitted: gapped(), hides_unfitted: true } }
 
 test "a short is found on a machine that hides one of its phantoms" {
   with_server(() => {
@@ -1014,44 +865,6 @@ test "any list of switches that the service gives can be logged unchanged" (
 
 // ## Saying what rests closed
 
-fn comet() -> Rig { Rig { fitted: bench.full_grid(2, 2) } }
-
-// Records README.md's Comet as it's written there, without `hides_unfitted`.
-fn add_comet() -> Text { add_machine(comet().fitted, 2, 2, hides_unfitted: none) }
-
-fn rest_body(closed: [Position], always_closed: Position? = none) -> Text {
-  "\{\"closed\":{json.encode(closed)},\"always_closed\":{json.encode(always_closed)}}"
-}
-
-fn set_rest(machine: Str, closed: [Position], always_closed: Position? = none) -> Reply {
-  restorer().put("{machine}/rest", rest_body(closed, always_closed))
-}
-
-// Sets a rest, and leaves out `always_closed`.
-fn set_closed(machine: Str, closed: [Position]) -> Reply {
-  restorer().put("{machine}/rest", json.object().put("closed", closed).finish())
-}
-
-// Returns the path of a new Comet whose Outhole rests closed.
-fn add_resting_comet() -> Text {
-  machine = add_comet()
-  expect set_rest(machine, [at(2, 1)]).status() == 200
-  machine
-}
-
-fn rest_of(machine: Str) -> Text { restorer().get(machine).json_at("rest") }
-
-fn always_closed_of(machine: Str) -> Position? {
-  json.decode<Position?>(restorer().get(machine).json_at("rest.always_closed"))
-}
-
-const empty_rest: Str = `{"closed":[],"always_closed":null}`
-const outhole_rest: Str = `{"closed":[{"row":2,"column":1,"name":"Outhole"}],"always_closed":null}`
-
-fn switches_json(places: [Position]) -> Text {
-  "[{places.map(place => "\{{switch_fields(place)}}").join(",")}]"
-}
-
 test "a new machine has an empty rest, and is shown with the one that's set" {
   with_server(() => {
     added = restorer().post("/machines", machine_body(2, 2, bench.full_grid(2, 2)))
@@ -1175,10 +988,6 @@ test "a test's closed switches include the resting ones, and a phantom is traced
     expect found.json_at("phantoms.0.at") == json.encode(at(2, 2))
     expect positions_at(found, "phantoms.0.through") == [at(1, 2), at(1, 1), at(2, 1)]
   })
-}
-
-fn positions_at(reply: Reply, path: Str) -> List<Position> {
-  json.decode<List<Position>>(reply.json_at(path))
 }
 
 test "a resting switch that doesn't register is reversed" {
@@ -1453,10 +1262,6 @@ test "a machine from before rests keeps its tests and its diagnosis, and can be 
 }
 
 // ## Repairs
-
-fn repair(client: TestClient, machine: Str, place: Position) -> Reply {
-  client.post("{machine}/repair", json.encode(place))
-}
 
 // The repair was accepted, and lists just these tests, in this order.
 fn expect_withdrawn(repaired: Reply, tests: [Reply]) {
@@ -1993,14 +1798,6 @@ fn set_up_leaver() -> TestClient {
   rita = add_account("rita", "restorer")
   _ = log(rita, add_machine([at(1, 1)]), [at(1, 1)], [])
   rita
-}
-
-fn all_rows() -> List<List<Text?>> {
-  test_db.rows("""
-    select account::text from account union all select machine::text from machine
-    union all select switch::text from switch union all select test::text from test
-    union all select resting_switch::text from resting_switch order by 1
-    """)
 }
 
 // Returns the rows as they were when the lock-out was answered.
