@@ -1,6 +1,5 @@
 // These tests run the real server beside an empty database, on a simulated network and clock.
 import json { Json }
-import keys { FakeKeys }
 import sql
 import tasks
 import server/access_test { Customer }
@@ -17,9 +16,9 @@ import ./scenes/helpers/replies {
   switches_json, trace_json,
 }
 import ./scenes/helpers/requests {
-  account_body, add_account, add_apprentice, add_machine, admin_token, always_closed_of,
-  count_tests, diagnosis_of, grid_fields, log, machine_body, repair, rest_body, rest_of, restorer,
-  set_closed, set_rest, with_token,
+  account_body, add_account, add_apprentice, add_machine, always_closed_of, count_tests,
+  diagnosis_of, grid_fields, log, machine_body, repair, rest_body, rest_of, restorer, set_closed,
+  set_rest, with_token,
 }
 import ./scenes/helpers/rigs {
   add_comet, add_resting_comet, add_rig, closed_by, comet, follow_proposals, gapped, hiding_rig,
@@ -27,133 +26,16 @@ import ./scenes/helpers/rigs {
 }
 import ./scenes/helpers/rows { all_rows, expect_refused, refusal_of }
 
+// This isn't `with main`, since then no test could have other secrets.
 with scenarios
+with Keys, KeyChecks = secrets()
 
-// The test database accepts any client, so its password is empty.
-with Keys, KeyChecks =
-  FakeKeys.with_keys([("DATABASE_URL", "".bytes), ("ADMIN_TOKEN", admin_token.bytes)])
+pub fn with_server(scene: fn()) { test_db.run(main, database.Migrations.steps, scene) }
 
-fn with_server(scene: fn()) { test_db.run(main, database.Migrations.steps, scene) }
-
-// The migrations that older builds had. Each list stops just short of the step that's named.
-const before_grid_rules = database.Migrations.steps[..7]       // switch_is_in_grid
-const before_hides_unfitted = database.Migrations.steps[..11]  // add_machine_hides_unfitted
-const before_rests = database.Migrations.steps[..13]           // create_resting_switch
-
-// ## Accounts
-
-test "the admin hands out tokens, and a new token ends the last one" {
-  with_server(() => {
-    ann = add_apprentice("ann")
-    expect anonymous().post("/accounts/2/token", "").status() == 401
-    expect ann.post("/accounts/2/token", "").status() == 403
-    expect restorer().post("/accounts/2/token", "").status() == 201
-    expect ann.post("/accounts/2/token", "").status() == 401
-  })
-}
-
-test "a restorer who was added manages machines and tests, until their token is replaced" {
-  with_server(() => {
-    rita = add_account("rita", "restorer")
-    (ann, sam) = (add_apprentice("ann"), add_account("sam", "restorer"))
-    body = machine_body(3, 4, [at(1, 1)], hides_unfitted: false)
-    expect ann.post("/machines", body).status() == 403
-    expect rita.post("/machines", body).status() == 201
-
-    machine = "/machines/1"
-    for author, client in [restorer(), rita, ann, sam] {
-      expect log(client, machine, [], []).int_at("logged_by") == author + 1
-    }
-
-    expect ann.delete("{machine}/tests/2").status() == 404
-    for id in 1..=4 { expect rita.delete("{machine}/tests/{id}").status() == 204 }
-    expect count_tests(machine) == 0 and rita.delete(machine).status() == 204
-
-    expect restorer().post("/accounts/2/token", "").status() == 201
-    expect rita.get("/machines").status() == 401
-  })
-}
-
-test "someone who is locked out can't get a new token from a request that they left open" {
-  with_server(() => {
-    rita = add_account("rita", "restorer").with_slow_body(2s)
-    (late, lockout) = tasks.all(
-      () => rita.post("/accounts/2/token", `{}`),
-      () => {
-        _ = tasks.sleep(1s)
-        restorer().post("/accounts/2/token", "")
-      },
-    )
-
-    expect lockout.status() == 201 and late.status() == 401
-    expect with_token("rita", lockout.text_at("token")).get("/machines").status() == 200
-  })
-}
-
-test "a restorer can't issue the admin's account a token, or add an account" {
-  with_server(() => {
-    (rita, machine) = (add_account("rita", "restorer"), add_machine([at(1, 1)]))
-    expect rita.post("/accounts/1/token", "").status() == 403
-    expect rita.post("/accounts", account_body("spare", "restorer")).status() == 403
-
-    expect restorer().post("/accounts/2/token", "").status() == 201
-    expect rita.delete(machine).status() == 401 and restorer().get(machine).status() == 200
-  })
-}
-
-test "the admin's token works even once another has been issued for that account" {
-  with_server(() => {
-    second = with_token("second", restorer().post("/accounts/1/token", "").text_at("token"))
-    machine = add_machine([at(1, 1)])
-    for admin in [restorer(), second] {
-      expect log(admin, machine, [], []).int_at("logged_by") == 1
-    }
-  })
-}
-
-test "no token but ADMIN_TOKEN manages accounts, even one that was issued for that account" {
-  with_server(() => {
-    (rae, ann) = (add_account("Rae", "restorer"), add_apprentice("ann"))
-    second = with_token("second", restorer().post("/accounts/1/token", "").text_at("token"))
-    before = all_rows()
-    for client in [rae, second, ann] {
-      // The refusal comes before any word on the body, or on whether the account exists.
-      for body in [`{"name":"spare","role":"apprentice"}`, `{}`] {
-        expect client.post("/accounts", body).status() == 403
-      }
-
-      for id in 1..=4 {
-        expect client.post("/accounts/{id}/token", "").status() == 403
-      }
-    }
-
-    expect all_rows() == before
-    for client in [rae, second, ann] { expect client.get("/accounts").int_at("items.size") == 3 }
-    for client in [rae, second] {
-      expect client.post("/machines", machine_body(1, 1, [at(1, 1)])).status() == 201
-    }
-  })
-}
-
-test "a token that was issued for the admin's account shares its keys, but not its power" {
-  with_server(() => {
-    token = restorer().post("/accounts/1/token", "").text_at("token")
-    (admin, second) = (restorer(), with_token("second", token))
-    for (path, body, repeated) in [
-      ("/accounts", copy `{"name":"ann","role":"apprentice"}`, 403),
-      ("/machines", machine_body(1, 1, [at(1, 1)]), 201),
-    ] {
-      expect admin.with_header("idempotency-key", path).post(path, body).status() == 201
-      expect second.with_header("idempotency-key", path).post(path, body).status() == repeated
-    }
-
-    expect admin.get("/machines").int_at("items.size") == 1
-  })
-}
+// ## Starting and staying up
 
 test "the server won't start with an admin's token of under 16 bytes"
-    with Keys, KeyChecks =
-      FakeKeys.with_keys([("DATABASE_URL", "".bytes), ("ADMIN_TOKEN", "fifteen letters".bytes)]) {
+    with Keys, KeyChecks = secrets("fifteen letters") {
   test_db.run(main, database.Migrations.steps, autostart: false, () => {
     since = scenarios.checkpoint()
     start([])
@@ -176,25 +58,23 @@ test "while the database is away, a token is neither let in nor called wrong" {
   })
 }
 
-test "an account needs a role, and a token needs an account" {
-  with_server(() => {
-    for body in [
-      `{"name":"ann"}`,
-      `{"name":"ann","role":"admin"}`,
-      `{"name":"","role":"restorer"}`,
-      `{"name":"  ","role":"restorer"}`,
-    ] {
-      expect restorer().post("/accounts", body).status() == 400
-    }
+// ## Databases that older builds left
 
-    expect restorer().post("/accounts/2/token", "").status() == 404
-  })
-}
+// The migrations that older builds had. Each list stops just short of the step that's named.
+const before_grid_rules = database.Migrations.steps[..7]       // switch_is_in_grid
+const before_hides_unfitted = database.Migrations.steps[..11]  // add_machine_hides_unfitted
+const before_rests = database.Migrations.steps[..13]           // create_resting_switch
 
-test "the list of accounts has names and roles, and no tokens" {
-  with_server(() => {
-    expect add_apprentice("ann").get("/accounts").json_at("items")
-      == `[{"id":1,"name":"admin","role":"restorer"},{"id":2,"name":"ann","role":"apprentice"}]`
+test "a database from before its rules on grids is upgraded with its tests" {
+  old_rows: Sql = """
+    insert into machine (name, rows, columns) values ('Comet', 16, 16);
+    insert into switch values (1, 16, 16, 'Tilt');
+    insert into test (machine_id, logged_by, held, registered)
+    values (1, 1, array_fill(0, array[15]) || 32768, array_fill(65535, array[16]))
+    """
+  test_db.run(main, before_grid_rules, inserts: [old_rows], () => {
+    expect count_tests("/machines/1") == 1
+    expect_refused("test_is_final", "update test set registered = held")
   })
 }
 
@@ -202,6 +82,106 @@ test "an older account with a blank name is still listed" {
   blank: Sql = "insert into account (name, role) values ('  ', 'apprentice')"
   test_db.run(main, before_hides_unfitted, inserts: [blank], () => {
     expect restorer().get("/accounts").text_at("items.1.name") == "  "
+  })
+}
+
+test "a machine from before hides_unfitted hides nothing, and keeps its tests and its diagnosis" {
+  // Its one test has a phantom at row 2, column 2, where there's no switch.
+  old_rows: Sql = """
+    insert into machine (name, rows, columns) values ('Comet', 2, 2);
+    insert into switch values (1, 1, 1, 'Left sling'), (1, 1, 2, 'Spinner'), (1, 2, 1, 'Outhole');
+    insert into test (machine_id, logged_by, held, registered)
+    values (1, 1, '\{3,1}' || array_fill(0, array[14]), '\{3,3}' || array_fill(0, array[14]))
+    """
+  test_db.run(main, before_hides_unfitted, inserts: [old_rows], () => {
+    expect restorer().get("/machines/1").json_at("hides_unfitted") == "false"
+    expect restorer().get("/machines").json_at("items.0.hides_unfitted") == "false"
+    expect count_tests("/machines/1") == 1
+
+    found = diagnosis_of("/machines/1")
+    expect_verdict(found, "found", [:shorted(at(1, 1))])
+    expect found.json_at("phantoms.0.at") == `{"row":2,"column":2}`
+  })
+}
+
+test "a machine from before rests keeps its tests and its diagnosis, and can be given one" {
+  // Its one test holds the sling and the outhole.
+  old_rows: Sql = """
+    insert into machine (name, rows, columns) values ('Comet', 2, 2);
+    insert into switch
+    values (1, 1, 1, 'Left sling'), (1, 1, 2, 'Spinner'), (1, 2, 1, 'Outhole'), (1, 2, 2, 'Tilt');
+    insert into test (machine_id, logged_by, held, registered)
+    values (1, 1, '\{1,1}' || array_fill(0, array[14]), '\{1,1}' || array_fill(0, array[14]))
+    """
+  test_db.run(main, before_rests, inserts: [old_rows], () => {
+    (machine, listed) = ("/machines/1", restorer().get("/machines/1/tests"))
+    expect rest_of(machine) == empty_rest and listed.json_at("items.0.opened") == "[]"
+    expect positions_at(listed, "items.0.held") == [at(1, 1), at(2, 1)]
+
+    before = diagnosis_of(machine)
+    suspects = bench.truths(bench.full_grid(2, 2))
+      .filter(truth => truth != :reversed(at(1, 1)) and truth != :reversed(at(2, 1)))
+    expect_verdict(before, "keep_testing", suspects)
+    expect before.json_at("next_test.hold") == switches_json([at(1, 2), at(1, 1), at(2, 2)])
+    expect before.json_at("next_test.open") == "[]"
+
+    expect set_rest(machine, [at(2, 2)], at(2, 1)).status() == 200
+    expect_verdict(diagnosis_of(machine), "keep_testing", suspects)
+  })
+}
+
+// ## Going back to an older build
+
+type BeforeRests {}
+BeforeRests is Schema { steps = before_rests }
+
+// Given "older", this starts as that build did, but exits with 0 where that would serve.
+fn either_build() -> u8 {
+  if not Env.args().any(word => word == "older") { return main() }
+
+  {
+    var opened = db.open_from_settings(db.all_serializable())
+    opened.migrate<BeforeRests>()
+  } catch e {
+    Log.line("{e}")
+    return 1
+  }
+
+  0
+}
+
+// Stops this build, and returns the exit codes of the older one.
+fn start_older_build() -> List<Int> {
+  scenarios.send_sigterm()
+  since = scenarios.checkpoint()
+  start(["older"])
+  since.exit_codes()
+}
+
+test "a build from before rests won't start once this one has, on a new database or on its own" {
+  migrations = each([], before_rests)
+  test_db.run(either_build, migrations, () => {
+    expect start_older_build() == [1]
+    start(["this"])
+    expect rest_of(add_resting_comet()) == outhole_rest
+  })
+}
+
+test "a database that has rests but lets older builds start keeps its rows, and then refuses them" {
+  test_db.run(either_build, database.Migrations.steps, () => {
+    (ann, machine) = (add_apprentice("ann"), add_machine(gapped()))
+    _ = set_rest(machine, [at(2, 1)], at(2, 3))
+    _ = log(ann, machine, [at(1, 1)], [at(1, 1), at(2, 1), at(2, 3)])
+    (rows, diagnosis) = (all_rows(), diagnosis_of(machine))
+
+    // The first builds with rests left the database like this.
+    expect refusal_of("update st_step set blocks_rollback = false") is none
+    expect start_older_build() == [0]
+
+    start(["this"])
+    expect start_older_build() == [1]
+    start(["this"])
+    expect all_rows() == rows and ann.get("{machine}/diagnosis").body == diagnosis.body
   })
 }
 
@@ -308,25 +288,6 @@ test "one empty crossing is enough to need the setting, wherever it is" {
     }
 
     expect restorer().get("/machines").int_at("items.size") == 0
-  })
-}
-
-test "a machine from before that setting hides nothing, and keeps its tests and its diagnosis" {
-  // Its one test has a phantom at row 2, column 2, where there's no switch.
-  old_rows: Sql = """
-    insert into machine (name, rows, columns) values ('Comet', 2, 2);
-    insert into switch values (1, 1, 1, 'Left sling'), (1, 1, 2, 'Spinner'), (1, 2, 1, 'Outhole');
-    insert into test (machine_id, logged_by, held, registered)
-    values (1, 1, '\{3,1}' || array_fill(0, array[14]), '\{3,3}' || array_fill(0, array[14]))
-    """
-  test_db.run(main, before_hides_unfitted, inserts: [old_rows], () => {
-    expect restorer().get("/machines/1").json_at("hides_unfitted") == "false"
-    expect restorer().get("/machines").json_at("items.0.hides_unfitted") == "false"
-    expect count_tests("/machines/1") == 1
-
-    found = diagnosis_of("/machines/1")
-    expect_verdict(found, "found", [:shorted(at(1, 1))])
-    expect found.json_at("phantoms.0.at") == `{"row":2,"column":2}`
   })
 }
 
@@ -565,19 +526,6 @@ test "the database keeps a grid under its switches and tests, and never changes 
     expect_refused("test_is_final", "update test set logged_by = 1")
     expect_refused("test_is_final", "update test set registered = held")
     expect ann.get("{machine}/tests").json_at("items.0") == logged.body
-  })
-}
-
-test "a database from before those rules is upgraded with its tests" {
-  old_rows: Sql = """
-    insert into machine (name, rows, columns) values ('Comet', 16, 16);
-    insert into switch values (1, 16, 16, 'Tilt');
-    insert into test (machine_id, logged_by, held, registered)
-    values (1, 1, array_fill(0, array[15]) || 32768, array_fill(65535, array[16]))
-    """
-  test_db.run(main, before_grid_rules, inserts: [old_rows], () => {
-    expect count_tests("/machines/1") == 1
-    expect_refused("test_is_final", "update test set registered = held")
   })
 }
 
@@ -1235,32 +1183,6 @@ test "a short stays listed if its phantoms are all hidden or on the always-close
   })
 }
 
-test "a machine from before rests keeps its tests and its diagnosis, and can be given one" {
-  // Its one test holds the sling and the outhole.
-  old_rows: Sql = """
-    insert into machine (name, rows, columns) values ('Comet', 2, 2);
-    insert into switch
-    values (1, 1, 1, 'Left sling'), (1, 1, 2, 'Spinner'), (1, 2, 1, 'Outhole'), (1, 2, 2, 'Tilt');
-    insert into test (machine_id, logged_by, held, registered)
-    values (1, 1, '\{1,1}' || array_fill(0, array[14]), '\{1,1}' || array_fill(0, array[14]))
-    """
-  test_db.run(main, before_rests, inserts: [old_rows], () => {
-    (machine, listed) = ("/machines/1", restorer().get("/machines/1/tests"))
-    expect rest_of(machine) == empty_rest and listed.json_at("items.0.opened") == "[]"
-    expect positions_at(listed, "items.0.held") == [at(1, 1), at(2, 1)]
-
-    before = diagnosis_of(machine)
-    suspects = bench.truths(bench.full_grid(2, 2))
-      .filter(truth => truth != :reversed(at(1, 1)) and truth != :reversed(at(2, 1)))
-    expect_verdict(before, "keep_testing", suspects)
-    expect before.json_at("next_test.hold") == switches_json([at(1, 2), at(1, 1), at(2, 2)])
-    expect before.json_at("next_test.open") == "[]"
-
-    expect set_rest(machine, [at(2, 2)], at(2, 1)).status() == 200
-    expect_verdict(diagnosis_of(machine), "keep_testing", suspects)
-  })
-}
-
 // ## Repairs
 
 // The repair was accepted, and lists just these tests, in this order.
@@ -1649,61 +1571,6 @@ test "a stuck contact gets a good diode blamed, unless it's put in the rest firs
   })
 }
 
-// ## Older builds
-
-type BeforeRests {}
-BeforeRests is Schema { steps = before_rests }
-
-// Given "older", this starts as that build did, but exits with 0 where that would serve.
-fn either_build() -> u8 {
-  if not Env.args().any(word => word == "older") { return main() }
-
-  {
-    var opened = db.open_from_settings(db.all_serializable())
-    opened.migrate<BeforeRests>()
-  } catch e {
-    Log.line("{e}")
-    return 1
-  }
-
-  0
-}
-
-// Stops this build, and returns the exit codes of the older one.
-fn start_older_build() -> List<Int> {
-  scenarios.send_sigterm()
-  since = scenarios.checkpoint()
-  start(["older"])
-  since.exit_codes()
-}
-
-test "a build from before rests won't start once this one has, on a new database or on its own" {
-  migrations = each([], before_rests)
-  test_db.run(either_build, migrations, () => {
-    expect start_older_build() == [1]
-    start(["this"])
-    expect rest_of(add_resting_comet()) == outhole_rest
-  })
-}
-
-test "a database that has rests but lets older builds start keeps its rows, and then refuses them" {
-  test_db.run(either_build, database.Migrations.steps, () => {
-    (ann, machine) = (add_apprentice("ann"), add_machine(gapped()))
-    _ = set_rest(machine, [at(2, 1)], at(2, 3))
-    _ = log(ann, machine, [at(1, 1)], [at(1, 1), at(2, 1), at(2, 3)])
-    (rows, diagnosis) = (all_rows(), diagnosis_of(machine))
-
-    // The first builds with rests left the database like this.
-    expect refusal_of("update st_step set blocks_rollback = false") is none
-    expect start_older_build() == [0]
-
-    start(["this"])
-    expect start_older_build() == [1]
-    start(["this"])
-    expect all_rows() == rows and ann.get("{machine}/diagnosis").body == diagnosis.body
-  })
-}
-
 // ## Long lists
 
 data Listed is Json { id: Int }
@@ -1766,99 +1633,6 @@ test "a change between two pages skips no test, and a diagnosis reads past the f
 
     found = diagnosis_of("/machines/2")
     expect found.text_at("verdict") == "found" and found.int_at("tests") == 249
-  })
-}
-
-// ## Locking someone out
-
-data Action { method: Text, path: Text, body: Text = `{}` }
-
-fn reads() -> List<Action> {
-  ["/accounts", "/machines", "/machines/1", "/machines/1/tests", "/machines/1/diagnosis"].map(
-    path => Action { method: "GET", path }
-  )
-}
-
-fn writes() -> List<Action> {
-  [
-    Action { method: "POST", path: "/accounts", body: `{"name":"spare","role":"restorer"}` },
-    Action { method: "POST", path: "/accounts/1/token" },
-    Action { method: "POST", path: "/accounts/2/token" },
-    Action { method: "POST", path: "/machines", body: machine_body(1, 1, [at(1, 1)]) },
-    Action { method: "DELETE", path: "/machines/1" },
-    Action { method: "PUT", path: "/machines/1/rest", body: rest_body([at(1, 1)]) },
-    Action { method: "POST", path: "/machines/1/tests", body: `{"held":[],"registered":[]}` },
-    Action { method: "DELETE", path: "/machines/1/tests/1" },
-    Action { method: "POST", path: "/machines/1/repair", body: `{"row":1,"column":1}` },
-  ]
-}
-
-// Returns account 2, a restorer who could do each of those but write to the accounts.
-fn set_up_leaver() -> TestClient {
-  rita = add_account("rita", "restorer")
-  _ = log(rita, add_machine([at(1, 1)]), [at(1, 1)], [])
-  rita
-}
-
-// Returns the rows as they were when the lock-out was answered.
-fn lock_out_leaver() -> List<List<Text?>> {
-  expect restorer().post("/accounts/2/token", "").status() == 201
-  all_rows()
-}
-
-test "a request that ends after its sender was locked out is refused, whatever it asks" {
-  set_time_limit(2m)
-  action = each(reads() + writes())
-  with_server(() => {
-    rita = set_up_leaver().with_slow_body(2s)
-    (late, at_lockout) = tasks.all(
-      () => rita.call(action.method, action.path, action.body),
-      () => {
-        _ = tasks.sleep(1s)
-        lock_out_leaver()
-      },
-    )
-
-    expect late.status() == 401 and all_rows() == at_lockout
-  })
-}
-
-test "a write that races a lock-out is saved before that is answered, or never" {
-  set_time_limit(5m)
-  action = each(writes())
-  with_server(() => {
-    rita = set_up_leaver()
-    (reply, at_lockout) = simulate(only: [], () => {
-      tasks.all(() => rita.call(action.method, action.path, action.body), () => lock_out_leaver())
-    })
-
-    expect all_rows() == at_lockout
-    if action.path.starts_with("/accounts") {
-      expect reply.status() is 403 | 401
-    } else if action.method == "PUT" or action.path.ends_with("/repair") {
-      expect reply.status() is 200 | 401
-    } else {
-      expect reply.status() is 201 | 204 | 401
-    }
-  })
-}
-
-test "a restorer can't lock out another" {
-  with_server(() => {
-    people = ["rita", "sam"].map(name => add_account(name, "restorer"))
-    expect people[0].post("/accounts/3/token", "").status() == 403
-    expect people[1].post("/accounts/2/token", "").status() == 403
-    expect people.all(person => person.get("/machines").status() == 200)
-  })
-}
-
-test "of two tokens that are issued for an account at once, just one works" {
-  with_server(() => {
-    ann = add_apprentice("ann")
-    tokens = tasks.map_index(2, _ => restorer().post("/accounts/2/token", "").text_at("token"))
-    statuses = tokens.map(token => with_token("ann", token).get("/machines").status())
-    expect statuses == [200, 401] or statuses == [401, 200]
-    expect ann.get("/machines").status() == 401
   })
 }
 

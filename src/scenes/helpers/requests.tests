@@ -2,11 +2,10 @@
 import json
 import server/scenarios { Reply, TestClient, as_user }
 import /src/grid { Position }
+import /src/main { admin_token }
 import ./replies { switches_json }
 
 // ## Accounts
-
-pub const admin_token: Str = "the admin's token for tests"
 
 pub fn with_token(name: Str, token: Str) -> TestClient {
   as_user(name).with_header("authorization", "Bearer {token}")
