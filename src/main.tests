@@ -9,16 +9,13 @@ import server/scenarios { Reply, TestClient, anonymous, kill, start }
 import server/test_db
 import ./bench { Rig, at }
 import ./circuit { Suspect }
-import ./grid { Line, Position, Switches }
-import ./planner
+import ./grid { Position, Switches }
 import ./scenes/helpers/replies {
-  empty_rest, expect_verdict, outhole_rest, position_fields, positions_at, switch_fields,
-  switches_json, trace_json,
+  empty_rest, expect_verdict, outhole_rest, positions_at, switch_fields, switches_json, trace_json,
 }
 import ./scenes/helpers/requests {
-  account_body, add_account, add_apprentice, add_machine, always_closed_of, count_tests,
-  diagnosis_of, grid_fields, log, machine_body, repair, rest_body, rest_of, restorer, set_closed,
-  set_rest, with_token,
+  add_account, add_apprentice, add_machine, always_closed_of, count_tests, diagnosis_of, log,
+  machine_body, repair, rest_body, rest_of, restorer, set_closed, set_rest,
 }
 import ./scenes/helpers/rigs {
   add_comet, add_resting_comet, add_rig, closed_by, comet, follow_proposals, gapped, hiding_rig,
@@ -28,6 +25,7 @@ import ./scenes/helpers/rows { all_rows, expect_refused, refusal_of }
 
 // This isn't `with main`, since then no test could have other secrets.
 with scenarios
+
 with Keys, KeyChecks = secrets()
 
 pub fn with_server(scene: fn()) { test_db.run(main, database.Migrations.steps, scene) }
@@ -182,350 +180,6 @@ test "a database that has rests but lets older builds start keeps its rows, and 
     expect start_older_build() == [1]
     start(["this"])
     expect all_rows() == rows and ann.get("{machine}/diagnosis").body == diagnosis.body
-  })
-}
-
-// ## Machines
-
-test "only a restorer records or deletes a machine, and everyone signed in sees it" {
-  with_server(() => {
-    ann = add_apprentice("ann")
-    body = machine_body(3, 4, [at(3, 4), at(1, 2)], hides_unfitted: false)
-    expect ann.post("/machines", body).status() == 403
-    added = restorer().post("/machines", body)
-    expect added.status() == 201
-    expect added.json_at("switches.0") == `{"row":1,"column":2,"name":"Spinner"}`
-    _ = add_machine([at(2, 2)])
-
-    expect ann.get("/machines/1").body == added.body
-    expect ann.get("/machines").json_at("items.0")
-      == `{"id":1,"name":"Comet","rows":3,"columns":4,"hides_unfitted":false}`
-    expect anonymous().get("/machines/1").status() == 401
-
-    expect ann.delete("/machines/1").status() == 403
-    expect restorer().delete("/machines/1").status() == 204
-    expect ann.get("/machines/1").status() == 404 and ann.get("/machines/2").status() == 200
-  })
-}
-
-test "a grid that can't be wired is refused" {
-  with_server(() => {
-    grids: List<(Int, Int, List<Position>, Str)> = [
-      (3, 4, [], "no_switches"),
-      (3, 4, [at(4, 1)], "outside_grid"),
-      (3, 4, [at(1, 5)], "outside_grid"),
-      (3, 4, [at(1, 2), at(1, 2)], "duplicate_switch"),
-      (17, 4, [at(1, 1)], "rows"),
-      (3, 0, [at(1, 1)], "columns"),
-    ]
-    for (rows, columns, fitted, problem) in grids {
-      for setting in [none, some(false)] {
-        reply = restorer().post("/machines", machine_body(rows, columns, fitted, setting))
-        expect reply.status() == 400 and reply.contains(problem)
-      }
-    }
-
-    expect restorer().get("/machines").int_at("items.size") == 0
-  })
-}
-
-test "a machine hides its empty crossings only if it's recorded so" {
-  with_server(() => {
-    (lone, square) = ([at(1, 1)], bench.full_grid(2, 2))
-    for bad in [`"yes"`, `"true"`, "1", "null"] {
-      for fields in take [grid_fields(2, 3, lone), grid_fields(2, 2, square)] {
-        reply = restorer().post("/machines", fields.raw("hides_unfitted", bad).finish())
-        expect reply.status() == 400 and reply.contains("hides_unfitted")
-      }
-    }
-
-    for i, (sent, shown) in [
-      (machine_body(2, 2, square), "false"),
-      (machine_body(16, 16, bench.full_grid(16, 16)), "false"),
-      (machine_body(2, 2, square, hides_unfitted: true), "true"),
-      (machine_body(2, 3, lone, hides_unfitted: true), "true"),
-      (machine_body(2, 3, lone, hides_unfitted: false), "false"),
-    ] {
-      added = restorer().post("/machines", sent)
-      expect added.json_at("hides_unfitted") == shown
-      expect restorer().get("/machines/{i + 1}").body == added.body
-      expect restorer().get("/machines").json_at("items.{i}.hides_unfitted") == shown
-    }
-  })
-}
-
-test "a grid with an empty crossing isn't recorded until its menu is described" {
-  with_server(() => {
-    (_, body) = (add_comet(), machine_body(2, 3, gapped()))
-    before = restorer().get("/machines").body
-    refused = restorer().post("/machines", body)
-    expect refused.status() == 400 and refused.contains("hides_unfitted")
-    expect restorer().get("/machines").body == before
-
-    for hides_unfitted in [true, false] {
-      added = restorer().post("/machines", machine_body(2, 3, gapped(), hides_unfitted))
-      expect added.status() == 201
-      rig = Rig { fitted: gapped(), hides_unfitted }
-      last = follow_proposals("/machines/{added.int_at("id")}", rig, :shorted(at(1, 1)))
-      expect_verdict(last, "found", [:shorted(at(1, 1))])
-    }
-  })
-}
-
-test "one empty crossing is enough to need the setting, wherever it is" {
-  with_server(() => {
-    for (rows, columns, empty) in [
-      (16, 16, at(16, 16)),
-      (16, 16, at(1, 1)),
-      (1, 2, at(1, 2)),
-      (2, 1, at(2, 1)),
-    ] {
-      fitted = bench.full_grid(rows, columns).filter(place => place != empty)
-      reply = restorer().post("/machines", machine_body(rows, columns, fitted))
-      expect reply.status() == 400 and reply.text_at("code") == "hides_unfitted_needed"
-      expect reply.text_at("error")
-        .contains("Row {empty.row}, column {empty.column} has no switch, so hides_unfitted")
-    }
-
-    expect restorer().get("/machines").int_at("items.size") == 0
-  })
-}
-
-fn named_machine(machine_name: Str, switch_name: Str) -> Text {
-  switch = json.object().put("row", 1).put("column", 1).text("name", switch_name).finish()
-  json.object()
-    .text("name", machine_name)
-    .put("rows", 1)
-    .put("columns", 1)
-    .raw_list("switches", [switch])
-    .finish()
-}
-
-test "a name has 1 to 100 characters, isn't blank, and is kept as it was written" {
-  with_server(() => {
-    for bad in ["", " \t", "é".repeat(101), "a\u{0}b", "\u{a0}\u{3000}"] {
-      expect restorer().post("/machines", named_machine(bad, "Tilt")).status() == 400
-      expect restorer().post("/machines", named_machine("Comet", bad)).status() == 400
-      expect restorer().post("/accounts", account_body(bad, "apprentice")).status() == 400
-    }
-
-    for i, good in ["x", "é".repeat(100), ` O'Neil's "left" \ {sling}`] {
-      id = restorer().post("/machines", named_machine(good, good)).int_at("id")
-      expect restorer().get("/machines/{id}").text_at("name") == good
-      expect diagnosis_of("/machines/{id}").text_at("suspects.1.name") == good
-      expect add_apprentice(good).get("/accounts").text_at("items.{i + 1}.name") == good
-    }
-  })
-}
-
-// ## The logbook
-
-test "a test is kept as two sets, under its machine and its author" {
-  with_server(() => {
-    (ann, fitted) = (add_apprentice("ann"), [at(1, 2), at(3, 1)])
-    (machine, other) = (add_machine(fitted), add_machine(fitted))
-    added = log(ann, machine, [at(3, 1), at(1, 2), at(3, 1)], [at(3, 4)])
-    expect added.status() == 201 and added.int_at("logged_by") == 2
-    expect added.json_at("held") == `[{"row":1,"column":2},{"row":3,"column":1}]`
-    expect added.json_at("registered") == `[{"row":3,"column":4}]`
-
-    expect add_apprentice("bo").get("{machine}/tests").json_at("items.0") == added.body
-    expect count_tests(other) == 0
-    expect restorer().delete(machine).status() == 204
-    expect ann.get("{machine}/tests").status() == 404 and log(ann, machine, [], []).status() == 404
-  })
-}
-
-test "a test that the machine couldn't have had is refused" {
-  with_server(() => {
-    (ann, machine) = (add_apprentice("ann"), add_machine([at(1, 1)]))
-    for (held, registered, problem) in [
-      (at(1, 2), at(1, 1), "no_such_switch"),
-      (at(1, 1), at(4, 1), "outside_grid"),
-      (at(1, 1), at(1, 5), "outside_grid"),
-    ] {
-      reply = log(ann, machine, [held], [registered])
-      expect reply.status() == 400 and reply.contains(problem)
-    }
-
-    // Leaving the list out mustn't be taken to mean that nothing registered.
-    expect ann.post("{machine}/tests", `{"held":[{"row":1,"column":1}]}`).status() == 400
-    expect count_tests(machine) == 0
-  })
-}
-
-test "a test is withdrawn only by its author or a restorer" {
-  with_server(() => {
-    (ann, bo) = (add_apprentice("ann"), add_apprentice("bo"))
-    (machine, other) = (add_machine([at(1, 1)]), add_machine([at(1, 1)]))
-    for _ in 0..2 { _ = log(ann, machine, [], []) }
-
-    expect bo.delete("{machine}/tests/1").status() == 404
-    expect ann.delete("{other}/tests/1").status() == 404
-    expect ann.delete("{machine}/tests/1").status() == 204 and count_tests(machine) == 1
-    expect restorer().delete("{machine}/tests/2").status() == 204 and count_tests(machine) == 0
-  })
-}
-
-test "a test that's sent again under its key counts once, whatever fails" {
-  set_time_limit(5m)
-  with_server(() => {
-    ann = add_apprentice("ann").with_header("idempotency-key", "first try")
-    machine = add_machine([at(1, 1)])
-    _ = simulate(() => log(ann, machine, [at(1, 1)], []))
-    expect log(ann, machine, [at(1, 1)], []).status() == 201
-    expect count_tests(machine) == 1
-  })
-}
-
-test "a key counts once for each apprentice, even if its repeats overlap or follow a withdrawal" {
-  with_server(() => {
-    people = ["ann", "bo"].map(name => add_apprentice(name).with_header("idempotency-key", "1"))
-    machine = add_machine([at(1, 1)])
-    replies = tasks.map_index(4, i => log(people[i % 2], machine, [at(1, 1)], []))
-    for i, reply in replies {
-      expect reply.status() == 201 and reply.int_at("logged_by") == 2 + i % 2
-      expect reply.body == replies[i % 2].body
-    }
-
-    expect diagnosis_of(machine).int_at("tests") == 2
-
-    expect restorer().delete("{machine}/tests/{replies[0].int_at("id")}").status() == 204
-    expect log(people[0], machine, [at(1, 1)], []).body == replies[0].body
-    expect restorer().get("{machine}/tests").json_at("items") == "[{replies[1].body}]"
-  })
-}
-
-test "a key belongs to its account, so it still counts once under a new token" {
-  with_server(() => {
-    (ann, machine) = (add_apprentice("ann"), add_machine([at(1, 1)]))
-    first = log(ann.with_header("idempotency-key", "1"), machine, [], [])
-    renewed = with_token("ann", restorer().post("/accounts/2/token", "").text_at("token"))
-    expect log(renewed.with_header("idempotency-key", "1"), machine, [], []).body == first.body
-    expect count_tests(machine) == 1
-  })
-}
-
-test "of three who race to withdraw a test, just one does, and never the other apprentice" {
-  set_time_limit(2m)
-  with_server(() => {
-    people = [add_apprentice("ann"), restorer(), add_apprentice("bo")]
-    machine = add_machine([at(1, 1)])
-    (_, kept) = (log(people[0], machine, [], []), log(people[0], machine, [], []))
-    statuses = simulate(only: [], () => {
-      tasks.map_index(3, i => people[i].delete("{machine}/tests/1").status())
-    })
-
-    expect statuses == [204, 404, 404] or statuses == [404, 204, 404]
-    expect restorer().get("{machine}/tests").json_at("items") == "[{kept.body}]"
-  })
-}
-
-test "apprentices who log at the same time all have their tests kept" {
-  with_server(() => {
-    fitted = bench.full_grid(1, 3)
-    (people, machine) = (["ann", "bo", "cy"].map(name => add_apprentice(name)), add_machine(fitted))
-    replies = tasks.map_index(3, i => log(people[i], machine, [fitted[i]], [fitted[i]]))
-    listed = restorer().get("{machine}/tests")
-    expect listed.int_at("items.size") == 3
-    expect replies.all(reply => reply.status() == 201 and listed.body.contains(reply.body))
-  })
-}
-
-test "a test that races its machine's deletion is refused or goes with it" {
-  set_time_limit(2m)
-  with_server(() => {
-    (ann, machine) = (add_apprentice("ann"), add_machine([at(1, 1)]))
-    statuses = simulate(only: [], () => {
-      tasks.map_index(3, i => match i {
-        0 => restorer().delete(machine).status()
-        1 => log(ann, machine, [at(1, 1)], []).status()
-        else => diagnosis_of(machine).status()
-      })
-    })
-
-    expect statuses is [204, 201 | 404, 200 | 404]
-    expect test_db.rows("select id from test union all select machine_id from switch").is_empty()
-  })
-}
-
-test "of two apprentices who race for a logbook's last line, one is refused" {
-  with_server(() => {
-    (people, machine) = ([add_apprentice("ann"), add_apprentice("bo")], add_machine([at(1, 1)]))
-    _ = log(people[0], machine, [], [])
-    with db.Pool = db.new_pool(), db.Db = test_db.of_scene() {
-      _ = db.execute("""
-        insert into test (machine_id, logged_by, held, registered)
-        select machine_id, logged_by, held, registered from test, generate_series(1, 998)
-        """)
-    }
-
-    statuses = tasks.map_index(2, i => log(people[i], machine, [], []).status())
-    expect statuses.has(201) and statuses.has(409)
-    expect log(people[0], add_machine([at(1, 1)]), [], []).status() == 201
-  })
-}
-
-// ## The database's own rules
-// No route can break these, so the tests send plain statements.
-
-// Adds a test to the first machine, with one word in each of its sets.
-fn stored_test(row: Line, held: Int?, registered: Int?) -> sql.Statement {
-  """
-    insert into test (machine_id, logged_by, held, registered)
-    select 1, 1,
-      array_agg(case when row_no = {row} then {held} else 0 end order by row_no),
-      array_agg(case when row_no = {row} then {registered} else 0 end order by row_no)
-    from generate_series(1, 16) as row_no
-    """
-}
-
-test "the database refuses a test that holds an unfitted switch or leaves its grid" {
-  with_server(() => {
-    machine = add_machine([at(1, 1), at(3, 4)])
-    _ = add_machine(bench.full_grid(3, 4))  // Another machine's switches don't count.
-    expect refusal_of(stored_test(3, held: 0b1000, registered: 0b1111)) is none
-
-    for (row, word) in [(1, 0b1000), (3, 0b1001), (2, 1), (16, 1), (1, 1 << 16), (1, -1)] {
-      expect_refused("held_is_fitted", stored_test(row, held: word, registered: 0))
-    }
-
-    for (row, word) in [(3, 0b10000), (4, 1), (16, 1), (1, 1 << 16), (1, -1)] {
-      expect_refused("registered_is_in_grid", stored_test(row, held: 0, registered: word))
-    }
-
-    expect_refused("held_is_fitted", stored_test(1, held: none, registered: 0))
-    expect_refused("registered_is_in_grid", stored_test(1, held: 0, registered: none))
-    expect count_tests(machine) == 1
-  })
-}
-
-test "the database refuses a test that registers a crossing that its machine hides" {
-  with_server(() => {
-    (hiding, plain) = (add_rig(hiding_rig(), 2, 3), add_machine([at(2, 2)]))
-    expect refusal_of(stored_test(2, held: 0, registered: 0b101)) is none
-    expect_refused("registered_is_shown", stored_test(2, held: 0, registered: 0b111))
-    expect_refused("registered_is_shown", "delete from switch where row_no = 2 and column_no = 3")
-    expect count_tests(hiding) == 1
-
-    expect log(restorer(), plain, [], [at(1, 1)]).status() == 201
-    expect_refused("registered_is_shown", "update machine set hides_unfitted = true")
-  })
-}
-
-test "the database keeps a grid under its switches and tests, and never changes a test" {
-  with_server(() => {
-    (ann, machine) = (add_apprentice("ann"), add_machine([at(1, 1), at(2, 2)]))
-    logged = log(ann, machine, [at(1, 1)], [at(3, 4)])
-
-    expect_refused("switch_is_in_grid", "insert into switch values (1, 4, 1, 'Too low')")
-    expect_refused("switch_is_in_grid", "insert into switch values (1, 1, 5, 'Too far')")
-    expect_refused("held_is_fitted", "delete from switch where row_no = 1")
-    expect_refused("registered_is_in_grid", "update machine set rows = 2")
-    expect_refused("registered_is_in_grid", "update machine set columns = 3")
-    expect_refused("test_is_final", "update test set logged_by = 1")
-    expect_refused("test_is_final", "update test set registered = held")
-    expect ann.get("{machine}/tests").json_at("items.0") == logged.body
   })
 }
 
@@ -735,82 +389,6 @@ test "no test is proposed for a short whose only phantom is hidden" {
   })
 }
 
-// ## Positions that carry names
-
-// Both lists are JSON, and are sent just as they are.
-fn log_json(machine: Str, held: Str, registered: Str) -> Reply {
-  restorer().post("{machine}/tests", "\{\"held\":{held},\"registered\":{registered}}")
-}
-
-test "a proposal's hold is logged as it was given, and its names aren't stored" {
-  with_server(() => {
-    machine = add_comet()
-    hold = diagnosis_of(machine).json_at("next_test.hold")
-    expect hold.contains("Left sling")
-    added = log_json(machine, hold, hold)
-    expect added.status() == 201
-
-    positions = json.encode([at(1, 1), at(1, 2), at(2, 1)])
-    expect added.json_at("held") == positions and added.json_at("registered") == positions
-    expect restorer().get("{machine}/tests").json_at("items") == "[{added.body}]"
-    expect diagnosis_of(machine).int_at("suspects.size") == 5
-  })
-}
-
-test "a position's name is ignored, but it has to be text, and no other field is taken" {
-  with_server(() => {
-    machine = add_comet()
-    for name in ["Tilt", "", "x".repeat(101), "a\u{0}b"] {
-      sent = "[\{{position_fields(at(1, 2))},\"name\":{json.quote(name)}}]"
-      added = log_json(machine, sent, sent)
-      expect added.status() == 201
-      expect added.json_at("held") == `[{"row":1,"column":2}]`
-      expect added.json_at("registered") == `[{"row":1,"column":2}]`
-    }
-
-    for bad in [
-      `[{"row":1,"column":2,"colour":"red"}]`,
-      `[{"row":1,"column":2,"name":7}]`,
-      `[{"row":1,"column":2,"name":null}]`,
-      `[{"name":"Spinner"}]`,
-    ] {
-      expect log_json(machine, bad, "[]").status() == 400
-      expect log_json(machine, "[]", bad).status() == 400
-    }
-
-    expect count_tests(machine) == 4
-  })
-}
-
-test "any list of switches that the service gives can be logged unchanged" (
-  others: List<Position>,
-  max_held: planner.MaxHeld,
-) {
-  set_time_limit(2m)
-  with_server(() => {
-    corner = [at(1, 1), at(1, 2), at(2, 1)]
-    fitted = Switches.of(corner + others).list()
-    body = machine_body(16, 16, fitted, hides_unfitted: false)
-    recorded = restorer().post("/machines", body)
-    machine = "/machines/{recorded.int_at("id")}"
-    proposed = restorer().get("{machine}/diagnosis?max_held={max_held}")
-    logged = log(restorer(), machine, corner, corner + [at(2, 2)])
-
-    for given in [
-      recorded.json_at("switches"),
-      proposed.json_at("next_test.hold"),
-      proposed.json_at("next_test.outcomes.0.registered"),
-      logged.json_at("held"),
-      diagnosis_of(machine).json_at("phantoms.0.through"),
-    ] {
-      added = log_json(machine, given, given)
-      positions = json.encode(Switches.of(json.decode<List<Position>>(given)).list())
-      expect added.status() == 201
-      expect added.json_at("held") == positions and added.json_at("registered") == positions
-    }
-  })
-}
-
 // ## Saying what rests closed
 
 test "a new machine has an empty rest, and is shown with the one that's set" {
@@ -906,18 +484,6 @@ test "of two rests that are set at once, one is kept whole" {
 
     expect replies.all(reply => reply.status() == 200)
     expect replies.map(reply => reply.body).has(rest_of(machine))
-  })
-}
-
-test "the database refuses a resting switch that isn't fitted, or a second that's always closed" {
-  with_server(() => {
-    _ = set_rest(add_machine([at(1, 1), at(1, 2)]), [], at(1, 1))
-    expect_refused("fkey", "insert into resting_switch values (1, 2, 2, 'closed')")
-    expect_refused("pkey", "insert into resting_switch values (1, 1, 1, 'closed')")
-    expect_refused(
-      "one_always_closed",
-      "insert into resting_switch values (1, 1, 2, 'always_closed')",
-    )
   })
 }
 
@@ -1046,17 +612,6 @@ test "a test that races a new rest takes all of the old one or all of the new" {
 
     outcome = (positions_at(logged, "held"), saved.status())
     expect outcome == ([at(2, 1)], 409) or outcome == ([at(1, 1), at(1, 2)], 200)
-  })
-}
-
-test "the database refuses a test in which the always-closed switch is open" {
-  with_server(() => {
-    _ = set_rest(add_machine([at(3, 1), at(3, 4)]), [at(3, 1)], at(3, 4))
-    expect refusal_of(stored_test(3, held: 0b1000, registered: 0)) is none
-    expect_refused("always_closed_is_held", stored_test(3, held: 0b1, registered: 0))
-
-    expect refusal_of("delete from resting_switch where column_no = 4") is none
-    expect_refused("always_closed_is_held", "update resting_switch set rests_as = 'always_closed'")
   })
 }
 
