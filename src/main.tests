@@ -1,9 +1,7 @@
-// These tests run the real server beside an empty database, on a simulated network and clock.
-import json { Json }
+// How the server is started for a test, on a real database and a simulated network and clock, and
+// the tests of starting it. The tests of its routes are in scenes/, by subject.
 import sql
-import server/access_test { Customer }
 import server/db { Schema }
-import server/request_search
 import server/scenarios { start }
 import server/test_db
 import ./bench { at }
@@ -11,8 +9,7 @@ import ./scenes/helpers/replies {
   empty_rest, expect_verdict, outhole_rest, positions_at, switches_json,
 }
 import ./scenes/helpers/requests {
-  add_account, add_apprentice, add_machine, count_tests, diagnosis_of, log, machine_body, rest_of,
-  restorer, set_rest,
+  add_apprentice, add_machine, count_tests, diagnosis_of, log, rest_of, restorer, set_rest,
 }
 import ./scenes/helpers/rigs { add_resting_comet, gapped }
 import ./scenes/helpers/rows { all_rows, expect_refused, refusal_of }
@@ -23,6 +20,11 @@ with scenarios
 with Keys, KeyChecks = secrets()
 
 pub fn with_server(scene: fn()) { test_db.run(main, database.Migrations.steps, scene) }
+
+// The same, on a database that starts with these rows.
+pub fn with_rows(inserts: Sql, scene: fn()) {
+  test_db.run(main, database.Migrations.steps, inserts: [inserts], scene)
+}
 
 // ## Starting and staying up
 
@@ -175,127 +177,4 @@ test "a database that has rests but lets older builds start keeps its rows, and 
     start(["this"])
     expect all_rows() == rows and ann.get("{machine}/diagnosis").body == diagnosis.body
   })
-}
-
-// ## Long lists
-
-data Listed is Json { id: Int }
-data ListPage is Json { items: List<Listed>, next: Text? }
-
-// Follows `next` to the end of a list, and returns the ids on each page.
-fn pages_of(path: Str, after: Str? = none) -> List<List<Int>> {
-  reply = restorer().get(if after is some(cursor) { "{path}?after={cursor}" } else { copy path })
-  page = json.decode<ListPage>(reply.body)
-  var pages: List<List<Int>> = [page.items.map(item => item.id)]
-  if page.next is some(next) { pages += pages_of(path, next) }
-  pages
-}
-
-// The ids from `first` to `last`, in pages of 100.
-fn in_pages(first: Int, last: Int, step: Int = 1) -> List<List<Int>> {
-  List.filled_by((last - first) / step + 1, i => first + i * step).chunks(100).map(ids => copy ids)
-}
-
-// Names fall as ids rise, so a list that's sorted by name is noticed.
-const many_rows: Sql = """
-  insert into account (name, role)
-  select 'Apprentice ' || (999 - n), 'apprentice' from generate_series(2, 201) as n;
-  insert into machine (name, rows, columns)
-  select 'Machine ' || (999 - n), 1, 1 from generate_series(1, 200) as n;
-  insert into switch select id, 1, 1, 'Tilt' from machine;
-  insert into test (machine_id, logged_by, held, registered)
-  select 2 - n % 2, 1, array_fill(0, array[16]), array_fill(0, array[16])
-  from generate_series(1, 500) as n
-  """
-
-fn with_many_rows(scene: fn()) {
-  test_db.run(main, database.Migrations.steps, inserts: [many_rows], scene)
-}
-
-test "following next gives all of a list once, oldest first, and no other machine's tests" {
-  with_many_rows(() => {
-    expect pages_of("/accounts") == in_pages(1, 201)
-    expect pages_of("/machines") == in_pages(1, 200)
-    expect pages_of("/machines/1/tests") == in_pages(1, 499, step: 2)
-    expect pages_of("/machines/2/tests") == in_pages(2, 500, step: 2)
-    expect pages_of("/machines/3/tests") == [[]]
-
-    for list in ["/accounts", "/machines", "/machines/1/tests"] {
-      expect restorer().get("{list}?after=nonsense").status() == 400
-    }
-  })
-}
-
-test "a change between two pages skips no test, and a diagnosis reads past the first page" {
-  with_many_rows(() => {
-    next = restorer().get("/machines/2/tests").text_at("next")
-    for id in [2, 200] {
-      expect restorer().delete("/machines/2/tests/{id}").status() == 204
-    }
-
-    _ = log(restorer(), "/machines/1", [], [])
-    expect log(restorer(), "/machines/2", [at(1, 1)], []).int_at("id") == 502
-    expect pages_of("/machines/2/tests", next) == in_pages(202, 502, step: 2)
-
-    found = diagnosis_of("/machines/2")
-    expect found.text_at("verdict") == "found" and found.int_at("tests") == 249
-  })
-}
-
-// ## Every route
-// These tests find the routes by themselves, including any that are added later.
-
-fn set_up_apprentice(name: Str) -> Customer {
-  (apprentice, machine) = (add_apprentice(name), add_machine(bench.full_grid(2, 2)))
-  _ = restorer().put("{machine}/rest", set_rest(machine, [at(2, 2)], at(2, 1)).body)
-  _ = log(restorer(), machine, [at(1, 2)], [at(1, 2), at(2, 1)], opened: [at(2, 2)])
-  id = log(apprentice, machine, [at(1, 1)], [at(1, 1), at(2, 1), at(2, 2)]).int_at("logged_by")
-  mistake = log(apprentice, machine, [at(1, 1)], []).int_at("id")
-  _ = apprentice.delete("{machine}/tests/{mistake}")
-  Customer {
-    people: [apprentice],
-    staff: [restorer()],
-    staff_only: [
-      "POST /accounts/*",
-      "POST /machines",
-      "DELETE /machines/:id",
-      "PUT /machines/:id/rest",
-    ],
-    never_changes: [
-      ([apprentice], "select account::text from account"),
-      ([apprentice], "select * from machine"),
-      ([apprentice], "select * from switch"),
-      ([apprentice], "select * from resting_switch"),
-      ([apprentice], "select * from test where logged_by <> {id}"),
-    ],
-  }
-}
-
-test "no route lets an apprentice change anything but their own tests" {
-  set_time_limit(5m)
-  access_test.run(with_server, set_up_apprentice, [:shared("/*")], read_rows: test_db.rows)
-}
-
-fn set_up_restorer(name: Str) -> Customer {
-  added = add_account(name, "restorer")
-  id = added.post("/machines", machine_body(1, 4, bench.full_grid(1, 4))).int_at("id")
-  (machine, resting) = ("/machines/{id}", [at(1, 2), at(1, 3)])
-  _ = added.put("{machine}/rest", set_rest(machine, resting, at(1, 4)).body)
-  _ = log(added, machine, [at(1, 1)], [at(1, 1), at(1, 4)], opened: resting)
-  Customer {
-    people: [added],
-    staff: [restorer()],
-    staff_only: ["POST /accounts/*"],
-    never_changes: [([added], "select account::text from account")],
-  }
-}
-
-test "no route lets a restorer add an account or change a token" {
-  set_time_limit(5m)
-  access_test.run(with_server, set_up_restorer, [:shared("/*")], read_rows: test_db.rows)
-}
-
-test "no request makes the server panic or answer 500" (seed: request_search.Seed) {
-  set_time_limit(5m)
-  request_search.run(with_server, seed, set_up_apprentice)
 }
