@@ -276,3 +276,19 @@ test "a stuck contact gets a good diode blamed, unless it's put in the rest firs
     expect_verdict(last, "no_fault_shows", [:healthy, :shorted(at(1, 1))])
   })
 }
+
+test "a short that fails to show once is passed, until that test is done again and withdrawn" {
+  with_server(() => {
+    (machine, truth) = (add_comet(), Suspect.shorted(at(1, 1)))
+    first = diagnosis_of(machine)
+    missed = log_proposal(first, machine, closed_by(first, comet()))
+    passed = follow_proposals(machine, comet(), truth)
+    expect_verdict(passed, "no_fault_shows", [:healthy])
+    expect passed.int_at("tests") == 4
+
+    _ = log_proposal(first, machine, closed_by(first, comet()) + [at(2, 2)])
+    expect_verdict(diagnosis_of(machine), "nothing_fits", [])
+    expect restorer().delete("{machine}/tests/{missed.int_at("id")}").status() == 204
+    expect_verdict(diagnosis_of(machine), "found", [truth])
+  })
+}

@@ -4,15 +4,15 @@ import tasks
 import server/db
 import server/scenarios { Reply }
 import server/test_db
-import ../bench { at }
+import ../bench { Rig, at }
 import ../grid { Position, Switches }
 import ../main { with_server }
 import ../planner
-import ./helpers/replies { position_fields }
+import ./helpers/replies { expect_bad_request, position_fields }
 import ./helpers/requests {
   add_apprentice, add_machine, count_tests, diagnosis_of, log, machine_body, restorer, with_token,
 }
-import ./helpers/rigs { add_comet }
+import ./helpers/rigs { add_comet, add_rig, hiding_rig }
 
 with main
 
@@ -47,6 +47,43 @@ test "a test that the machine couldn't have had is refused" {
     // Leaving the list out mustn't be taken to mean that nothing registered.
     expect ann.post("{machine}/tests", `{"held":[{"row":1,"column":1}]}`).status() == 400
     expect count_tests(machine) == 0
+  })
+}
+
+test "a test with several mistakes is refused for each in turn" {
+  with_server(() => {
+    machine = add_rig(Rig { ..hiding_rig(), resting: [at(2, 1)] }, 2, 3)
+    var held: List<Position> = [at(2, 1), at(2, 2)]
+    var opened: List<Position> = [at(2, 1), at(1, 1)]
+    var registered: List<Position> = [at(2, 2), at(3, 1)]
+    var reply = log(restorer(), machine, held, registered, opened)
+    expect_bad_request(reply, "no_such_switch", "Row 2, column 2 has no switch to hold.")
+
+    held = [at(2, 1)]
+    reply = log(restorer(), machine, held, registered, opened)
+    expect_bad_request(
+      reply,
+      "cannot_open",
+      "Row 1, column 1 has no resting switch that can be opened.",
+    )
+
+    opened = [at(2, 1)]
+    reply = log(restorer(), machine, held, registered, opened)
+    expect_bad_request(reply, "held_and_opened", "Row 2, column 1 can't be both held and opened.")
+
+    held = []
+    reply = log(restorer(), machine, held, registered, opened)
+    expect_bad_request(reply, "outside_grid", "Row 3, column 1 is outside the grid.")
+
+    registered = [at(2, 2)]
+    reply = log(restorer(), machine, held, registered, opened)
+    expect_bad_request(
+      reply,
+      "hidden_crossing",
+      "Row 2, column 2 has no switch, so this machine doesn't show it.",
+    )
+
+    expect log(restorer(), machine, held, [], opened).status() == 201
   })
 }
 
@@ -167,6 +204,19 @@ test "a key counts once for each apprentice, even if its repeats overlap or foll
     expect restorer().delete("{machine}/tests/{replies[0].int_at("id")}").status() == 204
     expect log(people[0], machine, [at(1, 1)], []).body == replies[0].body
     expect restorer().get("{machine}/tests").json_at("items") == "[{replies[1].body}]"
+  })
+}
+
+test "a key can't be used again for another machine or another test" {
+  with_server(() => {
+    (first, second) = (add_comet(), add_comet())
+    ann = add_apprentice("ann").with_header("idempotency-key", "1")
+    expect log(ann, first, [at(1, 1)], [at(1, 1)]).status() == 201
+    for reply in [log(ann, second, [at(1, 1)], [at(1, 1)]), log(ann, first, [], [])] {
+      expect reply.status() == 409 and reply.text_at("code") == "key_reused"
+    }
+
+    expect count_tests(first) == 1 and count_tests(second) == 0
   })
 }
 

@@ -4,7 +4,7 @@ import server/scenarios { anonymous }
 import ../bench { Rig, at }
 import ../grid { Position }
 import ../main { with_server }
-import ./helpers/replies { expect_verdict }
+import ./helpers/replies { expect_bad_request, expect_verdict }
 import ./helpers/requests {
   account_body, add_apprentice, add_machine, diagnosis_of, grid_fields, machine_body, restorer,
 }
@@ -51,6 +51,22 @@ test "a grid that can't be wired is refused" {
     }
 
     expect restorer().get("/machines").int_at("items.size") == 0
+  })
+}
+
+test "a grid is refused for the first wrong switch in its list, or else for its first gap" {
+  with_server(() => {
+    for (fitted, code, words) in [
+      ([at(1, 1), at(1, 1), at(3, 1)], "duplicate_switch", "Row 1, column 1 has two switches."),
+      ([at(3, 1), at(1, 1), at(1, 1)], "outside_grid", "Row 3, column 1 is outside the grid."),
+      (
+        [at(1, 1), at(2, 2), at(2, 3)],
+        "hides_unfitted_needed",
+        "Row 1, column 2 has no switch, so hides_unfitted has to be true or false.",
+      ),
+    ] {
+      expect_bad_request(restorer().post("/machines", machine_body(2, 3, fitted)), code, words)
+    }
   })
 }
 

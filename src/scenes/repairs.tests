@@ -4,12 +4,12 @@ import tasks
 import server/scenarios { Reply, TestClient, anonymous }
 import ../bench { at }
 import ../main { with_server }
-import ./helpers/replies { expect_verdict, positions_at }
+import ./helpers/replies { expect_bad_request, expect_verdict, positions_at }
 import ./helpers/requests {
   add_account, add_apprentice, add_machine, count_tests, diagnosis_of, log, repair, restorer,
   set_rest,
 }
-import ./helpers/rigs { add_comet, add_resting_comet, comet, follow_proposals }
+import ./helpers/rigs { add_comet, add_resting_comet, add_rig, comet, follow_proposals, hiding_rig }
 import ./helpers/rows { all_rows }
 
 with main
@@ -75,6 +75,20 @@ test "a new diode that went in backward is found, and can be replaced again" {
     named = `{"row":1,"column":1,"name":"Left sling"}`
     expect_withdrawn(ann.post("{machine}/repair", named), [dead])
     expect_kept(machine, [sound])
+  })
+}
+
+test "a mistaken repair loses a good test, until that's logged again" {
+  with_server(() => {
+    (ann, machine) = (add_apprentice("ann"), add_comet())
+    short = log_sling_short(ann, machine)
+    expect_withdrawn(repair(ann, machine, at(1, 2)), [short])
+    after = diagnosis_of(machine)
+    expect after.int_at("tests") == 0
+    expect_verdict(after, "keep_testing", bench.truths(comet().fitted))
+
+    _ = log_sling_short(ann, machine)
+    expect_verdict(diagnosis_of(machine), "found", [:shorted(at(1, 1))])
   })
 }
 
@@ -155,6 +169,13 @@ test "a repair that's refused changes nothing" {
     expect repair(ann, "/machines/2", at(1, 1)).status() == 404
     expect all_rows() == before
     expect_kept(machine, [logged])
+  })
+}
+
+test "an empty crossing can't be repaired" {
+  with_server(() => {
+    refused = repair(restorer(), add_rig(hiding_rig(), 2, 3), at(2, 2))
+    expect_bad_request(refused, "no_such_switch", "Row 2, column 2 has no switch.")
   })
 }
 

@@ -1,20 +1,23 @@
 // Switches that rest closed.
 import json
 import tasks
+import server/scenarios { Reply }
 import server/test_db
 import ../bench { Rig, at }
 import ../circuit { Suspect }
 import ../grid { Position }
 import ../main { with_server }
 import ./helpers/replies {
-  empty_rest, expect_verdict, outhole_rest, positions_at, switch_fields, switches_json,
+  empty_rest, expect_bad_request, expect_verdict, outhole_rest, positions_at, switch_fields,
+  switches_json,
 }
 import ./helpers/requests {
   add_account, add_apprentice, add_machine, always_closed_of, count_tests, diagnosis_of, log,
   machine_body, repair, rest_body, rest_of, restorer, set_closed, set_rest,
 }
 import ./helpers/rigs {
-  add_comet, add_resting_comet, add_rig, comet, follow_proposals, hiding_rig, log_proposal,
+  add_comet, add_resting_comet, add_rig, closed_by, comet, follow_proposals, hiding_rig,
+  log_proposal,
 }
 
 with main
@@ -73,6 +76,16 @@ test "a rest that's refused changes nothing" {
   })
 }
 
+test "a rest is refused for the first position in closed that has no switch" {
+  with_server(() => {
+    machine = add_rig(hiding_rig(), 2, 3)
+    outside = set_rest(machine, [at(1, 1), at(3, 1), at(2, 2)], at(1, 1))
+    expect_bad_request(outside, "no_such_switch", "Row 3, column 1 has no switch.")
+    empty = set_rest(machine, [at(2, 2)], at(3, 1))
+    expect_bad_request(empty, "no_such_switch", "Row 2, column 2 has no switch.")
+  })
+}
+
 test "a rest that's sent again under its key doesn't undo a later one, or outlast its machine" {
   with_server(() => {
     (machine, body) = (add_comet(), rest_body([at(2, 1)]))
@@ -127,7 +140,9 @@ test "a switch can't be called always closed while a test has it open" {
     opening = log(restorer(), machine, [at(1, 1)], [at(1, 1)], opened: [at(2, 1)])
     for was_open in [at(2, 1), at(1, 2)] {
       refused = set_rest(machine, [], was_open)
-      expect refused.status() == 409 and refused.contains("was_open")
+      expect refused.status() == 409 and refused.text_at("code") == "was_open"
+      expect refused.text_at("error")
+        == "Row {was_open.row}, column {was_open.column} was open in a test that's logged."
     }
 
     expect set_rest(machine, [at(3, 1)], at(2, 1)).status() == 400
@@ -160,7 +175,11 @@ test "the always-closed switch can only be moved to closed if it's cleared too" 
     machine = add_comet()
     before = set_rest(machine, [at(2, 1)], at(2, 2))
     refused = set_closed(machine, [at(2, 2)])
-    expect refused.status() == 400 and refused.contains("in_both_fields")
+    expect_bad_request(
+      refused,
+      "in_both_fields",
+      "Row 2, column 2 can't be both closed and always closed.",
+    )
     expect rest_of(machine) == before.body
 
     cleared = set_rest(machine, [at(2, 2)], none)
@@ -422,6 +441,35 @@ test "two switches are opened to tell apart two shorts that share their only pha
     expect second.json_at("next_test.hold") == "[]" and open.size == 2 and open.has(at(2, 2))
     last = follow_proposals(machine, rig, :shorted(at(3, 3)))
     expect_verdict(last, "found", [:shorted(at(3, 3))])
+  })
+}
+
+test "a healthy machine at rest is cleared by just these proposals, in this order" {
+  with_server(() => {
+    rig = Rig {
+      fitted: bench.full_grid(3, 3),
+      resting: [at(1, 2), at(2, 1)],
+      always_closed: at(3, 3),
+    }
+
+    machine = add_rig(rig, 3, 3)
+    holds: List<List<Position>> = [
+      [at(1, 1), at(3, 2), at(2, 3), at(1, 3)],
+      [at(2, 2), at(3, 1)],
+      [at(3, 2)],
+    ]
+    var after = List<Reply>()
+    for hold in holds {
+      proposed = restorer().get("{machine}/diagnosis?max_held=4")
+      expect proposed.json_at("next_test.hold") == switches_json(hold)
+      expect proposed.json_at("next_test.open") == "[]"
+      _ = log_proposal(proposed, machine, rig.read(:healthy, closed_by(proposed, rig)))
+      after.push(diagnosis_of(machine))
+    }
+
+    expect after[0].int_at("suspects.size") == 7
+    expect_verdict(after[1], "keep_testing", [:healthy, :shorted(at(3, 2))])
+    expect_verdict(after[2], "no_fault_shows", [:healthy])
   })
 }
 

@@ -53,3 +53,9 @@ pub fn expect_verdict(diagnosis: Reply, verdict: Str, suspects: [Suspect]) {
   expect diagnosis.text_at("verdict") == verdict
   expect diagnosis.json_at("suspects") == "[{listed.join(",")}]"
 }
+
+// The request got 400, with just this code and these words.
+pub fn expect_bad_request(reply: Reply, code: Str, words: Str) {
+  expect reply.status() == 400 and reply.text_at("code") == code
+  expect reply.text_at("error") == words
+}

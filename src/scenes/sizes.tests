@@ -1,9 +1,10 @@
-// Lists that take more than one page.
+// Lists that take more than one page, and bodies that are as large as they may be.
 import json { Json }
 import sql
 import ../bench { at }
-import ../main { with_rows }
-import ./helpers/requests { diagnosis_of, log, restorer }
+import ../main { with_rows, with_server }
+import ./helpers/requests { diagnosis_of, log, machine_body, rest_body, restorer }
+import ./helpers/rigs { add_comet }
 
 with main
 
@@ -63,5 +64,20 @@ test "a change between two pages skips no test, and a diagnosis reads past the f
 
     found = diagnosis_of("/machines/2")
     expect found.text_at("verdict") == "found" and found.int_at("tests") == 249
+  })
+}
+
+test "a body may be as large as its route's limit, and not a byte more" {
+  with_server(() => {
+    machine = add_comet()
+    for (method, path, body, limit, accepted) in [
+      ("POST", copy "/machines", machine_body(1, 1, [at(1, 1)]), 524_288, 201),
+      ("PUT", "{machine}/rest", rest_body([]), 524_288, 200),
+      ("POST", "{machine}/tests", copy `{"held":[],"registered":[]}`, 1_048_576, 201),
+      ("POST", "{machine}/repair", json.encode(at(1, 1)), 65_536, 200),
+    ] {
+      expect restorer().call(method, path, body.pad_end(limit)).status() == accepted
+      expect restorer().call(method, path, body.pad_end(limit + 1)).status() == 413
+    }
   })
 }
