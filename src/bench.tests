@@ -17,17 +17,17 @@ pub fn full_grid(rows: Line, columns: Line) -> List<Position> {
 }
 
 // What the machine registers, row by row.
-pub fn scan(truth: Suspect, held: [Position]) -> List<Position> { scan_with([truth], held) }
+pub fn scan(truth: Suspect, closed: [Position]) -> List<Position> { scan_with([truth], closed) }
 
 // The same, with any number of faults at once.
-pub fn scan_with(faults: [Suspect], held: [Position]) -> List<Position> {
+pub fn scan_with(faults: [Suspect], closed: [Position]) -> List<Position> {
   var reported = List<Position>()
   for driven in 1..=16 {
     var live_columns = Set<Line>(), live_rows = Set<Line>()
     live_columns.add(driven)
     loop {
       live_before = live_columns.size + live_rows.size
-      for switch in held {
+      for switch in closed {
         passes_forward = not faults.has(:reversed(switch))
         passes_backward = faults.has(:reversed(switch)) or faults.has(:shorted(switch))
         if passes_forward and live_columns.has(switch.column) { live_rows.add(switch.row) }
@@ -62,8 +62,8 @@ pub fn Rig.closed(self, held: [Position], opened: [Position]) -> List<Position> 
 pub fn Rig.shows(self, place: Position) -> Bool { not @hides_unfitted or @fitted.has(place) }
 
 // What its menu shows of a scan.
-pub fn Rig.read(self, truth: Suspect, held: [Position]) -> List<Position> {
-  scan(truth, held).filter(place => @shows(place))
+pub fn Rig.read(self, truth: Suspect, closed: [Position]) -> List<Position> {
+  scan(truth, closed).filter(place => @shows(place))
 }
 
 // The same machine, as the code under test is told of it.

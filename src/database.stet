@@ -44,7 +44,8 @@ pub Migrations is db.Schema {
           primary key (machine_id, row_no, column_no))
         """,
     ),
-    // `held` and `registered` are each a grid.Words.
+    // `held` and `registered` are each a grid.Words. `held` has every switch that was closed,
+    // whether by hand or at rest.
     db.step(
       "create_test",
       """
@@ -133,7 +134,7 @@ pub Migrations is db.Schema {
           where rests_as = 'always_closed'
         """,
     ).block_rollback(),
-    // This is a grid.Words too. A test's `held` still has every switch that was closed.
+    // This is a grid.Words too.
     db.step(
       "add_test_opened",
       """

@@ -45,8 +45,8 @@ pub fn diagnose(menu: Menu, rest: Rest, tests: [Test], max_held: MaxHeld) -> Dia
 
   // A machine is never passed if a test has shown a phantom or missed a switch.
   claim if result.verdict is :no_fault_shows
-      and every test in tests { can_be_closed(test.held, menu, rest) } {
-    every test in tests { test.registered == test.held }
+      and every test in tests { can_be_closed(test.closed, menu, rest) } {
+    every test in tests { test.registered == test.closed }
   }
 
   // Nor is it passed while it may have a fault that some test would show.

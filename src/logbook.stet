@@ -26,26 +26,32 @@ pub fn add_routes(edit router: http.Router<Login>) {
   router.change("POST /machines/:id/repair", repair)
 }
 
-data EntryRow is Row {
+// A logged test has every switch that was closed, by hand or at rest. The database and the JSON
+// both call those `held`.
+data EntryRow {
   id: Int,
   logged_by: Int,
   logged_at: Moment,
-  held: Words,
+  closed: Words,
   opened: Words,
   registered: Words,
 }
 
-data Entry is Json {
+EntryRow is Row { closed as "held" }
+
+data Entry {
   id: Int,
   logged_by: Int,
   logged_at: Moment,
-  held: List<Position>,
+  closed: List<Position>,
   opened: List<Position>,
   registered: List<Position>,
 }
 
+Entry is Json { closed as "held" }
+
 fn EntryRow.test(self) -> Test {
-  Test { held: Switches { words: @held }, registered: Switches { words: @registered } }
+  Test { closed: Switches { words: @closed }, registered: Switches { words: @registered } }
 }
 
 fn EntryRow.entry(self) -> Entry {
@@ -54,7 +60,7 @@ fn EntryRow.entry(self) -> Entry {
     id: @id,
     logged_by: @logged_by,
     logged_at: @logged_at,
-    held: test.held.list(),
+    closed: test.closed.list(),
     opened: Switches { words: @opened }.list(),
     registered: test.registered.list(),
   }
@@ -89,7 +95,7 @@ pub spec fn is_among(at: Position, sent: [SentPosition]) -> Bool {
 // A test keeps every switch that was closed, so it means the same whatever the rest becomes.
 spec fn NewTest.is_kept_as(self, kept: CheckedTest, machine: Machine) -> Bool {
   every at: Position {
-    kept.test.held.has(at)
+    kept.test.closed.has(at)
         == ((is_among(at, @held) or machine.at_rest().has(at)) and not is_among(at, @opened))
       and kept.opened.has(at) == is_among(at, @opened)
       and kept.test.registered.has(at) == is_among(at, @registered)
@@ -149,7 +155,7 @@ fn NewTest.checked(self, machine: Machine) -> CheckedTest {
 
   closed = rest.closed_with(by_hand, Switches.of(opened))
   CheckedTest {
-    test: Test { held: closed, registered: Switches.of(registered) },
+    test: Test { closed, registered: Switches.of(registered) },
     opened: Switches.of(opened),
   }
 }
@@ -173,12 +179,12 @@ fn log_test(caller: Member, edit tx: Tx, id: Id<Machines>, new: NewTest) -> Crea
 }
 
 fn add(caller: Member, edit tx: Tx, id: Id<Machines>, checked: CheckedTest) -> EntryRow {
-  held = checked.test.held.words.map(word => Int(word))
+  closed = checked.test.closed.words.map(word => Int(word))
   opened = checked.opened.words.map(word => Int(word))
   registered = checked.test.registered.words.map(word => Int(word))
   row.required(tx.execute_one<EntryRow>("""
     insert into {access.own_tests(caller)} (machine_id, logged_by, held, opened, registered)
-    values ({id}, {caller.account_id}, {held}::int4[], {opened}::int4[], {registered}::int4[])
+    values ({id}, {caller.account_id}, {closed}::int4[], {opened}::int4[], {registered}::int4[])
     returning *
     """))
 }
@@ -252,7 +258,7 @@ fn repair(caller: Member, edit tx: Tx, id: Id<Machines>, sent: SentPosition) -> 
   Repaired { withdrawn }
 }
 
-spec fn EntryRow.had_closed(self, at: Position) -> Bool { Switches { words: @held }.has(at) }
+spec fn EntryRow.had_closed(self, at: Position) -> Bool { Switches { words: @closed }.has(at) }
 
 // An apprentice can't take away someone else's test, and a repair can't leave an outdated one. So
 // if it would have to do either, it's refused.
@@ -279,7 +285,7 @@ fn outdated_ids(caller: Member, rows: [EntryRow], at: Position) -> List<Int> {
     }
   }
 
-  outdated = rows.filter(stored => stored.test().held.has(at))
+  outdated = rows.filter(stored => stored.test().closed.has(at))
   if not caller.is_restorer and outdated.any(stored => stored.logged_by != caller.account_id) {
     fail error.new(
       403,

@@ -7,16 +7,16 @@ pub data Menu { fitted: Switches, hides_unfitted: Bool }
 
 pub fn Menu.shows(self, at: Position) -> Bool { @fitted.has(at) or not @hides_unfitted }
 
-pub fn Menu.reported(self, suspect: Suspect, held: Switches) -> Switches {
+pub fn Menu.reported(self, suspect: Suspect, closed: Switches) -> Switches {
   claim every at: Position {
-    result.has(at) == (registered(suspect, held).has(at) and @shows(at))
+    result.has(at) == (registered(suspect, closed).has(at) and @shows(at))
   }
 
-  // On either kind of machine, a healthy grid reports just what's held.
-  claim if suspect is :healthy and held.is_within(@fitted) { result == held } by {
-    grid.same_members_are_equal(result, held)
+  // On either kind of machine, a healthy grid reports just what's closed.
+  claim if suspect is :healthy and closed.is_within(@fitted) { result == closed } by {
+    grid.same_members_are_equal(result, closed)
   }
 
-  seen = registered(suspect, held)
+  seen = registered(suspect, closed)
   if @hides_unfitted { seen.intersection(@fitted) } else { seen }
 }

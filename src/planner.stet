@@ -380,37 +380,37 @@ fn first_phantom(
   none
 }
 
-fn tells_apart(menu: Menu, remaining: [Suspect], held: Switches) -> Bool {
+fn tells_apart(menu: Menu, remaining: [Suspect], closed: Switches) -> Bool {
   claim result == any a in remaining {
-    any b in remaining { menu.reported(a, held) != menu.reported(b, held) }
+    any b in remaining { menu.reported(a, closed) != menu.reported(b, closed) }
   }
 
   first = remaining.first() else return false
-  outcome = menu.reported(first, held)
-  remaining.any(other => menu.reported(other, held) != outcome)
+  outcome = menu.reported(first, closed)
+  remaining.any(other => menu.reported(other, closed) != outcome)
 }
 
 // How many suspects would remain after this test, summed over which of them is the truth.
-fn confusion(menu: Menu, remaining: [Suspect], held: Switches) -> Int {
-  outcomes(menu, remaining, held).values().sum(count => count * count)
+fn confusion(menu: Menu, remaining: [Suspect], closed: Switches) -> Int {
+  outcomes(menu, remaining, closed).values().sum(count => count * count)
 }
 
 // Each set of switches that could be reported, with how many of the suspects predict it.
-pub fn outcomes(menu: Menu, remaining: [Suspect], held: Switches) -> Map<Switches, Int> {
-  claim every suspect in remaining { result.has(menu.reported(suspect, held)) }
+pub fn outcomes(menu: Menu, remaining: [Suspect], closed: Switches) -> Map<Switches, Int> {
+  claim every suspect in remaining { result.has(menu.reported(suspect, closed)) }
   claim every seen, count in result {
-    count > 0 and count == remaining.count(suspect => menu.reported(suspect, held) == seen)
+    count > 0 and count == remaining.count(suspect => menu.reported(suspect, closed) == seen)
   }
 
   var counts = Map<Switches, Int>()
   for done, predictor in remaining {
     invariant every seen: Switches {
       (counts.get(seen) else 0)
-          == remaining[..done].count(suspect => menu.reported(suspect, held) == seen)
+          == remaining[..done].count(suspect => menu.reported(suspect, closed) == seen)
         and counts.get(seen) != some(0)
     }
 
-    counts.increment(menu.reported(predictor, held))
+    counts.increment(menu.reported(predictor, closed))
   }
 
   counts

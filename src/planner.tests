@@ -12,7 +12,11 @@ fn search(rig: Rig, truth: Suspect, max_held: MaxHeld) -> Search {
     expect Set.of(plan.open).size == plan.open.size
     expect plan.open.all(switch => rig.resting.has(switch))
     closed = rig.closed(plan.hold, plan.open)
-    tests.push(Test { held: Switches.of(closed), registered: Switches.of(rig.read(truth, closed)) })
+    tests.push(Test {
+      closed: Switches.of(closed),
+      registered: Switches.of(rig.read(truth, closed)),
+    })
+
     fewer = suspects.remaining(rig.menu(), tests)
     expect fewer.size < remaining.size
     remaining = fewer

@@ -72,17 +72,22 @@ spec fn Proposal.is_part_of(self, machine: Machine) -> Bool {
 }
 
 // Whether the outcomes are what these suspects predict, each once and with its number of suspects.
-spec fn are_predicted(menu: Menu, listed: [Outcome], remaining: [Suspect], held: Switches) -> Bool {
+spec fn are_predicted(
+  menu: Menu,
+  listed: [Outcome],
+  remaining: [Suspect],
+  closed: Switches,
+) -> Bool {
   listed.all_distinct(outcome => Switches.of(outcome.registered))
     and every suspect in remaining {
       any outcome in listed {
-        Switches.of(outcome.registered) == menu.reported(suspect, held)
+        Switches.of(outcome.registered) == menu.reported(suspect, closed)
       }
     }
     and every outcome in listed {
       outcome.suspects_left > 0
         and outcome.suspects_left == remaining.count(
-          suspect => menu.reported(suspect, held) == Switches.of(outcome.registered)
+          suspect => menu.reported(suspect, closed) == Switches.of(outcome.registered)
         )
     }
 }
@@ -91,7 +96,7 @@ spec fn are_predicted(menu: Menu, listed: [Outcome], remaining: [Suspect], held:
 spec fn Trace.explains(self, fault: Suspect, machine: Machine, tests: [Test]) -> Bool {
   crossed = @through.map(switch => switch.position())
   every switch in @through { machine.switches.has(switch) } and every test in tests {
-    if test.has_phantom(@at) { circuit.leads_to(fault, test.held, crossed, @at) }
+    if test.has_phantom(@at) { circuit.leads_to(fault, test.closed, crossed, @at) }
   }
 }
 
@@ -126,7 +131,7 @@ fn report(machine: Machine, tests: [Test], max_held: MaxHeld) -> Report {
 
   // A machine is never passed if a test has shown a phantom or missed a switch.
   claim if result.verdict is :no_fault_shows {
-    every test in tests { test.registered == test.held }
+    every test in tests { test.registered == test.closed }
   }
 
   // It lists the suspects that fit every test, once each, under the names that were recorded.
@@ -185,7 +190,7 @@ fn report(machine: Machine, tests: [Test], max_held: MaxHeld) -> Report {
 
 fn are_consistent(machine: Machine, tests: [Test]) -> Bool {
   (fitted, rest) = (machine.fitted(), machine.at_rest())
-  rest.suits(fitted) and tests.all(test => fitted.has_all(test.held) and rest.allows(test.held))
+  rest.suits(fitted) and tests.all(test => fitted.has_all(test.closed) and rest.allows(test.closed))
 }
 
 fn named(machine: Machine, suspect: Suspect) -> NamedSuspect {
@@ -212,10 +217,10 @@ fn proposal(machine: Machine, remaining: [Suspect], plan: Plan) -> Proposal {
   }
 }
 
-fn outcomes(menu: Menu, remaining: [Suspect], held: Switches) -> List<Outcome> {
-  claim are_predicted(menu, result, remaining, held)
+fn outcomes(menu: Menu, remaining: [Suspect], closed: Switches) -> List<Outcome> {
+  claim are_predicted(menu, result, remaining, closed)
 
-  counts = planner.outcomes(menu, remaining, held)
+  counts = planner.outcomes(menu, remaining, closed)
   listed = counts.map((seen, count) => Outcome { registered: seen.list(), suspects_left: count })
   spec entries = counts.entry_list()
   prove every i in 0..listed.size {
@@ -229,7 +234,7 @@ fn outcomes(menu: Menu, remaining: [Suspect], held: Switches) -> List<Outcome> {
 }
 
 fn traces(machine: Machine, diode: Position, tests: [Test]) -> List<Trace> {
-  proved require every test in tests { test.held.is_within(machine.fitted()) }
+  proved require every test in tests { test.closed.is_within(machine.fitted()) }
   proved require fits(:shorted(diode), machine.menu(), tests)
     or fits(:reversed(diode), machine.menu(), tests)
   claim result.map(trace => trace.at) == suspects.phantoms(tests)

@@ -62,9 +62,9 @@ fn NewRest.checked(self, machine: Machine) -> Rest {
 
 // A switch that was open in a test can evidently be opened.
 fn check_always_closed(at: Position, tests: [Test]) {
-  claim succeeds == every test in tests { test.held.has(at) }
+  claim succeeds == every test in tests { test.closed.has(at) }
 
-  if tests.any(test => not test.held.has(at)) {
+  if tests.any(test => not test.closed.has(at)) {
     fail error.conflict(
       "Row {at.row}, column {at.column} was open in a test that's logged.",
       code: "was_open",

@@ -4,13 +4,13 @@ import ./grid { Position, Switches }
 import ./menus { Menu }
 
 // The switches that were closed, by hand or at rest, and what the machine reported.
-pub data Test { held: Switches, registered: Switches }
+pub data Test { closed: Switches, registered: Switches }
 
 pub spec fn Test.has_phantom(self, at: Position) -> Bool {
-  @registered.has(at) and not @held.has(at)
+  @registered.has(at) and not @closed.has(at)
 }
 
-// Each position that registered in some test without being held.
+// Each position that registered in some test while it was open.
 pub fn phantoms(tests: [Test]) -> List<Position> {
   claim every at: Position {
     result.has(at) == any test in tests { test.has_phantom(at) }
@@ -29,10 +29,10 @@ pub fn phantoms(tests: [Test]) -> List<Position> {
     for next, at in reported {
       invariant every other: Position {
         all.has(other)
-          == (before.has(other) or reported[..next].has(other) and not test.held.has(other))
+          == (before.has(other) or reported[..next].has(other) and not test.closed.has(other))
       }
 
-      if not test.held.has(at) { all.add(at) }
+      if not test.closed.has(at) { all.add(at) }
     }
   }
 
@@ -50,7 +50,7 @@ pub spec fn is_possible(suspect: Suspect, fitted: Switches) -> Bool {
 // Whether a machine with this menu and this suspect would have reported just what was logged.
 pub spec fn fits(suspect: Suspect, menu: Menu, tests: [Test]) -> Bool {
   is_possible(suspect, menu.fitted)
-    and every test in tests { menu.reported(suspect, test.held) == test.registered }
+    and every test in tests { menu.reported(suspect, test.closed) == test.registered }
 }
 
 // A healthy grid comes first, and then the faults, row by row.
@@ -58,13 +58,13 @@ pub fn remaining(menu: Menu, tests: [Test]) -> List<Suspect> {
   // Every remaining suspect reproduces exactly the switches reported in every test.
   claim every suspect in result {
     is_possible(suspect, menu.fitted)
-      and every test in tests { menu.reported(suspect, test.held) == test.registered }
+      and every test in tests { menu.reported(suspect, test.closed) == test.registered }
   }
 
   // The real fault is never ruled out.
   claim every truth: Suspect {
     if is_possible(truth, menu.fitted)
-        and every test in tests { menu.reported(truth, test.held) == test.registered } {
+        and every test in tests { menu.reported(truth, test.closed) == test.registered } {
       result.has(truth)
     }
   }
@@ -72,7 +72,7 @@ pub fn remaining(menu: Menu, tests: [Test]) -> List<Suspect> {
   claim result.all_distinct(suspect => suspect)
 
   possible(menu.fitted).filter(suspect => {
-    tests.all(test => menu.reported(suspect, test.held) == test.registered)
+    tests.all(test => menu.reported(suspect, test.closed) == test.registered)
   })
 }
 

@@ -1,7 +1,7 @@
 import ./bench { Rig, at }
 
-fn logged(held: [Position], reported: [Position]) -> Test {
-  Test { held: Switches.of(held), registered: Switches.of(reported) }
+fn logged(closed: [Position], reported: [Position]) -> Test {
+  Test { closed: Switches.of(closed), registered: Switches.of(reported) }
 }
 
 fn square() -> Menu { Rig { fitted: bench.full_grid(2, 2) }.menu() }
@@ -16,7 +16,7 @@ test "a phantom points to the opposite corner" {
   expect remaining(square(), [test]) == [:shorted(at(1, 1))]
 }
 
-test "a held switch that doesn't register is reversed" {
+test "a closed switch that doesn't register is reversed" {
   expect remaining(square(), [logged([at(2, 1)], [])]) == [:reversed(at(2, 1))]
 }
 
@@ -41,10 +41,10 @@ test "what remains is what the bench can't tell from the truth" {
 
   truths = bench.truths(rig.fitted)
   for truth in truths {
-    for held in bench.subsets(rig.fitted) {
-      reported = rig.read(truth, held)
-      expect remaining(rig.menu(), [logged(held, reported)])
-        == truths.filter(other => rig.read(other, held) == reported)
+    for closed in bench.subsets(rig.fitted) {
+      reported = rig.read(truth, closed)
+      expect remaining(rig.menu(), [logged(closed, reported)])
+        == truths.filter(other => rig.read(other, closed) == reported)
     }
   }
 }

@@ -2,8 +2,8 @@
 // wires and the machine's record, so that it shares nothing else with the code that it checks.
 part of report
 
-spec fn is_seen(machine: Machine, truth: Suspect, held: Switches, at: Position) -> Bool {
-  circuit.registered(truth, held).has(at)
+spec fn is_seen(machine: Machine, truth: Suspect, closed: Switches, at: Position) -> Bool {
+  circuit.registered(truth, closed).has(at)
     and (machine.fitted().has(at) or not machine.hides_unfitted)
 }
 
@@ -27,13 +27,13 @@ spec fn are_closed(machine: Machine, closed: Switches, held: Switches, opened: S
 
 spec fn is_logged_truly(machine: Machine, truth: Suspect, test: Test) -> Bool {
   every at: Position {
-    test.registered.has(at) == is_seen(machine, truth, test.held, at)
+    test.registered.has(at) == is_seen(machine, truth, test.closed, at)
   }
 }
 
-spec fn look_alike(machine: Machine, a: Suspect, b: Suspect, held: Switches) -> Bool {
+spec fn look_alike(machine: Machine, a: Suspect, b: Suspect, closed: Switches) -> Bool {
   every at: Position {
-    is_seen(machine, a, held, at) == is_seen(machine, b, held, at)
+    is_seen(machine, a, closed, at) == is_seen(machine, b, closed, at)
   }
 }
 
@@ -43,8 +43,10 @@ pub proof fn keeps_the_truth(machine: Machine, tests: [Test], max_held: MaxHeld,
   require every test in tests { is_logged_truly(machine, truth, test) }
   claim if report(machine, tests, max_held) returns shown { shown.meant().has(truth) }
 
-  prove every test in tests { machine.menu().reported(truth, test.held) == test.registered } by {
-    grid.same_members_are_equal(machine.menu().reported(truth, test.held), test.registered)
+  prove every test in tests {
+    machine.menu().reported(truth, test.closed) == test.registered
+  } by {
+    grid.same_members_are_equal(machine.menu().reported(truth, test.closed), test.registered)
   }
 }
 
@@ -61,7 +63,7 @@ pub proof fn keeps_the_truth_after_repair(
   require are_consistent(machine, kept), machine.fitted().has(repaired)
   require was is :healthy or was.diode() == repaired, now is :healthy or now.diode() == repaired
   require every test in kept {
-    is_logged_truly(machine, was, test) and not test.held.has(repaired)
+    is_logged_truly(machine, was, test) and not test.closed.has(repaired)
   }
 
   claim if report(machine, kept, max_held) returns shown { shown.meant().has(now) }
@@ -142,19 +144,19 @@ proof fn two_outcomes_look_different(
   machine: Machine,
   listed: [Outcome],
   remaining: [Suspect],
-  held: Switches,
+  closed: Switches,
 ) {
-  require listed.size >= 2, are_predicted(machine.menu(), listed, remaining, held)
+  require listed.size >= 2, are_predicted(machine.menu(), listed, remaining, closed)
   claim any a in remaining {
-    any b in remaining { not look_alike(machine, a, b, held) }
+    any b in remaining { not look_alike(machine, a, b, closed) }
   }
 
   (menu, first, second) =
     (machine.menu(), Switches.of(listed[0].registered), Switches.of(listed[1].registered))
   at = grid.differing_position(first, second)
   prove first.has(at) != second.has(at)
-  prove any a in remaining { menu.reported(a, held) == first }
-  prove any b in remaining { menu.reported(b, held) == second }
+  prove any a in remaining { menu.reported(a, closed) == first }
+  prove any b in remaining { menu.reported(b, closed) == second }
 }
 
 // Nobody is told to stop while some test would, whatever it holds and opens.

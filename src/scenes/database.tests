@@ -10,11 +10,11 @@ import ./helpers/rows { expect_refused, refusal_of }
 with main
 
 // Adds a test to the first machine, with one word in each of its sets.
-fn stored_test(row: Line, held: Int?, registered: Int?) -> sql.Statement {
+fn stored_test(row: Line, closed: Int?, registered: Int?) -> sql.Statement {
   """
     insert into test (machine_id, logged_by, held, registered)
     select 1, 1,
-      array_agg(case when row_no = {row} then {held} else 0 end order by row_no),
+      array_agg(case when row_no = {row} then {closed} else 0 end order by row_no),
       array_agg(case when row_no = {row} then {registered} else 0 end order by row_no)
     from generate_series(1, 16) as row_no
     """
@@ -24,18 +24,18 @@ test "the database refuses a test that holds an unfitted switch or leaves its gr
   with_server(() => {
     machine = add_machine([at(1, 1), at(3, 4)])
     _ = add_machine(bench.full_grid(3, 4))  // Another machine's switches don't count.
-    expect refusal_of(stored_test(3, held: 0b1000, registered: 0b1111)) is none
+    expect refusal_of(stored_test(3, closed: 0b1000, registered: 0b1111)) is none
 
     for (row, word) in [(1, 0b1000), (3, 0b1001), (2, 1), (16, 1), (1, 1 << 16), (1, -1)] {
-      expect_refused("held_is_fitted", stored_test(row, held: word, registered: 0))
+      expect_refused("held_is_fitted", stored_test(row, closed: word, registered: 0))
     }
 
     for (row, word) in [(3, 0b10000), (4, 1), (16, 1), (1, 1 << 16), (1, -1)] {
-      expect_refused("registered_is_in_grid", stored_test(row, held: 0, registered: word))
+      expect_refused("registered_is_in_grid", stored_test(row, closed: 0, registered: word))
     }
 
-    expect_refused("held_is_fitted", stored_test(1, held: none, registered: 0))
-    expect_refused("registered_is_in_grid", stored_test(1, held: 0, registered: none))
+    expect_refused("held_is_fitted", stored_test(1, closed: none, registered: 0))
+    expect_refused("registered_is_in_grid", stored_test(1, closed: 0, registered: none))
     expect count_tests(machine) == 1
   })
 }
@@ -43,8 +43,8 @@ test "the database refuses a test that holds an unfitted switch or leaves its gr
 test "the database refuses a test that registers a crossing that its machine hides" {
   with_server(() => {
     (hiding, plain) = (add_rig(hiding_rig(), 2, 3), add_machine([at(2, 2)]))
-    expect refusal_of(stored_test(2, held: 0, registered: 0b101)) is none
-    expect_refused("registered_is_shown", stored_test(2, held: 0, registered: 0b111))
+    expect refusal_of(stored_test(2, closed: 0, registered: 0b101)) is none
+    expect_refused("registered_is_shown", stored_test(2, closed: 0, registered: 0b111))
     expect_refused("registered_is_shown", "delete from switch where row_no = 2 and column_no = 3")
     expect count_tests(hiding) == 1
 
@@ -84,8 +84,8 @@ test "the database refuses a resting switch that isn't fitted, or a second that'
 test "the database refuses a test in which the always-closed switch is open" {
   with_server(() => {
     _ = set_rest(add_machine([at(3, 1), at(3, 4)]), [at(3, 1)], at(3, 4))
-    expect refusal_of(stored_test(3, held: 0b1000, registered: 0)) is none
-    expect_refused("always_closed_is_held", stored_test(3, held: 0b1, registered: 0))
+    expect refusal_of(stored_test(3, closed: 0b1000, registered: 0)) is none
+    expect_refused("always_closed_is_held", stored_test(3, closed: 0b1, registered: 0))
 
     expect refusal_of("delete from resting_switch where column_no = 4") is none
     expect_refused("always_closed_is_held", "update resting_switch set rests_as = 'always_closed'")
