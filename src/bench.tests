@@ -47,14 +47,14 @@ pub fn scan_with(faults: [Suspect], closed: [Position]) -> List<Position> {
 pub data Rig {
   fitted: List<Position>,
   hides_unfitted: Bool = false,
-  resting: List<Position> = [],  // These can be opened.
+  openable: List<Position> = [],  // These rest closed.
   always_closed: Position? = none,
 }
 
 // The switches that are closed while someone holds some and opens others, row by row.
 pub fn Rig.closed(self, held: [Position], opened: [Position]) -> List<Position> {
   @fitted.filter(switch => {
-    held.has(switch) or @always_closed == switch or @resting.has(switch) and not opened.has(switch)
+    held.has(switch) or @always_closed == switch or @openable.has(switch) and not opened.has(switch)
   })
 }
 
@@ -72,7 +72,7 @@ pub fn Rig.menu(self) -> Menu {
 }
 
 pub fn Rig.rest(self) -> Rest {
-  Rest { closed: Switches.of(@resting), always_closed: @always_closed }
+  Rest { openable: Switches.of(@openable), always_closed: @always_closed }
 }
 
 // Everything that could be true of a machine with these switches.

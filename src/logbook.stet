@@ -107,7 +107,7 @@ fn NewTest.checked(self, machine: Machine) -> CheckedTest {
   claim succeeds
     == (every at in @held { machine.fitted().has(at.position()) }
       and every at in @opened {
-        machine.at_rest().closed.has(at.position()) and not is_among(at.position(), @held)
+        machine.at_rest().openable.has(at.position()) and not is_among(at.position(), @held)
       }
       and every at in @registered { at.row <= machine.rows and at.column <= machine.columns }
       and every at in @registered {
@@ -127,7 +127,7 @@ fn NewTest.checked(self, machine: Machine) -> CheckedTest {
     )
   }
 
-  if opened.first_where(at => not rest.closed.has(at)) is some(at) {
+  if opened.first_where(at => not rest.openable.has(at)) is some(at) {
     fail error.bad_request(
       "Row {at.row}, column {at.column} has no resting switch that can be opened.",
       code: "cannot_open",

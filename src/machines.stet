@@ -37,23 +37,27 @@ Switch is Row {
 pub fn Switch.position(self) -> Position { Position { row: @row, column: @column } }
 
 // The switches that are closed with nobody touching them.
-pub data NamedRest { closed: List<Switch> = [], always_closed: Switch? = none }
-pub NamedRest is Json { writes_null = true }
+pub data NamedRest { openable: List<Switch> = [], always_closed: Switch? = none }
+
+pub NamedRest is Json {
+  writes_null = true
+  openable as "closed"
+}
 
 pub fn NamedRest.positions(self) -> Rest {
   claim every at: Position {
-    result.closed.has(at)
-      == any switch in @closed { switch.row == at.row and switch.column == at.column }
+    result.openable.has(at)
+      == any switch in @openable { switch.row == at.row and switch.column == at.column }
   }
 
   Rest {
-    closed: Switches.of(@closed.map(switch => switch.position())),
+    openable: Switches.of(@openable.map(switch => switch.position())),
     always_closed: @always_closed?.position(),
   }
 }
 
-pub type RestsAs = closed | always_closed
-pub RestsAs is Row
+pub type RestsAs = openable | always_closed
+pub RestsAs is Row { openable as "closed" }
 
 pub data Machine is Json {
   id: Id<Machines>,
@@ -223,8 +227,8 @@ pub fn load(caller: Member, edit tx: Tx, id: Id<Machines>) -> Machine {
     hides_unfitted: found.hides_unfitted,
     switches: fitted.map(stored => stored.switch),
     rest: NamedRest {
-      closed: fitted
-        .filter(stored => stored.rests_as is some(:closed))
+      openable: fitted
+        .filter(stored => stored.rests_as is some(:openable))
         .map(stored => stored.switch),
       always_closed: fitted.first_where(stored => stored.rests_as is some(:always_closed))?.switch,
     },

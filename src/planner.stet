@@ -24,7 +24,7 @@ pub spec fn Plan.can_be_done(self, menu: Menu, rest: Rest, max_held: Int) -> Boo
   @hold.size <= max_held
     and every at in @hold { menu.fitted.has(at) and not rest.has(at) }
     and @open.size <= 2
-    and every at in @open { rest.closed.has(at) }
+    and every at in @open { rest.openable.has(at) }
 }
 
 // Returns none if no test can tell any two of the suspects apart.
@@ -96,7 +96,7 @@ pub spec fn are_alike(remaining: [Suspect], menu: Menu, rest: Rest) -> Bool {
 // Whether it reports the same for all of them, whatever is held, as long as nothing is opened.
 pub spec fn are_alike_unopened(remaining: [Suspect], menu: Menu, rest: Rest) -> Bool {
   every closed: Switches {
-    if can_be_closed(closed, menu, rest) and rest.closed.is_within(closed) {
+    if can_be_closed(closed, menu, rest) and rest.openable.is_within(closed) {
       every a in remaining {
         every b in remaining { menu.reported(a, closed) == menu.reported(b, closed) }
       }
@@ -322,17 +322,17 @@ fn corner_plan(
   }
 
   claim every at in result.open {
-    rest.closed.has(at) and (at == phantom or not corner(diode, phantom).has(at))
+    rest.openable.has(at) and (at == phantom or not corner(diode, phantom).has(at))
   }
 
-  claim if max_opened > 0 and rest.closed.has(phantom) { result.open.has(phantom) }
+  claim if max_opened > 0 and rest.openable.has(phantom) { result.open.has(phantom) }
 
   needed = corner(diode, phantom)
   var open = List<Position>()
-  if max_opened > 0 and rest.closed.has(phantom) { open.push(phantom) }
+  if max_opened > 0 and rest.openable.has(phantom) { open.push(phantom) }
   if open.size < max_opened and other is some(second) {
     path = circuit.stray_path(second, phantom)
-    cut = path.first_where(at => rest.closed.has(at) and at != phantom and not needed.has(at))
+    cut = path.first_where(at => rest.openable.has(at) and at != phantom and not needed.has(at))
     if cut is some(at) { open.push(at) }
   }
 

@@ -10,7 +10,7 @@ fn search(rig: Rig, truth: Suspect, max_held: MaxHeld) -> Search {
     expect Set.of(plan.hold).size == plan.hold.size and plan.hold.size <= max_held
     expect plan.hold.all(switch => rig.fitted.has(switch) and not rig.closed([], []).has(switch))
     expect Set.of(plan.open).size == plan.open.size
-    expect plan.open.all(switch => rig.resting.has(switch))
+    expect plan.open.all(switch => rig.openable.has(switch))
     closed = rig.closed(plan.hold, plan.open)
     tests.push(Test {
       closed: Switches.of(closed),
@@ -84,7 +84,7 @@ test "clearing a healthy 8 by 8 grid takes as many tests as README.md says" {
 }
 
 test "a phantom isn't looked for where a resting switch would cover it" {
-  rig = Rig { fitted: bench.full_grid(2, 3), resting: [at(2, 1), at(2, 2)] }
+  rig = Rig { fitted: bench.full_grid(2, 3), openable: [at(2, 1), at(2, 2)] }
   expect next_plan(rig.menu(), rig.rest(), [:healthy, :shorted(at(1, 1))], 3)
     == Plan { hold: [at(1, 1), at(1, 3)] }
 }
@@ -92,7 +92,7 @@ test "a phantom isn't looked for where a resting switch would cover it" {
 test "two shorts that share one phantom are told apart by another, with nothing opened" {
   rig = Rig {
     fitted: bench.full_grid(3, 4),
-    resting: [at(1, 1), at(1, 2), at(2, 1), at(2, 3), at(3, 2), at(3, 3)],
+    openable: [at(1, 1), at(1, 2), at(2, 1), at(2, 3), at(3, 2), at(3, 3)],
   }
 
   pair: List<Suspect> = [:shorted(at(1, 1)), :shorted(at(3, 3))]
@@ -106,7 +106,7 @@ data Trial { opens: Int, shown: List<List<Position>> }
 
 fn all_trials(rig: Rig) -> List<Trial> {
   bench.subsets(rig.fitted.filter(switch => rig.always_closed != switch)).map(chosen => {
-    opened = rig.resting.filter(switch => not chosen.has(switch))
+    opened = rig.openable.filter(switch => not chosen.has(switch))
     closed = rig.closed(chosen, opened)
     Trial {
       opens: opened.size,
@@ -144,7 +144,7 @@ fn rig_of(crossings: [Crossing], always_closed: Int, hides_unfitted: Bool) -> Ri
     if i == always_closed {
       rig.always_closed = place
     } else if crossings[i] == :resting {
-      rig.resting.push(place)
+      rig.openable.push(place)
     }
   }
 
@@ -199,7 +199,7 @@ test "every fault is found on an 8 by 8 grid with 48 switches, some of them rest
   rig = Rig {
     fitted: bench.full_grid(8, 8).filter(place => (place.row + 3 * place.column) % 4 != 0),
     hides_unfitted: each(false, true),
-    resting: [at(1, 2), at(2, 1), at(2, 3), at(3, 2), at(5, 8), at(8, 7)],
+    openable: [at(1, 2), at(2, 1), at(2, 3), at(3, 2), at(5, 8), at(8, 7)],
     always_closed: at(2, 4),
   }
 

@@ -22,11 +22,12 @@ pub fn add_routes(edit router: http.Router<Login>) {
 }
 
 // `always_closed` is none if it was left out, and some(none) if it was null.
-data NewRest is Json { closed: List<SentPosition>, always_closed: SentPosition?? }
+data NewRest { openable: List<SentPosition>, always_closed: SentPosition?? }
+NewRest is Json { openable as "closed" }
 
 spec fn NewRest.is_kept_as(self, rest: Rest) -> Bool {
   (@always_closed is not some(sent) or rest.always_closed == sent?.position())
-    and every at: Position { rest.closed.has(at) == is_among(at, @closed) }
+    and every at: Position { rest.openable.has(at) == is_among(at, @openable) }
 }
 
 // The always-closed switch that the machine would have with this rest.
@@ -37,19 +38,19 @@ fn NewRest.always_closed_on(self, machine: Machine) -> Position? {
 
 fn NewRest.checked(self, machine: Machine) -> Rest {
   claim succeeds
-    == (every at in @closed { machine.fitted().has(at.position()) }
+    == (every at in @openable { machine.fitted().has(at.position()) }
       and (@always_closed_on(machine) is not some(always)
-        or machine.fitted().has(always) and not is_among(always, @closed)))
+        or machine.fitted().has(always) and not is_among(always, @openable)))
 
   claim if succeeds { @is_kept_as(result) and result.suits(machine.fitted()) }
 
   fitted = machine.fitted()
-  closed = @closed.map(sent => sent.position())
+  openable = @openable.map(sent => sent.position())
   always_closed = @always_closed_on(machine)
-  if closed.first_where(at => not fitted.has(at)) is some(at) { fail machines.no_such_switch(at) }
+  if openable.first_where(at => not fitted.has(at)) is some(at) { fail machines.no_such_switch(at) }
   if always_closed is some(at) {
     if not fitted.has(at) { fail machines.no_such_switch(at) }
-    if closed.has(at) {
+    if openable.has(at) {
       fail error.bad_request(
         "Row {at.row}, column {at.column} can't be both closed and always closed.",
         code: "in_both_fields",
@@ -57,7 +58,7 @@ fn NewRest.checked(self, machine: Machine) -> Rest {
     }
   }
 
-  Rest { closed: Switches.of(closed), always_closed }
+  Rest { openable: Switches.of(openable), always_closed }
 }
 
 // A switch that was open in a test can evidently be opened.
@@ -114,7 +115,7 @@ fn set_rest(restorer: Restorer, edit tx: Tx, id: Id<Machines>, new: NewRest) -> 
 
   store(restorer, edit tx, id, rest)
   named = NamedRest {
-    closed: rest.closed.list().map(at => machine.switch_at(at)),
+    openable: rest.openable.list().map(at => machine.switch_at(at)),
     always_closed: rest.always_closed.map(at => machine.switch_at(at)),
   }
 
@@ -133,7 +134,7 @@ fn RestingRow.new(machine_id: Id<Machines>, at: Position, rests_as: RestsAs) -> 
 }
 
 fn store(restorer: Restorer, edit tx: Tx, id: Id<Machines>, rest: Rest) {
-  var rows = rest.closed.list().map(at => RestingRow(id, at, :closed))
+  var rows = rest.openable.list().map(at => RestingRow(id, at, :openable))
   if rest.always_closed is some(at) { rows.push(RestingRow(id, at, :always_closed)) }
 
   tx.execute("delete from {access.editable_rests(restorer)} where machine_id = {id}")

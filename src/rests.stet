@@ -2,11 +2,12 @@
 import ./grid { Position, Switches }
 
 pub data Rest {
-  closed: Switches = Switches {},  // Each of these is closed until someone opens it.
+  // Each of these is closed until someone opens it. The JSON and the database call them `closed`.
+  openable: Switches = Switches {},
   always_closed: Position? = none,
 }
 
-pub fn Rest.has(self, at: Position) -> Bool { @closed.has(at) or @always_closed == at }
+pub fn Rest.has(self, at: Position) -> Bool { @openable.has(at) or @always_closed == at }
 
 // Whether a test can have just these closed, as far as opening the others goes.
 pub fn Rest.allows(self, closed: Switches) -> Bool {
@@ -19,13 +20,13 @@ pub fn Rest.closed_with(self, held: Switches, opened: Switches) -> Switches {
     result.has(at) == ((held.has(at) or @has(at)) and not opened.has(at))
   }
 
-  var closed = held.union(@closed)
+  var closed = held.union(@openable)
   if @always_closed is some(at) { closed.add(at) }
   closed.difference(opened)
 }
 
 // Whether a machine with these switches can have this rest.
 pub fn Rest.suits(self, fitted: Switches) -> Bool {
-  fitted.has_all(@closed)
-    and (@always_closed is not some(at) or fitted.has(at) and not @closed.has(at))
+  fitted.has_all(@openable)
+    and (@always_closed is not some(at) or fitted.has(at) and not @openable.has(at))
 }

@@ -91,7 +91,9 @@ proof fn corner_is_enough(
   diode: Position,
   phantom: Position,
 ) {
-  require can_be_closed(closed, menu, rest), rest.closed.is_within(closed), not closed.has(phantom)
+  require can_be_closed(closed, menu, rest),
+    rest.openable.is_within(closed),
+    not closed.has(phantom)
   require remaining.has(fault), remaining.has(other), fault.diode() == diode
   require menu.reported(fault, closed).has(phantom), not menu.reported(other, closed).has(phantom)
   claim not is_exhausted(menu, rest, remaining, diode, 0)
@@ -116,7 +118,7 @@ proof fn holds_are_enough(menu: Menu, rest: Rest, remaining: [Suspect]) {
   prove every closed: Switches {
     every a in remaining {
       every b in remaining {
-        if can_be_closed(closed, menu, rest) and rest.closed.is_within(closed) {
+        if can_be_closed(closed, menu, rest) and rest.openable.is_within(closed) {
           menu.reported(a, closed) == menu.reported(b, closed)
         }
       }
@@ -138,7 +140,7 @@ proof fn shows_no_more(
   at: Position,
 ) {
   require all_are_exhausted(menu, rest, remaining, 0), remaining.has(a), remaining.has(b)
-  require can_be_closed(closed, menu, rest), rest.closed.is_within(closed)
+  require can_be_closed(closed, menu, rest), rest.openable.is_within(closed)
   claim if menu.reported(a, closed).has(at) { menu.reported(b, closed).has(at) }
 
   if menu.reported(a, closed).has(at) and not menu.reported(b, closed).has(at) {

@@ -8,7 +8,7 @@ spec fn is_seen(machine: Machine, truth: Suspect, closed: Switches, at: Position
 }
 
 spec fn can_be_opened(machine: Machine, at: Position) -> Bool {
-  any switch in machine.rest.closed { switch.row == at.row and switch.column == at.column }
+  any switch in machine.rest.openable { switch.row == at.row and switch.column == at.column }
 }
 
 spec fn is_always_closed(machine: Machine, at: Position) -> Bool {
@@ -202,5 +202,5 @@ proof fn is_allowed(machine: Machine, closed: Switches, held: Switches, opened: 
   require machine.at_rest().suits(machine.fitted())
   require held.is_within(machine.fitted()), are_closed(machine, closed, held, opened)
   claim planner.can_be_closed(closed, machine.menu(), machine.at_rest())
-  claim if opened == Switches {} { machine.at_rest().closed.is_within(closed) }
+  claim if opened == Switches {} { machine.at_rest().openable.is_within(closed) }
 }

@@ -52,7 +52,7 @@ test "a test that the machine couldn't have had is refused" {
 
 test "a test with several mistakes is refused for each in turn" {
   with_server(() => {
-    machine = add_rig(Rig { ..hiding_rig(), resting: [at(2, 1)] }, 2, 3)
+    machine = add_rig(Rig { ..hiding_rig(), openable: [at(2, 1)] }, 2, 3)
     var held: List<Position> = [at(2, 1), at(2, 2)]
     var opened: List<Position> = [at(2, 1), at(1, 1)]
     var registered: List<Position> = [at(2, 2), at(3, 1)]

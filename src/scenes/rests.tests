@@ -126,7 +126,7 @@ test "moving a ball keeps the always-closed switch, so a healthy machine is pass
     expect saved.json_at("closed") == `[{"row":2,"column":1,"name":"Outhole"}]`
     expect saved.json_at("always_closed") == `{"row":2,"column":2,"name":"Tilt"}`
 
-    rig = Rig { ..comet(), resting: [at(2, 1)], always_closed: at(2, 2) }
+    rig = Rig { ..comet(), openable: [at(2, 1)], always_closed: at(2, 2) }
     last = follow_proposals(machine, rig, :healthy)
     expect_verdict(last, "no_fault_shows", [:healthy, :shorted(at(1, 1))])
   })
@@ -429,7 +429,7 @@ test "changing the rest changes what's proposed, but not the tests or what they 
 test "two switches are opened to tell apart two shorts that share their only phantom" {
   with_server(() => {
     fitted = bench.full_grid(3, 3).filter(place => place != at(1, 3) and place != at(3, 1))
-    rig = Rig { fitted, resting: fitted }
+    rig = Rig { fitted, openable: fitted }
     machine = add_rig(rig, 3, 3)
     first = diagnosis_of(machine)
     expect first.json_at("next_test.hold") == "[]" and first.json_at("next_test.open") == "[]"
@@ -448,7 +448,7 @@ test "a healthy machine at rest is cleared by just these proposals, in this orde
   with_server(() => {
     rig = Rig {
       fitted: bench.full_grid(3, 3),
-      resting: [at(1, 2), at(2, 1)],
+      openable: [at(1, 2), at(2, 1)],
       always_closed: at(3, 3),
     }
 
@@ -478,7 +478,7 @@ test "following the proposals on a machine at rest finds every fault" {
   with_server(() => {
     rig = Rig {
       fitted: bench.full_grid(3, 3),
-      resting: [at(2, 1), at(2, 2), at(3, 3)],
+      openable: [at(2, 1), at(2, 2), at(3, 3)],
       always_closed: at(1, 3),
     }
 

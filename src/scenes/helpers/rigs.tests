@@ -11,7 +11,7 @@ import ./requests { add_machine, diagnosis_of, restorer, set_rest }
 pub fn add_rig(rig: Rig, rows: Int = 3, columns: Int = 4) -> Text {
   machine = add_machine(rig.fitted, rows, columns, rig.hides_unfitted)
   if not rig.closed([], []).is_empty() {
-    expect set_rest(machine, rig.resting, rig.always_closed).status() == 200
+    expect set_rest(machine, rig.openable, rig.always_closed).status() == 200
   }
 
   machine
