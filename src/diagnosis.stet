@@ -2,8 +2,9 @@
 import json { Json }
 import ./circuit { Suspect }
 import ./grid { Position }
+import ./likeness { can_be_closed, never_shows }
 import ./menus { Menu }
-import ./planner { MaxHeld, Plan, can_be_closed, never_shows }
+import ./planner { MaxHeld, Plan }
 import ./rests { Rest }
 import ./suspects { Test, fits }
 

@@ -9,9 +9,10 @@ import ./access { Login, Machines, Member }
 import ./circuit { Suspect }
 import ./diagnosis { Verdict }
 import ./grid { Position, Switches }
-import ./menus { Menu }
+import ./likeness
 import ./logbook
 import ./machines { Machine, Switch }
+import ./menus { Menu }
 import ./planner { MaxHeld, Plan }
 import ./suspects { Test, fits }
 
@@ -145,7 +146,7 @@ fn report(machine: Machine, tests: [Test], max_held: MaxHeld) -> Report {
   // A test is proposed for as long as one could help, and it can be carried out.
   claim (result.next_test is not none) == (result.verdict is :keep_testing)
   claim if result.next_test is none {
-    planner.are_alike(result.meant(), machine.menu(), machine.at_rest())
+    likeness.are_alike(result.meant(), machine.menu(), machine.at_rest())
   }
 
   claim if result.next_test is some(next) {
@@ -154,7 +155,7 @@ fn report(machine: Machine, tests: [Test], max_held: MaxHeld) -> Report {
   }
 
   claim if result.next_test is some(next) and not next.open.is_empty() {
-    planner.are_alike_unopened(result.meant(), machine.menu(), machine.at_rest())
+    likeness.are_alike_unopened(result.meant(), machine.menu(), machine.at_rest())
   }
 
   claim if result.next_test is some(next) {

@@ -201,6 +201,6 @@ pub proof fn opens_only_if_needed(
 proof fn is_allowed(machine: Machine, closed: Switches, held: Switches, opened: Switches) {
   require machine.at_rest().suits(machine.fitted())
   require held.is_within(machine.fitted()), are_closed(machine, closed, held, opened)
-  claim planner.can_be_closed(closed, machine.menu(), machine.at_rest())
+  claim likeness.can_be_closed(closed, machine.menu(), machine.at_rest())
   claim if opened == Switches {} { machine.at_rest().openable.is_within(closed) }
 }
