@@ -1,4 +1,8 @@
 // Chooses the next test.
+//
+// For each diode that's still suspected, it looks for a probe, which is a test of at most three
+// switches that tells suspects apart. It takes the best probe that opens as little as it can, and
+// then widens that with other diodes' switches, for as long as there are hands to spare.
 import ./circuit { Suspect }
 import ./grid { Position, Switches }
 import ./likeness { are_alike, are_alike_unopened, can_be_closed, never_shows }
@@ -59,187 +63,166 @@ pub fn next_plan(menu: Menu, rest: Rest, remaining: [Suspect], max_held: MaxHeld
     }
   }
 
+  search = Search(menu, rest, remaining)
+  for max_opened in 0..3 {
+    invariant if max_opened > 0 {
+      search.all_are_exhausted(0) and search.all_are_exhausted(max_opened - 1)
+    }
+
+    best = search.best_probe(max_opened) else continue
+    prove if max_opened > 0 { are_alike_unopened(remaining, menu, rest) } by {
+      holds_are_enough(search)
+    }
+
+    return search.widened(best, max_held)
+  }
+
+  proof probes_are_enough(search)
+  none
+}
+
+// What stays the same while one test is chosen.
+type Search {
+  menu: Menu,
+  rest: Rest,
+  remaining: [Suspect],
+  diodes: List<Position>,   // Those that are still suspected, row by row.
+  choices: List<Position>,  // Every fitted switch, in the order that they're tried.
+}
+  claim every suspect in @remaining { is_possible(suspect, @menu.fitted) }
+  claim every suspect in @remaining {
+    if suspect.diode() is some(diode) { @diodes.has(diode) }
+  }
+  claim every at in @diodes { @menu.fitted.has(at) }
+  claim every at: Position { @choices.has(at) == @menu.fitted.has(at) }
+
+fn Search.new(menu: Menu, rest: Rest, remaining: [Suspect]) -> Search {
+  proved require every suspect in remaining { is_possible(suspect, menu.fitted) }
+  claim result.menu == menu and result.rest == rest and result.remaining == remaining
+
   diodes = Switches.of(remaining.filter_map(suspect => suspect.diode()))
 
   // A resting switch comes first, since it takes no hand. So does one that's still suspected, since
-  // holding it tests its diode too.
+  // closing it tests its diode too.
   choices = menu.fitted.list().sorted_by(at => (not rest.has(at), not diodes.has(at)))
-  if best_probe(menu, rest, remaining, diodes.list(), choices, max_opened: 0) is some(best) {
-    return widened(menu, rest, best, remaining, diodes.list(), choices, max_held)
+  Search { menu, rest, remaining, diodes: diodes.list(), choices }
+}
+
+// ## Finding a probe
+
+fn Search.best_probe(self, max_opened: MaxOpened) -> Plan? {
+  claim if result is some(plan) { @is_probe(plan, max_opened) }
+  claim if result is none { @all_are_exhausted(max_opened) }
+
+  probes = @diodes.filter_map(diode => @probe(diode, max_opened))
+  prove every diode in @diodes {
+    if probes.is_empty() { @is_exhausted(diode, max_opened) }
   }
 
-  proof holds_are_enough(menu, rest, remaining)
-  best = best_probe(menu, rest, remaining, diodes.list(), choices, max_opened: 1)
-    else best_probe(menu, rest, remaining, diodes.list(), choices, max_opened: 2) else {
-      proof probes_are_enough(menu, rest, remaining)
-      return none
+  probes.min_by(plan => @confusion(plan.closed(@rest)))
+}
+
+// The first test of one diode that tells suspects apart. A corner shows up either fault, unless a
+// resting switch covers its phantom, and the diode's own switch shows that it's reversed.
+fn Search.probe(self, diode: Position, max_opened: MaxOpened) -> Plan? {
+  proved require @menu.fitted.has(diode)
+  claim if result is some(plan) { @is_probe(plan, max_opened) }
+  claim if result is none { @is_exhausted(diode, max_opened) }
+
+  other = @rival(diode)
+  telling = first_phantom(@menu, diode, @choices, phantom => {
+    @reveals(corner_plan(@rest, diode, phantom, other, max_opened), phantom)
+  })
+
+  if telling is some(phantom) { return corner_plan(@rest, diode, phantom, other, max_opened) }
+
+  prove every phantom: Position {
+    if can_show(@menu, diode, phantom) {
+      not @reveals(corner_plan(@rest, diode, phantom, other, max_opened), phantom)
     }
+  } by {
+    (beside, below) =
+      (Position { ..diode, column: phantom.column }, Position { ..diode, row: phantom.row })
+    prove @choices.has(beside) and @choices.has(below)
+  }
 
-  widened(menu, rest, best, remaining, diodes.list(), choices, max_held)
+  alone = lone_plan(@rest, diode)
+  if @tells_apart(alone.closed(@rest)) { alone } else { none }
 }
 
-fn best_probe(
-  menu: Menu,
-  rest: Rest,
-  remaining: [Suspect],
-  diodes: [Position],
-  choices: [Position],
-  max_opened: MaxOpened,
-) -> Plan? {
-  proved require every at: Position { choices.has(at) == menu.fitted.has(at) }
-  proved require every at in diodes { menu.fitted.has(at) }
-  proved require every suspect in remaining {
-    if suspect.diode() is some(diode) { diodes.has(diode) }
+// Another diode that's still suspected.
+fn Search.rival(self, diode: Position) -> Position? {
+  claim if result is some(other) {
+    other != diode and any suspect in @remaining { suspect.diode() == other }
   }
 
-  claim if result is some(plan) {
-    plan.can_be_done(menu, rest, 3)
-      and plan.open.size <= max_opened
-      and tells_apart(menu, remaining, plan.closed(rest))
+  claim if result is none {
+    every suspect in @remaining { suspect.diode() is none or suspect.diode() == diode }
   }
 
-  claim if result is none { all_are_exhausted(menu, rest, remaining, max_opened) }
-
-  probes = diodes.filter_map(diode => probe(menu, rest, remaining, diode, choices, max_opened))
-  prove every diode in diodes {
-    if probes.is_empty() { is_exhausted(menu, rest, remaining, diode, max_opened) }
-  }
-
-  probes.min_by(plan => confusion(menu, remaining, plan.closed(rest)))
+  @remaining.first_where(suspect => suspect.diode() is some(at) and at != diode)?.diode()
 }
+
+// Whether the plan leaves the phantom uncovered, and tells suspects apart.
+fn Search.reveals(self, plan: Plan, phantom: Position) -> Bool {
+  closed = plan.closed(@rest)
+  not closed.has(phantom) and @tells_apart(closed)
+}
+
+// ## Widening it
 
 // Holds more corners while they fit and help, first the one that adds the fewest switches.
-fn widened(
-  menu: Menu,
-  rest: Rest,
-  take start: Plan,
-  remaining: [Suspect],
-  diodes: [Position],
-  choices: [Position],
-  max_held: MaxHeld,
-) -> Plan {
-  proved require start.can_be_done(menu, rest, max_held)
-  proved require every at in diodes { menu.fitted.has(at) }
-  proved require every at in choices { menu.fitted.has(at) }
-  proved require tells_apart(menu, remaining, start.closed(rest))
-  claim result.can_be_done(menu, rest, max_held) and result.open == (old start).open
-  claim tells_apart(menu, remaining, result.closed(rest))
+fn Search.widened(self, take start: Plan, max_held: MaxHeld) -> Plan {
+  proved require start.can_be_done(@menu, @rest, max_held) and @tells_apart(start.closed(@rest))
+  claim result.can_be_done(@menu, @rest, max_held) and result.open == (old start).open
+  claim @tells_apart(result.closed(@rest))
 
   var plan = start
   while plan.hold.size < max_held {
-    invariant plan.can_be_done(menu, rest, max_held)
-    invariant plan.open == (old start).open and tells_apart(menu, remaining, plan.closed(rest))
+    invariant plan.can_be_done(@menu, @rest, max_held)
+    invariant plan.open == (old start).open and @tells_apart(plan.closed(@rest))
 
-    wider = diodes
-      .map(diode => with_corner(menu, rest, plan, diode, choices))
+    wider = @diodes
+      .map(diode => @with_corner(plan, diode))
       .filter(other => plan.hold.size < other.hold.size <= max_held)
     prove every other in wider {
-      other.can_be_done(menu, rest, max_held) and other.open == plan.open
+      other.can_be_done(@menu, @rest, max_held) and other.open == plan.open
     }
 
-    to_beat = confusion(menu, remaining, plan.closed(rest))
-    plan = smallest_helpful(menu, rest, remaining, wider, to_beat) else break
+    plan = @smallest_helpful(wider, to_beat: @confusion(plan.closed(@rest))) else break
   }
 
   plan
 }
 
-fn smallest_helpful(
-  menu: Menu,
-  rest: Rest,
-  remaining: [Suspect],
-  plans: [Plan],
-  to_beat: Int,
-) -> Plan? {
-  claim if result is some(plan) {
-    plans.has(plan) and tells_apart(menu, remaining, plan.closed(rest))
+// The corner reuses switches that are held already, where it can, and nothing more is opened.
+fn Search.with_corner(self, plan: Plan, diode: Position) -> Plan {
+  proved require @menu.fitted.has(diode)
+  proved require every at in plan.hold { @menu.fitted.has(at) and not @rest.has(at) }
+  claim result.open == plan.open
+  claim every at in result.hold { @menu.fitted.has(at) and not @rest.has(at) }
+
+  covered = @rest.closed_with(Switches {}, Switches.of(plan.open))
+  phantom = first_phantom(@menu, diode, plan.hold + @choices, at => not covered.has(at))
+  needed: List<Position> = if phantom is some(at) { corner(diode, at) } else { [diode] }
+  Plan {
+    ..plan,
+    hold: plan.hold + needed.filter(at => not plan.hold.has(at) and not @rest.has(at)),
   }
+}
+
+fn Search.smallest_helpful(self, plans: [Plan], to_beat: Int) -> Plan? {
+  claim if result is some(plan) { plans.has(plan) and @tells_apart(plan.closed(@rest)) }
 
   (best, _) = try plans
-    .filter(plan => tells_apart(menu, remaining, plan.closed(rest)))
-    .map(plan => (plan, confusion(menu, remaining, plan.closed(rest))))
+    .filter(plan => @tells_apart(plan.closed(@rest)))
+    .map(plan => (plan, @confusion(plan.closed(@rest))))
     .filter(((_, score)) => score < to_beat)
     .min_by(((plan, score)) => (plan.hold.size, score))
   best
 }
 
-// The corner reuses switches that are held already, where it can, and nothing more is opened.
-fn with_corner(menu: Menu, rest: Rest, plan: Plan, diode: Position, choices: [Position]) -> Plan {
-  proved require menu.fitted.has(diode), every at in choices { menu.fitted.has(at) }
-  proved require every at in plan.hold { menu.fitted.has(at) and not rest.has(at) }
-  claim result.open == plan.open
-  claim every at in result.hold { menu.fitted.has(at) and not rest.has(at) }
-
-  covered = rest.closed_with(Switches {}, Switches.of(plan.open))
-  phantom = first_phantom(menu, diode, plan.hold + choices, at => not covered.has(at))
-  needed: List<Position> = if phantom is some(at) { corner(diode, at) } else { [diode] }
-  Plan { ..plan, hold: plan.hold + needed.filter(at => not plan.hold.has(at) and not rest.has(at)) }
-}
-
-// The first test of one diode that tells suspects apart. A corner shows up either fault, unless a
-// resting switch covers its phantom, and the diode's own switch shows that it's reversed.
-fn probe(
-  menu: Menu,
-  rest: Rest,
-  remaining: [Suspect],
-  diode: Position,
-  choices: [Position],
-  max_opened: MaxOpened,
-) -> Plan? {
-  proved require every at: Position { choices.has(at) == menu.fitted.has(at) }
-  proved require menu.fitted.has(diode)
-  claim if result is some(plan) {
-    plan.can_be_done(menu, rest, 3)
-      and plan.open.size <= max_opened
-      and tells_apart(menu, remaining, plan.closed(rest))
-  }
-
-  claim if result is none { is_exhausted(menu, rest, remaining, diode, max_opened) }
-
-  other = rival(remaining, diode)
-  telling = first_phantom(menu, diode, choices, phantom => {
-    reveals(menu, rest, remaining, corner_plan(rest, diode, phantom, other, max_opened), phantom)
-  })
-
-  if telling is some(phantom) { return corner_plan(rest, diode, phantom, other, max_opened) }
-
-  prove every phantom: Position {
-    if can_show(menu, diode, phantom) {
-      not reveals(
-        menu,
-        rest,
-        remaining,
-        corner_plan(rest, diode, phantom, other, max_opened),
-        phantom,
-      )
-    }
-  } by {
-    (beside, below) =
-      (Position { ..diode, column: phantom.column }, Position { ..diode, row: phantom.row })
-    prove choices.has(beside) and choices.has(below)
-  }
-
-  alone = lone_plan(rest, diode)
-  if tells_apart(menu, remaining, alone.closed(rest)) { alone } else { none }
-}
-
-// Another diode that's still suspected.
-fn rival(remaining: [Suspect], diode: Position) -> Position? {
-  claim if result is some(other) {
-    other != diode and any suspect in remaining { suspect.diode() == other }
-  }
-
-  claim if result is none {
-    every suspect in remaining { suspect.diode() is none or suspect.diode() == diode }
-  }
-
-  remaining.first_where(suspect => suspect.diode() is some(at) and at != diode)?.diode()
-}
-
-fn reveals(menu: Menu, rest: Rest, remaining: [Suspect], plan: Plan, phantom: Position) -> Bool {
-  closed = plan.closed(rest)
-  not closed.has(phantom) and tells_apart(menu, remaining, closed)
-}
+// ## The switches that test one diode
 
 fn lone_plan(rest: Rest, diode: Position) -> Plan {
   if rest.has(diode) { Plan { hold: [] } } else { Plan { hold: [diode] } }
@@ -318,19 +301,21 @@ fn first_phantom(
   none
 }
 
-fn tells_apart(menu: Menu, remaining: [Suspect], closed: Switches) -> Bool {
-  claim result == any a in remaining {
-    any b in remaining { menu.reported(a, closed) != menu.reported(b, closed) }
+// ## What a test would teach
+
+fn Search.tells_apart(self, closed: Switches) -> Bool {
+  claim result == any a in @remaining {
+    any b in @remaining { @menu.reported(a, closed) != @menu.reported(b, closed) }
   }
 
-  first = remaining.first() else return false
-  outcome = menu.reported(first, closed)
-  remaining.any(other => menu.reported(other, closed) != outcome)
+  first = @remaining.first() else return false
+  outcome = @menu.reported(first, closed)
+  @remaining.any(other => @menu.reported(other, closed) != outcome)
 }
 
 // How many suspects would remain after this test, summed over which of them is the truth.
-fn confusion(menu: Menu, remaining: [Suspect], closed: Switches) -> Int {
-  outcomes(menu, remaining, closed).values().sum(count => count * count)
+fn Search.confusion(self, closed: Switches) -> Int {
+  outcomes(@menu, @remaining, closed).values().sum(count => count * count)
 }
 
 // Each set of switches that could be reported, with how many of the suspects predict it.

@@ -1,10 +1,10 @@
 import ./bench { Rig, at }
 import ./suspects { Test }
 
-data Search { tests: Int, remaining: List<Suspect> }
+data Finish { tests: Int, remaining: List<Suspect> }
 
 // Carries out each proposal on the bench, until there are no more.
-fn search(rig: Rig, truth: Suspect, max_held: MaxHeld) -> Search {
+fn search(rig: Rig, truth: Suspect, max_held: MaxHeld) -> Finish {
   var tests = List<Test>(), remaining = suspects.remaining(rig.menu(), [])
   while next_plan(rig.menu(), rig.rest(), remaining, max_held) is some(plan) {
     expect Set.of(plan.hold).size == plan.hold.size and plan.hold.size <= max_held
@@ -22,7 +22,7 @@ fn search(rig: Rig, truth: Suspect, max_held: MaxHeld) -> Search {
     remaining = fewer
   }
 
-  Search { tests: tests.size, remaining }
+  Finish { tests: tests.size, remaining }
 }
 
 test "on every small grid, the search leaves just what no hold can tell from the truth" {
@@ -80,7 +80,7 @@ test "holding more switches takes fewer tests" {
 test "clearing a healthy 8 by 8 grid takes as many tests as README.md says" {
   (max_held, tests) = each((3, 64), (6, 15), (16, 5))
   expect search(Rig { fitted: bench.full_grid(8, 8) }, :healthy, max_held)
-    == Search { tests, remaining: [:healthy] }
+    == Finish { tests, remaining: [:healthy] }
 }
 
 test "a phantom isn't looked for where a resting switch would cover it" {

@@ -25,130 +25,103 @@ spec fn is_passed_over(
     or not will_do(phantom)
 }
 
-// Whether none of the tests that `probe` tries for this diode tells suspects apart.
-spec fn is_exhausted(
-  menu: Menu,
-  rest: Rest,
-  remaining: [Suspect],
-  diode: Position,
-  max_opened: MaxOpened,
-) -> Bool {
-  opaque
-  not tells_apart(menu, remaining, lone_plan(rest, diode).closed(rest))
-    and every phantom: Position {
-      if can_show(menu, diode, phantom) {
-        not reveals(
-          menu,
-          rest,
-          remaining,
-          corner_plan(rest, diode, phantom, rival(remaining, diode), max_opened),
-          phantom,
-        )
-      }
-    }
+spec fn Search.is_probe(self, plan: Plan, max_opened: MaxOpened) -> Bool {
+  plan.can_be_done(@menu, @rest, 3)
+    and plan.open.size <= max_opened
+    and @tells_apart(plan.closed(@rest))
 }
 
-spec fn all_are_exhausted(
-  menu: Menu,
-  rest: Rest,
-  remaining: [Suspect],
-  max_opened: MaxOpened,
-) -> Bool {
-  every suspect in remaining {
-    if suspect.diode() is some(diode) { is_exhausted(menu, rest, remaining, diode, max_opened) }
+// Whether none of the tests that `probe` tries for this diode tells suspects apart.
+spec fn Search.is_exhausted(self, diode: Position, max_opened: MaxOpened) -> Bool {
+  opaque
+  not @tells_apart(lone_plan(@rest, diode).closed(@rest)) and every phantom: Position {
+    if can_show(@menu, diode, phantom) {
+      not @reveals(corner_plan(@rest, diode, phantom, @rival(diode), max_opened), phantom)
+    }
+  }
+}
+
+spec fn Search.all_are_exhausted(self, max_opened: MaxOpened) -> Bool {
+  every suspect in @remaining {
+    if suspect.diode() is some(diode) { @is_exhausted(diode, max_opened) }
   }
 }
 
 // Any test that closes a reversed diode's switch tells it from every other suspect.
-proof fn reversed_is_singled_out(
-  menu: Menu,
-  rest: Rest,
-  remaining: [Suspect],
-  diode: Position,
-  other: Suspect,
-) {
-  require menu.fitted.has(diode),
-    remaining.has(:reversed(diode)),
-    remaining.has(other),
+proof fn reversed_is_singled_out(search: Search, diode: Position, other: Suspect) {
+  require search.menu.fitted.has(diode),
+    search.remaining.has(:reversed(diode)),
+    search.remaining.has(other),
     other != :reversed(diode)
-  claim tells_apart(menu, remaining, lone_plan(rest, diode).closed(rest))
+  claim search.tells_apart(lone_plan(search.rest, diode).closed(search.rest))
 
   // Only this fault hides the diode's own switch.
-  closed = lone_plan(rest, diode).closed(rest)
-  prove not menu.reported(:reversed(diode), closed).has(diode)
-    and menu.reported(other, closed).has(diode)
+  closed = lone_plan(search.rest, diode).closed(search.rest)
+  prove not search.menu.reported(:reversed(diode), closed).has(diode)
+    and search.menu.reported(other, closed).has(diode)
 }
 
 // If a test that opens nothing shows a phantom for one suspect and not for another, so does that
 // phantom's corner. It closes no more than that test did, so it gives the other no new path.
 proof fn corner_is_enough(
-  menu: Menu,
-  rest: Rest,
-  remaining: [Suspect],
+  search: Search,
   closed: Switches,
   fault: Suspect,
   other: Suspect,
   diode: Position,
   phantom: Position,
 ) {
-  require can_be_closed(closed, menu, rest),
-    rest.openable.is_within(closed),
+  require can_be_closed(closed, search.menu, search.rest),
+    search.rest.openable.is_within(closed),
     not closed.has(phantom)
-  require remaining.has(fault), remaining.has(other), fault.diode() == diode
-  require menu.reported(fault, closed).has(phantom), not menu.reported(other, closed).has(phantom)
-  claim not is_exhausted(menu, rest, remaining, diode, 0)
+  require search.remaining.has(fault), search.remaining.has(other), fault.diode() == diode
+  require search.menu.reported(fault, closed).has(phantom),
+    not search.menu.reported(other, closed).has(phantom)
+  claim not search.is_exhausted(diode, 0)
 
   prove circuit.has_detour(closed, diode, phantom)
-  prove can_show(menu, diode, phantom)
+  prove can_show(search.menu, diode, phantom)
 
-  plan = corner_plan(rest, diode, phantom, rival(remaining, diode), 0)
-  probed = plan.closed(rest)
+  plan = corner_plan(search.rest, diode, phantom, search.rival(diode), 0)
+  probed = plan.closed(search.rest)
   prove probed.is_within(closed)
   prove circuit.has_detour(probed, diode, phantom)
-  prove menu.reported(fault, probed).has(phantom)
-  prove not menu.reported(other, probed).has(phantom)
-  prove reveals(menu, rest, remaining, plan, phantom)
+  prove search.menu.reported(fault, probed).has(phantom)
+  prove not search.menu.reported(other, probed).has(phantom)
+  prove search.reveals(plan, phantom)
 }
 
-proof fn holds_are_enough(menu: Menu, rest: Rest, remaining: [Suspect]) {
-  require every suspect in remaining { is_possible(suspect, menu.fitted) }
-  require all_are_exhausted(menu, rest, remaining, 0)
-  claim are_alike_unopened(remaining, menu, rest)
+proof fn holds_are_enough(search: Search) {
+  require search.all_are_exhausted(0)
+  claim are_alike_unopened(search.remaining, search.menu, search.rest)
 
   prove every closed: Switches {
-    every a in remaining {
-      every b in remaining {
-        if can_be_closed(closed, menu, rest) and rest.openable.is_within(closed) {
-          menu.reported(a, closed) == menu.reported(b, closed)
+    every a in search.remaining {
+      every b in search.remaining {
+        if can_be_closed(closed, search.menu, search.rest)
+            and search.rest.openable.is_within(closed) {
+          search.menu.reported(a, closed) == search.menu.reported(b, closed)
         }
       }
     }
   } by {
-    at = grid.differing_position(menu.reported(a, closed), menu.reported(b, closed))
-    shows_no_more(menu, rest, remaining, closed, a, b, at)
-    shows_no_more(menu, rest, remaining, closed, b, a, at)
+    at = grid.differing_position(search.menu.reported(a, closed), search.menu.reported(b, closed))
+    shows_no_more(search, closed, a, b, at)
+    shows_no_more(search, closed, b, a, at)
   }
 }
 
-proof fn shows_no_more(
-  menu: Menu,
-  rest: Rest,
-  remaining: [Suspect],
-  closed: Switches,
-  a: Suspect,
-  b: Suspect,
-  at: Position,
-) {
-  require all_are_exhausted(menu, rest, remaining, 0), remaining.has(a), remaining.has(b)
-  require can_be_closed(closed, menu, rest), rest.openable.is_within(closed)
-  claim if menu.reported(a, closed).has(at) { menu.reported(b, closed).has(at) }
+proof fn shows_no_more(search: Search, closed: Switches, a: Suspect, b: Suspect, at: Position) {
+  require search.all_are_exhausted(0), search.remaining.has(a), search.remaining.has(b)
+  require can_be_closed(closed, search.menu, search.rest), search.rest.openable.is_within(closed)
+  claim if search.menu.reported(a, closed).has(at) { search.menu.reported(b, closed).has(at) }
 
-  if menu.reported(a, closed).has(at) and not menu.reported(b, closed).has(at) {
+  if search.menu.reported(a, closed).has(at) and not search.menu.reported(b, closed).has(at) {
     if closed.has(at) {
       prove b == :reversed(at)  // Nothing else misses a closed switch.
-      reversed_is_singled_out(menu, rest, remaining, at, a)
+      reversed_is_singled_out(search, at, a)
     } else if a.diode() is some(diode) {
-      corner_is_enough(menu, rest, remaining, closed, a, b, diode, at)
+      corner_is_enough(search, closed, a, b, diode, at)
     }
   }
 }
@@ -177,63 +150,56 @@ proof fn rival_is_cut_off(rest: Rest, diode: Position, phantom: Position, other:
 }
 
 // If a short shows in any test, its corner tells it from some other suspect.
-proof fn short_is_singled_out(
-  menu: Menu,
-  rest: Rest,
-  remaining: [Suspect],
-  closed: Switches,
-  diode: Position,
-  other: Suspect,
-) {
-  require can_be_closed(closed, menu, rest), menu.reported(:shorted(diode), closed) != closed
-  require remaining.has(:shorted(diode)),
-    remaining.has(other),
+proof fn short_is_singled_out(search: Search, closed: Switches, diode: Position, other: Suspect) {
+  require can_be_closed(closed, search.menu, search.rest),
+    search.menu.reported(:shorted(diode), closed) != closed
+  require search.remaining.has(:shorted(diode)),
+    search.remaining.has(other),
     other != :shorted(diode),
     other != :reversed(diode)
-  claim not is_exhausted(menu, rest, remaining, diode, 2)
+  claim not search.is_exhausted(diode, 2)
 
-  phantom = grid.differing_position(menu.reported(:shorted(diode), closed), closed)
+  phantom = grid.differing_position(search.menu.reported(:shorted(diode), closed), closed)
   prove not closed.has(phantom) and circuit.has_detour(closed, diode, phantom)
-  prove can_show(menu, diode, phantom) and rest.always_closed != phantom
-  plan = corner_plan(rest, diode, phantom, rival(remaining, diode), 2)
-  probed = plan.closed(rest)
+  prove can_show(search.menu, diode, phantom) and search.rest.always_closed != phantom
+  plan = corner_plan(search.rest, diode, phantom, search.rival(diode), 2)
+  probed = plan.closed(search.rest)
   prove not probed.has(phantom) and circuit.has_detour(probed, diode, phantom)
-  prove menu.reported(:shorted(diode), probed).has(phantom)
-  if rival(remaining, diode) is some(at) {
-    rival_is_cut_off(rest, diode, phantom, at)
-    prove any suspect in remaining { not menu.reported(suspect, probed).has(phantom) }
+  prove search.menu.reported(:shorted(diode), probed).has(phantom)
+  if search.rival(diode) is some(at) {
+    rival_is_cut_off(search.rest, diode, phantom, at)
+    prove any suspect in search.remaining { not search.menu.reported(suspect, probed).has(phantom) }
   } else {
     prove other == :healthy
-    prove not menu.reported(other, probed).has(phantom)
+    prove not search.menu.reported(other, probed).has(phantom)
   }
 
-  prove reveals(menu, rest, remaining, plan, phantom)
+  prove search.reveals(plan, phantom)
 }
 
-proof fn probes_are_enough(menu: Menu, rest: Rest, remaining: [Suspect]) {
-  require every suspect in remaining { is_possible(suspect, menu.fitted) }
-  require all_are_exhausted(menu, rest, remaining, 2)
-  claim are_alike(remaining, menu, rest)
-  claim every a in remaining {
-    every b in remaining { a == b or never_shows(a, menu, rest) }
+proof fn probes_are_enough(search: Search) {
+  require search.all_are_exhausted(2)
+  claim are_alike(search.remaining, search.menu, search.rest)
+  claim every a in search.remaining {
+    every b in search.remaining { a == b or never_shows(a, search.menu, search.rest) }
   }
 
   prove every closed: Switches {
-    every fault in remaining {
-      every other in remaining {
-        if can_be_closed(closed, menu, rest) and other != fault {
-          menu.reported(fault, closed) == closed
+    every fault in search.remaining {
+      every other in search.remaining {
+        if can_be_closed(closed, search.menu, search.rest) and other != fault {
+          search.menu.reported(fault, closed) == closed
         }
       }
     }
   } by {
-    if fault.diode() is some(diode) and menu.reported(fault, closed) != closed {
+    if fault.diode() is some(diode) and search.menu.reported(fault, closed) != closed {
       if fault is :reversed(_) {
-        reversed_is_singled_out(menu, rest, remaining, diode, other)
+        reversed_is_singled_out(search, diode, other)
       } else if other == :reversed(diode) {
-        reversed_is_singled_out(menu, rest, remaining, diode, fault)
+        reversed_is_singled_out(search, diode, fault)
       } else {
-        short_is_singled_out(menu, rest, remaining, closed, diode, other)
+        short_is_singled_out(search, closed, diode, other)
       }
     }
   }
