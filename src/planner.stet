@@ -260,8 +260,12 @@ fn corner_plan(
   Plan { hold: needed.filter(at => not rest.has(at)), open }
 }
 
-// Three corners of a rectangle. A short at the first makes the fourth register.
+// Three corners of a rectangle, where a short at the diode makes the fourth register. A stray path
+// has them in the current's order. This is a proposal's, which begins with the diode that it tests.
+// `with_corner` tries held switches in that order too, so another would change what's proposed.
 fn corner(diode: Position, phantom: Position) -> List<Position> {
+  claim every at: Position { result.has(at) == circuit.stray_path(diode, phantom).has(at) }
+
   [diode, Position { ..diode, column: phantom.column }, Position { ..diode, row: phantom.row }]
 }
 
