@@ -10,8 +10,9 @@ import server/row
 import server/row_ids { Id }
 import server/verbs { Verbs }
 import ./access { Login, Machines, Member, Tests }
-import ./grid { Line, Position, Switches, Words }
+import ./grid { Position, Switches, Words }
 import ./machines { Machine }
+import ./sent_positions { SentPosition, is_among }
 import ./suspects { Test }
 
 pub fn add_routes(edit router: http.Router<Login>) {
@@ -75,9 +76,6 @@ fn load_rows(caller: Member, edit tx: Tx, id: Id<Machines>) -> List<EntryRow> {
   tx.all<EntryRow>("select * from {access.tests(caller)} where machine_id = {id} order by id")
 }
 
-// A name may be sent, so that a proposal can be logged as it was given. It's ignored.
-pub data SentPosition is Json { row: Line, column: Line, name: Text = "" }
-
 data NewTest is Json {
   held: List<SentPosition>,
   opened: List<SentPosition> = [],
@@ -85,12 +83,6 @@ data NewTest is Json {
 }
 
 data CheckedTest { test: Test, opened: Switches }
-
-pub fn SentPosition.position(self) -> Position { Position { row: @row, column: @column } }
-
-pub spec fn is_among(at: Position, sent: [SentPosition]) -> Bool {
-  any one in sent { one.row == at.row and one.column == at.column }
-}
 
 // A test keeps every switch that was closed, so it means the same whatever the rest becomes.
 spec fn NewTest.is_kept_as(self, kept: CheckedTest, machine: Machine) -> Bool {

@@ -11,6 +11,7 @@ import server/verbs { Verbs }
 import ./access { Login, Machines, Member, Restorer }
 import ./grid { Line, Position, Switches }
 import ./menus { Menu }
+import ./names { Name, Switch }
 import ./rests { Rest }
 
 pub fn add_routes(edit router: http.Router<Login>) {
@@ -23,18 +24,6 @@ pub fn add_routes(edit router: http.Router<Login>) {
   router.query("GET /machines/:id", load)
   router.change("DELETE /machines/:id", delete_machine)
 }
-
-pub type Name = Text
-  where not it.is_blank() and it.char_count() <= 100, "must have 1 to 100 characters"
-
-pub data Switch is Json { row: Line, column: Line, name: Name }
-
-Switch is Row {
-  row as "row_no"
-  column as "column_no"
-}
-
-pub fn Switch.position(self) -> Position { Position { row: @row, column: @column } }
 
 // The switches that are closed with nobody touching them.
 pub data NamedRest { openable: List<Switch> = [], always_closed: Switch? = none }

@@ -11,8 +11,9 @@ import ./diagnosis { Verdict }
 import ./grid { Position, Switches }
 import ./likeness
 import ./logbook
-import ./machines { Machine, Switch }
+import ./machines { Machine }
 import ./menus { Menu }
+import ./names { Switch }
 import ./planner { MaxHeld, Plan }
 import ./suspects { Test, fits }
 

@@ -9,9 +9,10 @@ import server/row_ids { Id }
 import server/verbs { Verbs }
 import ./access { Login, Machines, Restorer }
 import ./grid { Line, Position, Switches }
-import ./logbook { SentPosition, is_among }
+import ./logbook
 import ./machines { Machine, NamedRest, RestsAs }
 import ./rests { Rest }
+import ./sent_positions { SentPosition, is_among }
 import ./suspects { Test }
 
 pub fn add_routes(edit router: http.Router<Login>) {
