@@ -1,5 +1,4 @@
-// Apprentices log which switches they held and opened, and which registered. A repair withdraws
-// the tests that describe the old diode.
+// Apprentices log which switches they held and opened, and which registered.
 import error
 import json { Json }
 import sql { Row }
@@ -24,12 +23,11 @@ pub fn add_routes(edit router: http.Router<Login>) {
 
   router.query("GET /machines/:id/tests", list_tests)
   router.change("DELETE /machines/:id/tests/:test_id", withdraw_test)
-  router.change("POST /machines/:id/repair", repair)
 }
 
 // A logged test has every switch that was closed, by hand or at rest. The database and the JSON
 // both call those `held`.
-data EntryRow {
+pub data EntryRow {
   id: Int,
   logged_by: Int,
   logged_at: Moment,
@@ -51,7 +49,7 @@ data Entry {
 
 Entry is Json { closed as "held" }
 
-fn EntryRow.test(self) -> Test {
+pub fn EntryRow.test(self) -> Test {
   Test { closed: Switches { words: @closed }, registered: Switches { words: @registered } }
 }
 
@@ -72,7 +70,7 @@ pub fn load(caller: Member, edit tx: Tx, id: Id<Machines>) -> List<Test> {
   load_rows(caller, edit tx, id).map(stored => stored.test())
 }
 
-fn load_rows(caller: Member, edit tx: Tx, id: Id<Machines>) -> List<EntryRow> {
+pub fn load_rows(caller: Member, edit tx: Tx, id: Id<Machines>) -> List<EntryRow> {
   tx.all<EntryRow>("select * from {access.tests(caller)} where machine_id = {id} order by id")
 }
 
@@ -217,78 +215,4 @@ fn withdraw_test(caller: Member, edit tx: Tx, id: Id<Machines>, test_id: Int) {
 
 fn find(caller: Member, edit tx: Tx, id: Id<Machines>, test_id: Int) -> EntryRow {
   error.found(tx.find<EntryRow>(access.tests(caller).where("machine_id = {id}"), test_id))
-}
-
-data Repaired is Json { withdrawn: List<Int> }
-
-// A switch's diode was replaced, so the tests in which it was closed no longer count.
-fn repair(caller: Member, edit tx: Tx, id: Id<Machines>, sent: SentPosition) -> Repaired {
-  // It writes nothing but to remove the tests that its reply lists.
-  claim never uses Db.write except [remove_all]
-  claim remove_all.calls.size <= 1
-  claim if succeeds { remove_all(ids: result.withdrawn) returned _ }
-
-  // The machine that was named has that switch, and they're picked from all of its tests.
-  claim before remove_all {
-    any machines.load(id: loaded) returned machine {
-      loaded == id and machine.fitted().has(Position { row: sent.row, column: sent.column })
-    }
-  }
-
-  claim before remove_all(_, _, ids) {
-    any load_rows(id: loaded) returned rows {
-      loaded == id
-        and outdated_ids(caller, rows, Position { row: sent.row, column: sent.column }) returned ids
-    }
-  }
-
-  at = sent.position()
-  if not machines.load(caller, edit tx, id).fitted().has(at) { fail machines.no_such_switch(at) }
-
-  withdrawn = outdated_ids(caller, load_rows(caller, edit tx, id), at)
-  remove_all(caller, edit tx, withdrawn)
-  Repaired { withdrawn }
-}
-
-spec fn EntryRow.had_closed(self, at: Position) -> Bool { Switches { words: @closed }.has(at) }
-
-// An apprentice can't take away someone else's test, and a repair can't leave an outdated one. So
-// if it would have to do either, it's refused.
-fn outdated_ids(caller: Member, rows: [EntryRow], at: Position) -> List<Int> {
-  claim succeeds == every stored in rows {
-    if stored.had_closed(at) { caller.is_restorer or stored.logged_by == caller.account_id }
-  }
-
-  claim if succeeds {
-    result == rows.filter(stored => stored.had_closed(at)).map(stored => stored.id)
-  }
-
-  // No test of the old diode is left.
-  claim if succeeds {
-    every stored in rows { result.has(stored.id) or not stored.had_closed(at) }
-  }
-
-  // Nobody loses a test that's still good, or loses any test to another apprentice.
-  claim if succeeds and rows.all_distinct(stored => stored.id) {
-    every stored in rows {
-      if result.has(stored.id) {
-        stored.had_closed(at) and (caller.is_restorer or stored.logged_by == caller.account_id)
-      }
-    }
-  }
-
-  outdated = rows.filter(stored => stored.test().closed.has(at))
-  if not caller.is_restorer and outdated.any(stored => stored.logged_by != caller.account_id) {
-    fail error.new(
-      403,
-      "This repair would withdraw someone else's test, so a restorer has to send it.",
-      code: "not_your_test",
-    )
-  }
-
-  outdated.map(stored => stored.id)
-}
-
-fn remove_all(caller: Member, edit tx: Tx, ids: [Int]) {
-  tx.execute("delete from {access.withdrawable_tests(caller)} where id = any({ids})")
 }

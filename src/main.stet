@@ -13,6 +13,7 @@ import ./accounts
 import ./database
 import ./logbook
 import ./machines
+import ./repairs
 import ./report
 import ./resting
 
@@ -25,7 +26,7 @@ claim never uses Db.write except [
   resting.set_rest,
   logbook.log_test,
   logbook.withdraw_test,
-  logbook.repair,
+  repairs.repair,
 ]
 
 fn add_routes(edit router: http.Router<Login>) {
@@ -47,6 +48,7 @@ fn add_routes(edit router: http.Router<Login>) {
   machines.add_routes(edit router)
   resting.add_routes(edit router)
   logbook.add_routes(edit router)
+  repairs.add_routes(edit router)
   report.add_routes(edit router)
   router.health("/healthz", () => true)
 }
