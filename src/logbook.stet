@@ -86,7 +86,7 @@ data CheckedTest { test: Test, opened: Switches }
 spec fn NewTest.is_kept_as(self, kept: CheckedTest, machine: Machine) -> Bool {
   every at: Position {
     kept.test.closed.has(at)
-        == ((is_among(at, @held) or machine.at_rest().has(at)) and not is_among(at, @opened))
+        == ((is_among(at, @held) or machine.rest.has(at)) and not is_among(at, @opened))
       and kept.opened.has(at) == is_among(at, @opened)
       and kept.test.registered.has(at) == is_among(at, @registered)
   }
@@ -97,7 +97,7 @@ fn NewTest.checked(self, machine: Machine) -> CheckedTest {
   claim succeeds
     == (every at in @held { machine.fitted().has(at.position()) }
       and every at in @opened {
-        machine.at_rest().openable.has(at.position()) and not is_among(at.position(), @held)
+        machine.rest.openable.has(at.position()) and not is_among(at.position(), @held)
       }
       and every at in @registered { at.row <= machine.rows and at.column <= machine.columns }
       and every at in @registered {
@@ -109,7 +109,7 @@ fn NewTest.checked(self, machine: Machine) -> CheckedTest {
   held = @held.map(sent => sent.position())
   opened = @opened.map(sent => sent.position())
   registered = @registered.map(sent => sent.position())
-  (menu, rest, by_hand) = (machine.menu(), machine.at_rest(), Switches.of(held))
+  (menu, rest, by_hand) = (machine.menu(), machine.rest, Switches.of(held))
   if held.first_where(at => not menu.fitted.has(at)) is some(at) {
     fail error.bad_request(
       "Row {at.row}, column {at.column} has no switch to hold.",

@@ -12,7 +12,7 @@ import ./access { Login, Machines, Member, Restorer }
 import ./grid { Line, Position, Switches }
 import ./menus { Menu }
 import ./names { Name, Switch }
-import ./rests { Rest }
+import ./rests { FittedRow, Rest, RestView }
 
 pub fn add_routes(edit router: http.Router<Login>) {
   // That's room for the largest grid, with every character of every name escaped.
@@ -21,47 +21,18 @@ pub fn add_routes(edit router: http.Router<Login>) {
   })
 
   router.read("GET /machines", list_machines)
-  router.query("GET /machines/:id", load)
+  router.query("GET /machines/:id", show_machine)
   router.change("DELETE /machines/:id", delete_machine)
 }
 
-// The switches that are closed with nobody touching them.
-pub data NamedRest { openable: List<Switch> = [], always_closed: Switch? = none }
-
-pub NamedRest is Json {
-  writes_null = true
-  openable as "closed"
-}
-
-pub fn NamedRest.positions(self) -> Rest {
-  claim every at: Position {
-    result.openable.has(at)
-      == any switch in @openable { switch.row == at.row and switch.column == at.column }
-  }
-
-  Rest {
-    openable: Switches.of(@openable.map(switch => switch.position())),
-    always_closed: @always_closed?.position(),
-  }
-}
-
-pub type RestsAs = openable | always_closed
-pub RestsAs is Row { openable as "closed" }
-
-pub data Machine is Json {
+pub data Machine {
   id: Id<Machines>,
   name: Name,
   rows: Line,
   columns: Line,
   hides_unfitted: Bool,  // Its test menu never shows a crossing where no switch is fitted.
   switches: List<Switch>,
-  rest: NamedRest,
-}
-
-// The switches are deleted with the machine, so its id stands for them too.
-Machine is row_ids.Searchable {
-  skip switches
-  skip rest
+  rest: Rest,
 }
 
 pub fn Machine.fitted(self) -> Switches {
@@ -75,14 +46,35 @@ pub fn Machine.fitted(self) -> Switches {
 
 pub fn Machine.menu(self) -> Menu { Menu { fitted: @fitted(), hides_unfitted: @hides_unfitted } }
 
-pub fn Machine.at_rest(self) -> Rest { @rest.positions() }
-
 pub fn Machine.switch_at(self, at: Position) -> Switch {
   proved require @fitted().has(at)
   claim never panics
   claim @switches.has(result) and result.row == at.row and result.column == at.column
 
   @switches.first_where(switch => switch.position() == at) else panic("no switch is fitted there")
+}
+
+// A machine as its replies show it.
+data MachineView is Json {
+  id: Id<Machines>,
+  name: Name,
+  rows: Line,
+  columns: Line,
+  hides_unfitted: Bool,
+  switches: List<Switch>,
+  rest: RestView,
+}
+
+// The switches are deleted with the machine, so its id stands for them too.
+MachineView is row_ids.Searchable {
+  skip switches
+  skip rest
+}
+
+fn Machine.view(take self) -> MachineView {
+  rest = @rest.view(@switches)
+  Machine { id, name, rows, columns, hides_unfitted, switches, .. } = take self
+  MachineView { id, name, rows, columns, hides_unfitted, switches, rest }
 }
 
 data NewMachine {
@@ -154,7 +146,7 @@ pub fn no_such_switch(at: Position) -> error.Error {
 
 data SwitchRow is Row { machine_id: Id<Machines>, switch: Switch }
 
-fn add_machine(restorer: Restorer, edit tx: Tx, new: NewMachine) -> Created<Machine> {
+fn add_machine(restorer: Restorer, edit tx: Tx, new: NewMachine) -> Created<MachineView> {
   // Nothing is stored for a grid that isn't valid.
   claim before Db.write { NewMachine.check(new) returned _ }
 
@@ -175,14 +167,14 @@ fn add_machine(restorer: Restorer, edit tx: Tx, new: NewMachine) -> Created<Mach
     access.editable_switches(restorer),
     switches.map(switch => SwitchRow { machine_id: id, switch }),
   )
-  Created(Machine {
+  Created(MachineView {
     id,
     name: new.name,
     rows: new.rows,
     columns: new.columns,
     hides_unfitted,
     switches,
-    rest: NamedRest {},
+    rest: RestView {},
   })
 }
 
@@ -198,7 +190,9 @@ fn list_machines(caller: Member, paging: owned.Wanted<100>) -> Page<Summary> {
   db.page<Summary>(access.machines(caller), "id", paging.page())
 }
 
-data FittedRow is Row { switch: Switch, rests_as: RestsAs? }
+fn show_machine(caller: Member, edit tx: Tx, id: Id<Machines>) -> MachineView {
+  load(caller, edit tx, id).view()
+}
 
 // Fails with 404 if there's no such machine.
 pub fn load(caller: Member, edit tx: Tx, id: Id<Machines>) -> Machine {
@@ -215,12 +209,7 @@ pub fn load(caller: Member, edit tx: Tx, id: Id<Machines>) -> Machine {
     columns: found.columns,
     hides_unfitted: found.hides_unfitted,
     switches: fitted.map(stored => stored.switch),
-    rest: NamedRest {
-      openable: fitted
-        .filter(stored => stored.rests_as is some(:openable))
-        .map(stored => stored.switch),
-      always_closed: fitted.first_where(stored => stored.rests_as is some(:always_closed))?.switch,
-    },
+    rest: Rest.of(fitted),
   }
 }
 

@@ -127,8 +127,7 @@ fn show_report(
 
 fn report(machine: Machine, tests: [Test], max_held: MaxHeld) -> Report {
   require are_consistent(machine, tests)  // The database refuses any other rest or test.
-  claim result.verdict
-    == diagnosis.diagnose(machine.menu(), machine.at_rest(), tests, max_held).verdict
+  claim result.verdict == diagnosis.diagnose(machine.menu(), machine.rest, tests, max_held).verdict
   claim result.tests == tests.size
 
   // A machine is never passed if a test has shown a phantom or missed a switch.
@@ -147,16 +146,15 @@ fn report(machine: Machine, tests: [Test], max_held: MaxHeld) -> Report {
   // A test is proposed for as long as one could help, and it can be carried out.
   claim (result.next_test is not none) == (result.verdict is :keep_testing)
   claim if result.next_test is none {
-    likeness.are_alike(result.meant(), machine.menu(), machine.at_rest())
+    likeness.are_alike(result.meant(), machine.menu(), machine.rest)
   }
 
   claim if result.next_test is some(next) {
-    next.plan().can_be_done(machine.menu(), machine.at_rest(), max_held)
-      and next.is_part_of(machine)
+    next.plan().can_be_done(machine.menu(), machine.rest, max_held) and next.is_part_of(machine)
   }
 
   claim if result.next_test is some(next) and not next.open.is_empty() {
-    likeness.are_alike_unopened(result.meant(), machine.menu(), machine.at_rest())
+    likeness.are_alike_unopened(result.meant(), machine.menu(), machine.rest)
   }
 
   claim if result.next_test is some(next) {
@@ -165,7 +163,7 @@ fn report(machine: Machine, tests: [Test], max_held: MaxHeld) -> Report {
         machine.menu(),
         next.outcomes,
         result.meant(),
-        next.plan().closed(machine.at_rest()),
+        next.plan().closed(machine.rest),
       )
   }
 
@@ -180,7 +178,7 @@ fn report(machine: Machine, tests: [Test], max_held: MaxHeld) -> Report {
     result.meant() is [fault] and trace.explains(fault, machine, tests)
   }
 
-  found = diagnosis.diagnose(machine.menu(), machine.at_rest(), tests, max_held)
+  found = diagnosis.diagnose(machine.menu(), machine.rest, tests, max_held)
   Report {
     verdict: found.verdict,
     tests: tests.size,
@@ -191,7 +189,7 @@ fn report(machine: Machine, tests: [Test], max_held: MaxHeld) -> Report {
 }
 
 fn are_consistent(machine: Machine, tests: [Test]) -> Bool {
-  (fitted, rest) = (machine.fitted(), machine.at_rest())
+  (fitted, rest) = (machine.fitted(), machine.rest)
   rest.suits(fitted) and tests.all(test => fitted.has_all(test.closed) and rest.allows(test.closed))
 }
 
@@ -210,12 +208,12 @@ fn proposal(machine: Machine, remaining: [Suspect], plan: Plan) -> Proposal {
   proved require every at in plan.hold { machine.fitted().has(at) }
   proved require every at in plan.open { machine.fitted().has(at) }
   claim result.plan() == plan and result.is_part_of(machine)
-  claim are_predicted(machine.menu(), result.outcomes, remaining, plan.closed(machine.at_rest()))
+  claim are_predicted(machine.menu(), result.outcomes, remaining, plan.closed(machine.rest))
 
   Proposal {
     hold: plan.hold.map(at => machine.switch_at(at)),
     open: plan.open.map(at => machine.switch_at(at)),
-    outcomes: outcomes(machine.menu(), remaining, plan.closed(machine.at_rest())),
+    outcomes: outcomes(machine.menu(), remaining, plan.closed(machine.rest)),
   }
 }
 

@@ -10,8 +10,8 @@ import server/verbs { Verbs }
 import ./access { Login, Machines, Restorer }
 import ./grid { Line, Position, Switches }
 import ./logbook
-import ./machines { Machine, NamedRest, RestsAs }
-import ./rests { Rest }
+import ./machines { Machine }
+import ./rests { Rest, RestView, RestsAs }
 import ./sent_positions { SentPosition, is_among }
 import ./suspects { Test }
 
@@ -33,7 +33,7 @@ spec fn NewRest.is_kept_as(self, rest: Rest) -> Bool {
 
 // The always-closed switch that the machine would have with this rest.
 fn NewRest.always_closed_on(self, machine: Machine) -> Position? {
-  sent = @always_closed else return machine.at_rest().always_closed
+  sent = @always_closed else return machine.rest.always_closed
   sent?.position()
 }
 
@@ -75,7 +75,7 @@ fn check_always_closed(at: Position, tests: [Test]) {
 }
 
 // The id isn't shown. It keeps a repeat from showing the names of a machine that's been deleted.
-data SavedRest { id: Id<Machines>? = none, rest: format.Flat<NamedRest> }
+data SavedRest { id: Id<Machines>? = none, rest: format.Flat<RestView> }
 
 SavedRest is Json {
   skip id
@@ -97,7 +97,7 @@ fn set_rest(restorer: Restorer, edit tx: Tx, id: Id<Machines>, new: NewRest) -> 
   // The machine's always-closed switch changes only if that field was sent.
   claim before store(_, _, _, rest) {
     new.always_closed is not none or any machines.load(id: loaded) returned machine {
-      loaded == id and rest.always_closed == machine.rest.always_closed?.position()
+      loaded == id and rest.always_closed == machine.rest.always_closed
     }
   }
 
@@ -115,12 +115,7 @@ fn set_rest(restorer: Restorer, edit tx: Tx, id: Id<Machines>, new: NewRest) -> 
   }
 
   store(restorer, edit tx, id, rest)
-  named = NamedRest {
-    openable: rest.openable.list().map(at => machine.switch_at(at)),
-    always_closed: rest.always_closed.map(at => machine.switch_at(at)),
-  }
-
-  SavedRest { id, rest: format.Flat(named) }
+  SavedRest { id, rest: format.Flat(rest.view(machine.switches)) }
 }
 
 data RestingRow is Row {

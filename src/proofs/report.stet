@@ -7,12 +7,10 @@ spec fn is_seen(machine: Machine, truth: Suspect, closed: Switches, at: Position
     and (machine.fitted().has(at) or not machine.hides_unfitted)
 }
 
-spec fn can_be_opened(machine: Machine, at: Position) -> Bool {
-  any switch in machine.rest.openable { switch.row == at.row and switch.column == at.column }
-}
+spec fn can_be_opened(machine: Machine, at: Position) -> Bool { machine.rest.openable.has(at) }
 
 spec fn is_always_closed(machine: Machine, at: Position) -> Bool {
-  machine.rest.always_closed is some(switch) and switch.row == at.row and switch.column == at.column
+  machine.rest.always_closed == at
 }
 
 // Whether just these are closed, while someone at the machine holds some and tries to open others.
@@ -132,12 +130,12 @@ pub proof fn wastes_no_test(
 }
 
 proof fn closes_as_planned(machine: Machine, plan: Plan, max_held: MaxHeld, closed: Switches) {
-  require machine.at_rest().suits(machine.fitted())
-  require plan.can_be_done(machine.menu(), machine.at_rest(), max_held)
+  require machine.rest.suits(machine.fitted())
+  require plan.can_be_done(machine.menu(), machine.rest, max_held)
   require are_closed(machine, closed, Switches.of(plan.hold), Switches.of(plan.open))
-  claim closed == plan.closed(machine.at_rest())
+  claim closed == plan.closed(machine.rest)
 
-  grid.same_members_are_equal(closed, plan.closed(machine.at_rest()))
+  grid.same_members_are_equal(closed, plan.closed(machine.rest))
 }
 
 proof fn two_outcomes_look_different(
@@ -177,6 +175,7 @@ pub proof fn never_stops_early(
   }
 
   is_allowed(machine, closed, held, opened)
+  same_reports_look_alike(machine, shown.meant(), closed)
 }
 
 // Nobody is asked to open a switch while a test that opens nothing would.
@@ -196,11 +195,24 @@ pub proof fn opens_only_if_needed(
   }
 
   is_allowed(machine, closed, held, Switches {})
+  same_reports_look_alike(machine, shown.meant(), closed)
 }
 
 proof fn is_allowed(machine: Machine, closed: Switches, held: Switches, opened: Switches) {
-  require machine.at_rest().suits(machine.fitted())
+  require machine.rest.suits(machine.fitted())
   require held.is_within(machine.fitted()), are_closed(machine, closed, held, opened)
-  claim likeness.can_be_closed(closed, machine.menu(), machine.at_rest())
-  claim if opened == Switches {} { machine.at_rest().openable.is_within(closed) }
+  claim likeness.can_be_closed(closed, machine.menu(), machine.rest)
+  claim if opened == Switches {} { machine.rest.openable.is_within(closed) }
+}
+
+proof fn same_reports_look_alike(machine: Machine, remaining: [Suspect], closed: Switches) {
+  require every a in remaining {
+    every b in remaining {
+      machine.menu().reported(a, closed) == machine.menu().reported(b, closed)
+    }
+  }
+
+  claim every a in remaining {
+    every b in remaining { look_alike(machine, a, b, closed) }
+  }
 }
