@@ -163,8 +163,8 @@ Of the routes:
 - A machine is stored only if it has a switch, and all of its switches are inside its grid at different positions. If any crossing is empty, you must also have sent `hides_unfitted` (src/machines.stet).
 - A test is stored only if it suits the machine that it's logged under. It has to hold only fitted switches, open only switches from the rest's `closed` that it doesn't hold, and register nothing outside the grid or on a hidden crossing (src/logbook.stet).
 - Logging makes at most one write. That's given the switches that you sent, with the resting ones added to `held` unless you opened them (src/logbook.stet).
-- A rest is stored only if it names only fitted switches, none in both fields, and no always-closed switch that was open in one of the machine's tests (src/resting.stet).
-- A rest is stored with the switches that you sent. If you left out `always_closed`, it has the one that the machine had (src/resting.stet).
+- A rest is stored only if it names only fitted switches, none in both fields, and no always-closed switch that was open in one of the machine's tests (src/rest_route.stet).
+- A rest is stored with the switches that you sent. If you left out `always_closed`, it has the one that the machine had (src/rest_route.stet).
 - The checks of these rules for a machine, a test and a rest refuse nothing that keeps to them (in the same files).
 - Withdrawing deletes at most one test, and only for its author or a restorer (src/logbook.stet).
 - A repair goes ahead only if the machine has that switch. It picks exactly the tests in which the switch was closed, lists them in its reply, and asks to delete just those. It's refused if the caller is an apprentice and one of them is someone else's (src/logbook.stet).

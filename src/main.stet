@@ -15,7 +15,7 @@ import ./logbook
 import ./machines
 import ./repairs
 import ./report
-import ./resting
+import ./rest_route
 
 // Only these functions write to the database.
 claim never uses Db.write except [
@@ -23,7 +23,7 @@ claim never uses Db.write except [
   accounts.replace_token,
   machines.add_machine,
   machines.delete_machine,
-  resting.set_rest,
+  rest_route.set_rest,
   logbook.log_test,
   logbook.withdraw_test,
   repairs.repair,
@@ -46,7 +46,7 @@ fn add_routes(edit router: http.Router<Login>) {
 
   accounts.add_routes(edit router)
   machines.add_routes(edit router)
-  resting.add_routes(edit router)
+  rest_route.add_routes(edit router)
   logbook.add_routes(edit router)
   repairs.add_routes(edit router)
   report.add_routes(edit router)

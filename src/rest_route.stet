@@ -1,4 +1,4 @@
-// A restorer says which of a machine's switches rest closed, and again whenever that changes.
+// The route by which a restorer says which of a machine's switches rest closed.
 import error
 import format
 import json { Json }
