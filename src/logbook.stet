@@ -11,6 +11,7 @@ import server/verbs { Verbs }
 import ./access { Login, Machines, Member, Tests }
 import ./grid { Position, Switches, Words }
 import ./machines { Machine }
+import ./refusals { Refusal }
 import ./sent_positions { SentPosition, is_among }
 import ./suspects { Test }
 
@@ -110,38 +111,11 @@ fn NewTest.checked(self, machine: Machine) -> CheckedTest {
   opened = @opened.map(sent => sent.position())
   registered = @registered.map(sent => sent.position())
   (menu, rest, by_hand) = (machine.menu(), machine.rest, Switches.of(held))
-  if held.first_where(at => not menu.fitted.has(at)) is some(at) {
-    fail error.bad_request(
-      "Row {at.row}, column {at.column} has no switch to hold.",
-      code: "no_such_switch",
-    )
-  }
-
-  if opened.first_where(at => not rest.openable.has(at)) is some(at) {
-    fail error.bad_request(
-      "Row {at.row}, column {at.column} has no resting switch that can be opened.",
-      code: "cannot_open",
-    )
-  }
-
-  if opened.first_where(at => by_hand.has(at)) is some(at) {
-    fail error.bad_request(
-      "Row {at.row}, column {at.column} can't be both held and opened.",
-      code: "held_and_opened",
-    )
-  }
-
-  if registered.first_where(at => at.row > machine.rows or at.column > machine.columns)
-      is some(at) {
-    fail machines.outside_grid(at)
-  }
-
-  if registered.first_where(at => not menu.shows(at)) is some(at) {
-    fail error.bad_request(
-      "Row {at.row}, column {at.column} has no switch, so this machine doesn't show it.",
-      code: "hidden_crossing",
-    )
-  }
+  Refusal.no_switch_to_hold.check(held, at => not menu.fitted.has(at))
+  Refusal.cannot_open.check(opened, at => not rest.openable.has(at))
+  Refusal.held_and_opened.check(opened, at => by_hand.has(at))
+  Refusal.outside_grid.check(registered, at => at.row > machine.rows or at.column > machine.columns)
+  Refusal.hidden_crossing.check(registered, at => not menu.shows(at))
 
   closed = rest.closed_with(by_hand, Switches.of(opened))
   CheckedTest {

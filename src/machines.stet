@@ -12,6 +12,7 @@ import ./access { Login, Machines, Member, Restorer }
 import ./grid { Line, Position, Switches }
 import ./menus { Menu }
 import ./names { Name, Switch }
+import ./refusals { Refusal }
 import ./rests { FittedRow, Rest, RestView }
 
 pub fn add_routes(edit router: http.Router<Login>) {
@@ -112,36 +113,20 @@ fn NewMachine.check(self) {
       taken.has(at) == any earlier in @switches[..done] { earlier.position() == at }
     }
 
-    if switch.row > @rows or switch.column > @columns { fail outside_grid(switch.position()) }
-    if taken.has(switch.position()) {
-      fail error.bad_request(
-        "Row {switch.row}, column {switch.column} has two switches.",
-        code: "duplicate_switch",
-      )
-    }
-
-    taken.add(switch.position())
+    at = switch.position()
+    if at.row > @rows or at.column > @columns { fail Refusal.outside_grid.at(at) }
+    if taken.has(at) { fail Refusal.duplicate_switch.at(at) }
+    taken.add(at)
   }
 
   if @hides_unfitted is not none { return }
   for row in 1..@rows + 1 {
     for column in 1..@columns + 1 {
       if not taken.has(Position { row, column }) {
-        fail error.bad_request(
-          "Row {row}, column {column} has no switch, so hides_unfitted has to be true or false.",
-          code: "hides_unfitted_needed",
-        )
+        fail Refusal.undescribed_gap.at(Position { row, column })
       }
     }
   }
-}
-
-pub fn outside_grid(at: Position) -> error.Error {
-  error.bad_request("Row {at.row}, column {at.column} is outside the grid.", code: "outside_grid")
-}
-
-pub fn no_such_switch(at: Position) -> error.Error {
-  error.bad_request("Row {at.row}, column {at.column} has no switch.", code: "no_such_switch")
 }
 
 data SwitchRow is Row { machine_id: Id<Machines>, switch: Switch }

@@ -9,6 +9,7 @@ import ./access { Login, Machines, Member }
 import ./grid { Position, Switches }
 import ./logbook { EntryRow, load_rows }
 import ./machines
+import ./refusals { Refusal }
 import ./sent_positions { SentPosition }
 
 pub fn add_routes(edit router: http.Router<Login>) {
@@ -39,7 +40,7 @@ fn repair(caller: Member, edit tx: Tx, id: Id<Machines>, sent: SentPosition) -> 
   }
 
   at = sent.position()
-  if not machines.load(caller, edit tx, id).fitted().has(at) { fail machines.no_such_switch(at) }
+  if not machines.load(caller, edit tx, id).fitted().has(at) { fail Refusal.no_switch.at(at) }
 
   withdrawn = outdated_ids(caller, load_rows(caller, edit tx, id), at)
   remove_all(caller, edit tx, withdrawn)

@@ -1,5 +1,4 @@
 // The route by which a restorer says which of a machine's switches rest closed.
-import error
 import format
 import json { Json }
 import sql { Row }
@@ -11,6 +10,7 @@ import ./access { Login, Machines, Restorer }
 import ./grid { Line, Position, Switches }
 import ./logbook
 import ./machines { Machine }
+import ./refusals { Refusal }
 import ./rests { Rest, RestView, RestsAs }
 import ./sent_positions { SentPosition, is_among }
 import ./suspects { Test }
@@ -48,15 +48,10 @@ fn NewRest.checked(self, machine: Machine) -> Rest {
   fitted = machine.fitted()
   openable = @openable.map(sent => sent.position())
   always_closed = @always_closed_on(machine)
-  if openable.first_where(at => not fitted.has(at)) is some(at) { fail machines.no_such_switch(at) }
+  Refusal.no_switch.check(openable, at => not fitted.has(at))
   if always_closed is some(at) {
-    if not fitted.has(at) { fail machines.no_such_switch(at) }
-    if openable.has(at) {
-      fail error.bad_request(
-        "Row {at.row}, column {at.column} can't be both closed and always closed.",
-        code: "in_both_fields",
-      )
-    }
+    if not fitted.has(at) { fail Refusal.no_switch.at(at) }
+    if openable.has(at) { fail Refusal.in_both_fields.at(at) }
   }
 
   Rest { openable: Switches.of(openable), always_closed }
@@ -66,12 +61,7 @@ fn NewRest.checked(self, machine: Machine) -> Rest {
 fn check_always_closed(at: Position, tests: [Test]) {
   claim succeeds == every test in tests { test.closed.has(at) }
 
-  if tests.any(test => not test.closed.has(at)) {
-    fail error.conflict(
-      "Row {at.row}, column {at.column} was open in a test that's logged.",
-      code: "was_open",
-    )
-  }
+  if tests.any(test => not test.closed.has(at)) { fail Refusal.was_open.at(at) }
 }
 
 // The id isn't shown. It keeps a repeat from showing the names of a machine that's been deleted.
