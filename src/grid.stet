@@ -23,6 +23,15 @@ pub fn Switches.of(positions: [Position]) -> Switches {
   set
 }
 
+// Every crossing of a grid of this size.
+pub fn Switches.full(rows: Line, columns: Line) -> Switches {
+  claim every at: Position { result.has(at) == (at.row <= rows and at.column <= columns) }
+
+  var set = Switches {}
+  for i in 0..rows { set.words[i] = u16.max_value() >> (max_lines - columns) }
+  set
+}
+
 pub fn Switches.has(self, at: Position) -> Bool { has_column(@words[at.row - 1], at.column) }
 
 pub spec fn Switches.is_within(self, others: Switches) -> Bool {

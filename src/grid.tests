@@ -1,7 +1,14 @@
+import ./bench
+
 test "a set lists each of its positions once, row by row" (positions: List<Position>) {
   var expected = positions.sorted_by(at => (at.row, at.column))
   expected.dedup()
   expect Switches.of(positions).list() == expected
+}
+
+test "a full set has every crossing of its grid" {
+  (rows, columns) = (each(1..=16), each(1..=16))
+  expect Switches.full(rows, columns).list() == bench.full_grid(rows, columns)
 }
 
 test "removing a position leaves the others" (positions: List<Position>, removed: Position) {

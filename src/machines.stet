@@ -107,6 +107,24 @@ fn NewMachine.check(self) {
     fail error.bad_request("A machine needs a switch.", code: "no_switches")
   }
 
+  fitted = @checked_positions()
+  if @hides_unfitted is none {
+    Refusal.undescribed_gap.check(Switches.full(@rows, @columns).list(), at => not fitted.has(at))
+  }
+}
+
+// Fails at the first switch in the list that's outside the grid, or where an earlier one is.
+fn NewMachine.checked_positions(self) -> Switches {
+  claim succeeds
+    == (every switch in @switches { switch.row <= @rows and switch.column <= @columns }
+      and @switches.all_distinct(switch => switch.position()))
+
+  claim if succeeds {
+    every at: Position {
+      result.has(at) == any switch in @switches { switch.position() == at }
+    }
+  }
+
   var taken = Switches {}
   for done, switch in @switches {
     invariant every at: Position {
@@ -119,14 +137,7 @@ fn NewMachine.check(self) {
     taken.add(at)
   }
 
-  if @hides_unfitted is not none { return }
-  for row in 1..@rows + 1 {
-    for column in 1..@columns + 1 {
-      if not taken.has(Position { row, column }) {
-        fail Refusal.undescribed_gap.at(Position { row, column })
-      }
-    }
-  }
+  taken
 }
 
 data SwitchRow is Row { machine_id: Id<Machines>, switch: Switch }
