@@ -7,6 +7,9 @@ pub type Migrations {}
 
 // At startup the server runs any of these that it hasn't run before. To change a table, add a step
 // at the end, and never edit one that has run.
+//
+// An older build skips the steps that it lacks, and starts unless one of them has `block_rollback`.
+// `ignorable` only tells the deploy script that it may go back past a step.
 pub Migrations is db.Schema {
   steps = [
     // Another app has another id, so neither starts on the other's database.
@@ -102,7 +105,8 @@ pub Migrations is db.Schema {
     ).ignorable(),
     // No update can rewrite a test, move it to another machine, or give it another author.
     db_rules.on_update("test_is_final", "test", "false").ignorable(),
-    // This isn't ignorable, since an older build would clear real shorts on such a machine.
+    // A build that lacks this would clear real shorts on a machine that hides its empty crossings.
+    // What keeps it from starting is the `block_rollback` below.
     db.step(
       "add_machine_hides_unfitted",
       "alter table machine add column hides_unfitted boolean not null default false",
