@@ -21,7 +21,7 @@ None.
 ## Other rules
 
 ### Machines
-- Rows and columns count from 1. A sound diode passes current from its column to its row. For a machine that's wired the other way, the suspects and proposals are the same, and only a phantom's path is listed backward.
+- Rows and columns count from 1. For a machine whose diodes pass current from row to column, the suspects and proposals are the same, and only a phantom's path is listed backward.
 - A machine has at least one switch, and at most one at each position.
 - Only a machine's rest can be edited. To correct its grid or its `hides_unfitted`, record it as a new machine.
 - A rest that would get both 400 and 409 gets 400.
@@ -31,8 +31,7 @@ None.
 - A switch that was closed but isn't in the recorded rest, such as one with a stray ball on it, goes in `held`.
 - A test or a repair goes by what's recorded when it's saved, and not by when the work was done. So log a test before the rest is changed or its diode's repair is sent, and log a new diode's tests after that. A test that's sent at the same time as either may fall on either side of it.
 - A test that no suspect explains is still kept, since the mistake may be in an earlier one.
-- "Nothing is wrong" is a suspect, so the last untested diode of a healthy machine isn't blamed with no evidence.
-- Shorted and reversed are the only faults. An open diode or a dirty contact doesn't register when it's held, so it's taken for a reversed diode at the same switch. But once a test lacks a phantom that a reversed diode would have shown, the verdict is `nothing_fits`. With a larger `max_held` that's the usual result.
+- An open diode, a dirty contact or a ball that has left a resting switch doesn't register when it should, so it's taken for a reversed diode at the same switch. But once a test lacks a phantom that a reversed diode would have shown, the verdict is `nothing_fits`. With a larger `max_held` that's the usual result.
 - Apprentices have no quota. One can fill a machine's 1,000 lines, and nobody can then log there until some are withdrawn.
 - An apprentice who tries to withdraw someone else's test gets 404.
 

@@ -1,15 +1,23 @@
 # Phantom Pinball Switches
 
-An HTTP service on Postgres that finds the failed diode behind a pinball machine's phantom hits. A restorer records a machine's grid of switches, and apprentices log which they held and which registered. The service keeps the single faults that fit, and proposes the next switches to hold or to open.
+This is an HTTP service, with its data in Postgres, that finds the failed diode behind a pinball machine's phantom hits. A *phantom* is a switch that the machine reports although it isn't closed.
+
+A machine's switches are wired in a grid. It sends current down one column at a time, and registers a switch for each row that the current reaches. Each switch has a diode, which lets current pass only from its column to its row. If a diode is shorted or put in backward, current can also go back through it and into another column. So when its switch is closed, along with one in the same row and one in the same column, the current takes a detour through all three, and the fourth corner of that rectangle registers too.
+
+A restorer records each machine's grid. Apprentices then *test* it: they hold some switches closed, and log which ones the machine's test menu showed. The service keeps the *suspects* that fit every test, and proposes the next test until no more would help. A suspect is one shorted or reversed diode, or a healthy grid, so the last untested diode isn't blamed with no evidence.
 
 ## Running it
 
-    export ADMIN_TOKEN=$(openssl rand -hex 16)   # a restorer's token, and the only one that manages accounts
-    stet run                                     # builds it, and serves it on a development database
+You need Stet, Postgres 14 or later, OpenSSL, and curl 7.82 or later. Run all of this page's commands in order, in one shell, from the project's folder. These start the server in the background, wait for it, and define a short way to call it:
 
-Postgres 14 or later has to be installed. To deploy, build with `stet release`, and set `DATABASE_URL`, `ADMIN_TOKEN` and `HOSTS`, the names that it answers to. It listens on `HOST` and `PORT`, by default 127.0.0.1:8080.
+    export ADMIN_TOKEN=$(openssl rand -hex 16)
+    stet run > server.log 2>&1 < /dev/null &
+    server=$!
+    until curl -sf 127.0.0.1:8080/healthz || ! kill -0 $server; do sleep 1; done
 
-Once this build has started on a database, new or upgraded, any build from before [rests](#switches-that-rest-closed) refuses to start on it, since it would log tests without their resting switches. One that's already serving keeps going, so stop it before you upgrade.
+    api() { route=$1; shift; curl -s "127.0.0.1:8080$route" -H "Authorization: Bearer $ADMIN_TOKEN" "$@"; echo; }
+
+`ADMIN_TOKEN` is a restorer's token, and the only one that manages accounts. The ids below are those of a new development database, which the first `stet run` makes. When you're done, stop the server with `kill $server`. To start over, delete the database's folder, which server.log names.
 
 ## Before a search
 
@@ -17,14 +25,15 @@ The service can't tell a contact that's stuck closed from a phantom, so one can 
 
 ## A first diagnosis
 
-    api() { route=$1; shift; curl -s "127.0.0.1:8080$route" -H "Authorization: Bearer $ADMIN_TOKEN" "$@"; echo; }
+Record a machine with four switches, and ask what to do first:
 
-    api /machines --json '{"name": "Comet", "rows": 2, "columns": 2, "switches": [
+    comet='{"name": "Comet", "rows": 2, "columns": 2, "switches": [
       {"row": 1, "column": 1, "name": "Left sling"}, {"row": 1, "column": 2, "name": "Spinner"},
       {"row": 2, "column": 1, "name": "Outhole"},    {"row": 2, "column": 2, "name": "Tilt"}]}'
+    api /machines --json "$comet"
     api /machines/1/diagnosis
 
-That proposes holding the sling, the spinner and the outhole. Say the tilt registers too:
+Its `next_test` says to hold the sling, the spinner and the outhole. Say that the tilt registers too. Log that, and ask again:
 
     api /machines/1/tests --json '{
       "held":       [{"row": 1, "column": 1}, {"row": 1, "column": 2}, {"row": 2, "column": 1}],
@@ -41,12 +50,24 @@ That proposes holding the sling, the spinner and the outhole. Say the tilt regis
    {"row": 2, "column": 1, "name": "Outhole"}]}]}
 ```
 
-You can also send a proposal's `hold` back as it is. The names in it are ignored.
+The sling's diode is shorted, and `through` is the path that the current took to the tilt. A larger machine takes more rounds, so go on while the verdict is `keep_testing`. You can send a proposal's `hold` back as a test's `held`, and the names in it are ignored.
 
-To give an apprentice a token:
+A suspect's `kind` is `healthy`, `shorted` or `reversed`, and there are four verdicts:
 
-    api /accounts --json '{"name": "Ann", "role": "apprentice"}'
-    api /accounts/2/token -X POST
+| Verdict | Meaning |
+|-|-|
+| `keep_testing` | More than one suspect is left. `next_test` has the switches to `hold` and to `open`, and the `outcomes` that the suspects predict. |
+| `found` | One fault is left. `phantoms` has the path of the stray current to each phantom that was logged. |
+| `no_fault_shows` | The grid acts as a healthy one. A short is still listed only if no test could make it show a phantom on this machine. It's alone in its row or its column, or its phantoms would all fall on the always-closed switch or on crossings that the menu hides. |
+| `nothing_fits` | A test was logged wrongly, or the trouble isn't one shorted or reversed diode. |
+
+A proposal holds up to three switches. With more hands or some tape, ask for `?max_held=`, up to 16. Clearing a healthy 8 by 8 grid takes 64 tests of three switches, 15 of six, or 5 of sixteen.
+
+### When a verdict can mislead
+
+**Two shorts can get a good diode blamed.** The more switches are closed at once, the likelier it is that two shorts look just like one short at a good diode. The verdict is then `found` at that diode, and again after each repair. So before you solder, hold just the three switches in a phantom's `through`, and log that. If other switches rest closed, open those that you can. If the verdict turns to `nothing_fits`, withdraw the tests and search again with three switches at a time.
+
+**A short that fails to show once can be passed.** If the fault comes and goes, or someone misses its phantom, that one test clears its diode, and the search can end as `no_fault_shows`. So if phantoms have been seen in play, do the tests again. If one now has a phantom, the verdict is `nothing_fits` until you withdraw the test that missed it.
 
 ## After a repair
 
@@ -67,7 +88,9 @@ That withdraws each test in which the sling was closed, whether held or resting,
 
 The sling is no longer a suspect, and the verdict is `keep_testing`. Follow the proposals to clear the other diodes, and it ends as `no_fault_shows`.
 
-Any fitted switch can be repaired, whatever the verdict, and a position with no switch gets 400. Any account can send a repair, but an apprentice can't take away someone else's test. If theirs would, it gets 403 and changes nothing, and a restorer has to send it. No history of repairs is kept.
+Any fitted switch can be repaired, whatever the verdict, and a position with no switch gets 400. Any account can send a repair, but an apprentice can't take away someone else's test. If theirs would, it gets 403 and changes nothing, and a restorer has to send it.
+
+**A repair can't be undone,** and no history of repairs is kept. The tests are deleted, and the reply has only their ids. If you name the wrong switch, the tests that it withdrew have to be logged again.
 
 ## Menus that hide empty crossings
 
@@ -77,8 +100,9 @@ If the menu hides them, say true, or a short may be missed. Current flows in the
 
 ## Switches that rest closed
 
-Some switches are closed with nobody touching them, such as one that a ball sits on. A restorer says which, and again whenever that changes. Record the Comet again, as machine 2, and put a ball in its outhole:
+Some switches are closed with nobody touching them, such as one that a ball sits on. They're the machine's *rest*. A restorer says which they are, and again whenever that changes. Record the Comet again, as machine 2, and put a ball in its outhole:
 
+    api /machines --json "$comet"
     api /machines/2/rest -X PUT --json '{"closed": [{"row": 2, "column": 1}]}'
 
 `closed` lists those that someone can open, and `always_closed` is the one that nobody can, if there is one. The reply has both with their names, and the machine is shown with the same as `rest`. A position with no switch, or one that's in both fields, gets 400. Naming an `always_closed` gets 409 if any logged test had it open.
@@ -95,6 +119,16 @@ It's stored and shown with every switch that was closed as its `held`, so changi
 
 A resting switch can cover a phantom. Once no hold would tell two suspects apart, a proposal asks you to `open` one or two, which `max_held` doesn't count. Here that happens after two more tests with no phantom, which hold the tilt with the spinner and then with the sling:
 
+    api /machines/2/tests --json '{
+      "held":       [{"row": 1, "column": 2}, {"row": 2, "column": 2}],
+      "registered": [{"row": 1, "column": 2}, {"row": 2, "column": 2}, {"row": 2, "column": 1}]}'
+    api /machines/2/tests --json '{
+      "held":       [{"row": 1, "column": 1}, {"row": 2, "column": 2}],
+      "registered": [{"row": 1, "column": 1}, {"row": 2, "column": 2}, {"row": 2, "column": 1}]}'
+    api /machines/2/diagnosis
+
+Its `next_test` is now:
+
 ```json
 {"hold": [{"row": 1, "column": 2, "name": "Spinner"},
           {"row": 1, "column": 1, "name": "Left sling"},
@@ -105,7 +139,15 @@ A resting switch can cover a phantom. Once no hold would tell two suspects apart
    {"registered": [{"row": 1, "column": 1}, {"row": 1, "column": 2}, {"row": 2, "column": 1}, {"row": 2, "column": 2}], "suspects_left": 1}]}
 ```
 
-Lift the ball out, hold those three, and send `hold` and `open` back as the test's `held` and `opened`. If the outhole still registers, the spinner's diode is shorted. `opened` may only have switches from the rest's `closed`, and none that's in `held`.
+Lift the ball out, hold those three, and send `hold` and `open` back as the test's `held` and `opened`. Say that the outhole still registers:
+
+    api /machines/2/tests --json '{
+      "held":       [{"row": 1, "column": 2}, {"row": 1, "column": 1}, {"row": 2, "column": 2}],
+      "opened":     [{"row": 2, "column": 1}],
+      "registered": [{"row": 1, "column": 1}, {"row": 1, "column": 2}, {"row": 2, "column": 1}, {"row": 2, "column": 2}]}'
+    api /machines/2/diagnosis
+
+The verdict is `found`, with a short at the spinner. `opened` may only have switches from the rest's `closed`, and none that's in `held`.
 
 ## Routes
 
@@ -127,18 +169,18 @@ Lift the ball out, hold those three, and send `hold` and `open` back as the test
 
 A list has up to 100 `items`, and its `next` goes in `?after=` for more. Send an `Idempotency-Key` header to make a write safe to retry for a day.
 
-A suspect's `kind` is `healthy`, `shorted` or `reversed`.
+To give an apprentice a token, add an account and then issue one:
 
-| Verdict | Meaning |
-|-|-|
-| `keep_testing` | `next_test` has the switches to `hold` and to `open`, and the `outcomes` that the suspects predict |
-| `found` | One fault is left. `phantoms` has the path of the stray current to each phantom that was logged |
-| `no_fault_shows` | The grid acts as a healthy one. A short is still listed only if no test could make it show a phantom on this machine. It's alone in its row or its column, or its phantoms would all fall on the always-closed switch or on crossings that the menu hides |
-| `nothing_fits` | A test was logged wrongly, or the trouble isn't one shorted or reversed diode |
+    api /accounts --json '{"name": "Ann", "role": "apprentice"}'
+    api /accounts/2/token -X POST
 
-A proposal holds up to three switches. With more hands or some tape, ask for `?max_held=`, up to 16. Clearing a healthy 8 by 8 grid takes 64 tests of three switches, 15 of six, or 5 of sixteen.
+## Deploying
 
-The more switches are closed at once, the likelier it is that two shorts look just like one short at a good diode. The verdict is then `found` at that diode, and again after each repair. So before you solder, hold just the three switches in a phantom's `through`, and log that. If other switches rest closed, open those that you can. If the verdict turns to `nothing_fits`, withdraw the tests and search again with three switches at a time.
+Build with `stet release`, and set `DATABASE_URL`, `ADMIN_TOKEN` and `HOSTS`, the names that it answers to. It listens on `HOST` and `PORT`, by default 127.0.0.1:8080.
+
+Once this build has started on a database, new or upgraded, any build from before [rests](#switches-that-rest-closed) refuses to start on it, since it would log tests without their resting switches. One that's already serving keeps going, so stop it before you upgrade.
+
+**Restoring a backup brings back the tokens that were replaced since,** so someone who was locked out can get in again. After a restore, issue those accounts new tokens.
 
 ## How sure it is
 
