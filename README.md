@@ -184,66 +184,33 @@ Once this build has started on a database, new or upgraded, any build from befor
 
 ## How sure it is
 
+A diagnosis assumes that at most one diode has failed, and that the machine and its tests were recorded truly. With two bad diodes, `found` can name a good one.
+
 ### Proved
 
-The diagnosis assumes that at most one diode has failed, and that the machine and its tests were recorded truly. With two bad diodes, `found` can name a good one.
+These hold for every grid, menu, rest and list of tests. `stet prove --list-claims` prints the claims themselves.
 
-Of a diagnosis, for every grid, either kind of menu, every rest and every list of tests:
-- A switch is predicted to register exactly when a path of any length carries current from its column to its row. A healthy grid registers just what's closed. The menu is predicted to show all that registers, except any empty crossings that it hides (src/circuit.stet, src/menus.stet).
-- A single shorted or reversed diode is never ruled out by tests that are logged as the menu showed them (src/proofs/report.stet).
-- The suspects are exactly those that reproduce the switches reported in every test. Each is listed once, with its kind and its switch's recorded name. Logging a test twice, or in another order, leaves the same suspects (src/report.stet, src/suspects.stet).
-- After a diode is replaced, the tests in which its switch was open never rule out the truth, whether the new diode is good, shorted or reversed. The other diodes must have been good all along (src/proofs/report.stet).
-- Given the same tests, a machine has the same suspects whatever its rest is (src/proofs/report.stet).
-- A proposed test, done on the machine at rest, would look different in the menu for at least two remaining suspects. Its `outcomes` are what the suspects predict, each once and with how many predict it (src/report.stet, src/proofs/report.stet).
-- A proposal holds only fitted switches that are open at rest, and no more than `max_held`. It opens at most two, which rest closed and aren't the always-closed one (src/proofs/report.stet).
-- You're asked to open a switch only if holding switches, however many, couldn't tell two suspects apart. The proposals stop only when no test could, whatever you held or opened (src/proofs/report.stet).
-- The verdict is `keep_testing` exactly when there's a proposal, `found` exactly when a fault is the one suspect left, and `nothing_fits` exactly when none is left. Otherwise it's `no_fault_shows`. That means that no test had a phantom or missed a switch, and that any fault still listed is a short that no test could show on this machine (src/diagnosis.stet, src/planner.stet).
-- Once a fault is found, `phantoms` has each phantom that was logged, once, and nothing else. Its three switches, in order, are a path for the current in every test that showed it (src/report.stet).
-- The reply is the diagnosis of the machine that you named, from all the tests that were loaded for it, and for the `max_held` that you asked for (src/report.stet).
+- **Predictions.** A switch is predicted to register exactly when some path carries current from its column to its row, so a healthy grid has no phantom. The menu is predicted to show all that registers, except on crossings that it hides.
+- **Suspects.** They're exactly those that reproduce every test of the machine that you named, and each is listed once, by name. They don't depend on its rest, or on the tests' order or repeats. So the real fault is never ruled out. After a repair, the tests that stay never rule out the new diode's true state, if the other diodes were good all along.
+- **Proposals.** A proposed test would look different in the menu for at least two suspects, and its `outcomes` count what they predict. It holds up to `max_held` fitted switches that are open at rest. It opens up to two from the rest's `closed`, and only if no hold would help. Proposals stop only when no test could help.
+- **Verdicts.** It's `keep_testing` exactly when there's a proposal, `found` when just one fault is left, and `nothing_fits` when no suspect is. Otherwise no test had a phantom or missed a switch, and any fault that's listed is a short that can't show. With `found`, `phantoms` has just the logged ones, once each, with a path that carried the current in every test that showed it.
+- **Machines and rests.** A machine is stored only with at least one switch, all at different positions in its grid, and with `hides_unfitted` if it has a gap. A rest is stored as it was sent, and keeps an `always_closed` that was left out. It has only fitted switches, none in both fields, and no always-closed one that a test had open. These checks refuse nothing else.
+- **Tests and repairs.** A test is stored as it was sent, plus the resting switches that it didn't open. Its check passes exactly when it holds only fitted switches, opens only ones from `closed` that it doesn't hold, and registers only crossings that the menu shows. Logging or withdrawing makes at most one write. A repair needs a fitted switch, and lists and asks to delete just the tests in which that was closed.
+- **Access.** Every route but `/healthz` asks for a token. Apprentices can write only by logging, withdrawing and repairing, and can't take away someone else's test. Only `ADMIN_TOKEN` manages accounts, and no issued token counts as that one. Only the eight functions that src/main.stet lists write to the database.
 
-Of the routes:
-- A machine is stored only if it has a switch, and all of its switches are inside its grid at different positions. If any crossing is empty, you must also have sent `hides_unfitted` (src/machines.stet).
-- A test is stored only if it suits the machine that it's logged under. It has to hold only fitted switches, open only switches from the rest's `closed` that it doesn't hold, and register nothing outside the grid or on a hidden crossing (src/logbook.stet).
-- Logging makes at most one write. That's given the switches that you sent, with the resting ones added to `held` unless you opened them (src/logbook.stet).
-- A rest is stored only if it names only fitted switches, none in both fields, and no always-closed switch that was open in one of the machine's tests (src/rest_route.stet).
-- A rest is stored with the switches that you sent. If you left out `always_closed`, it has the one that the machine had (src/rest_route.stet).
-- The checks of these rules for a machine, a test and a rest refuse nothing that keeps to them (in the same files).
-- Withdrawing deletes at most one test, and only for its author or a restorer (src/logbook.stet).
-- A repair goes ahead only if the machine has that switch. It picks exactly the tests in which the switch was closed, lists them in its reply, and asks to delete just those. It's refused if the caller is an apprentice and one of them is someone else's (src/logbook.stet).
-- Every route but `/healthz` asks for a token. Every route that writes is for restorers, except logging a test, withdrawing one and sending a repair. Only eight listed functions of this program write to the database (src/main.stet).
-- Only someone who signed in with `ADMIN_TOKEN` can add an account or issue a token. An issued token never counts as that one, even if it's for the admin's account (src/access.stet).
-
-All of these proofs stop at the database and at the JSON. They take the machine, its tests and the caller's account and role as they were loaded, and don't know what a SQL statement does. So it's only tested that the right rows are loaded, saved and deleted, and that a token is recognized, including `ADMIN_TOKEN`. It's also only tested that a valid request succeeds, and in good time.
+The proofs stop at the database and at the JSON. They take the machine, its tests and the caller as they were loaded, and don't know what a SQL statement does.
 
 ### Checked at run time
 
-The database refuses any commit, from this program or another, that would leave:
-- a test that holds a switch that isn't fitted, or registers one outside its grid or on a crossing that its machine hides
-- a test in which its machine's always-closed switch was open
-- a switch outside its grid
-- a resting switch that isn't fitted, or a machine with two that are always closed
-- more than 1,000 tests on a machine
-
-It also refuses any update of a test, including its author or its machine. Another program could still delete a test, and add a different one with its id.
-
-Each diagnosis checks again that its rest and its tests have only fitted switches closed, and that the always-closed one was closed in every test, since its proof relies on that.
+The database refuses a switch outside its grid, a resting switch that isn't fitted, a second always-closed switch and a machine's 1,001st test. It refuses a test that has an unfitted switch closed or the always-closed one open, or that registers a crossing that's hidden or outside the grid. It never lets a test be updated, though another program could delete one and reuse its id. Each diagnosis checks the closed and resting switches again, since its proof relies on them.
 
 ### Only tested
 
-- Reading requests, the replies to invalid ones, storing and loading machines, rests and tests, and writing JSON. Faults are found through the server in every row and column, with up to 225 phantoms.
-- Signing in with `ADMIN_TOKEN`, with a token that was issued for the admin's account, as a restorer who was added and as an apprentice, and that each can do what the table of routes says.
-- That a replaced token stops working at once, even in a request that had begun, on every route and in races. The compiler refuses a handler that takes one of the library's signed-in callers, which would skip that check.
-- That a test counts once through retries, crashes and races, if it's sent with an `Idempotency-Key`.
-- That setting a rest leaves the logged tests as they were, and that it takes effect whole, even if it races a test or another rest.
-- That a machine's always-closed switch is the last one that was sent, through tests, withdrawals, repairs and a race between two rests.
-- That a repair deletes just the tests that it picked, lists them oldest first, and leaves the machine as it was. That it happens whole or not at all through crashes and races, and once if it's sent with an `Idempotency-Key`.
-- That a proposal's `hold` and `open`, or a machine's `switches`, can be logged unchanged.
-- That a proposal opens two switches only if one wouldn't do.
-- That a machine from before `hides_unfitted`, or from before rests, keeps its tests and its diagnosis.
-- That a build from before rests won't start on a database that this one has used. The tests play that build by its list of migrations.
-- Following `next` through each list.
-- That the check with a phantom's three switches catches a good diode that two shorts got blamed, and that a new search finds both. That's tried on one machine.
-- That a healthy Comet with a stuck contact is passed once that's in its rest.
-- How few tests a search takes.
+- Requests are read, the right rows are loaded, saved and deleted, and replies and their pages are written, in good time even at the limits. A proposal or a machine's `switches` can be logged unchanged.
+- Tokens are recognized, and each role can do what the table of routes says. A replaced token stops working at once, even in a request that had begun, and the compiler refuses a handler that would skip that check.
+- Under an `Idempotency-Key`, a test or a repair counts once through retries, crashes and races. A repair or a rest takes effect whole, a repair leaves the machine alone, and a rest leaves the tests alone. The always-closed switch is the last that was sent, even in a race.
+- A proposal opens two switches only if one wouldn't do, and a search takes as few tests as this page says.
+- Older databases keep their tests and diagnoses. A build from before rests, which the tests play by its migrations, won't start.
+- The advice on two shorts, a stuck contact and a short that fails to show works, on one machine each.
 
-The tests also compare the predictions with a plain simulation of the wires (src/bench.tests), and test/largest.py runs the built server at its limits.
+The tests also compare the predictions with a plain simulation of the wires, in src/bench.tests.
