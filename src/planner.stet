@@ -180,6 +180,8 @@ fn Search.widened(self, take start: Plan, max_held: MaxHeld) -> Plan {
   var plan = start
   while plan.hold.size < max_held {
     invariant plan.can_be_done(@menu, @rest, max_held)
+
+    // Holding more never opens anything, or spoils the probe.
     invariant plan.open == (old start).open and @tells_apart(plan.closed(@rest))
 
     wider = @diodes

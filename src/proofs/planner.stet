@@ -79,6 +79,7 @@ proof fn corner_is_enough(
     not search.menu.reported(other, closed).has(phantom)
   claim not search.is_exhausted(diode, 0)
 
+  // That test had the whole corner closed.
   prove circuit.has_detour(closed, diode, phantom)
   prove can_show(search.menu, diode, phantom)
 
@@ -107,7 +108,7 @@ proof fn holds_are_enough(search: Search) {
   } by {
     at = grid.differing_position(search.menu.reported(a, closed), search.menu.reported(b, closed))
     shows_no_more(search, closed, a, b, at)
-    shows_no_more(search, closed, b, a, at)
+    shows_no_more(search, closed, b, a, at)  // The difference could be either way.
   }
 }
 
