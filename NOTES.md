@@ -22,7 +22,6 @@ None.
 
 ### Machines
 - Rows and columns count from 1. For a machine whose diodes pass current from row to column, the suspects and proposals are the same, and only a phantom's path is listed backward.
-- A machine has at least one switch, and at most one at each position.
 - Only a machine's rest can be edited. To correct its grid or its `hides_unfitted`, record it as a new machine.
 - A rest that would get both 400 and 409 gets 400.
 
@@ -39,7 +38,7 @@ None.
 - The name of a machine, a switch or a new account has 1 to 100 characters, isn't blank, and needn't be unique.
 - A position in a test, a rest or a repair may carry any text as its `name`, which is neither checked nor stored. Any other unknown field gets 400, even a suspect's `kind`.
 - A test's body may have up to 1 MiB, a machine's or a rest's 512 KiB, and any other 64 KiB. A larger one gets 413.
-- A write that's sent again under the same `Idempotency-Key`, from the same account and within a day, gets the first reply and does nothing more, so it doesn't bring back a test that was withdrawn. A different request under that key gets 409. With no key, a repeat is a second test, which leaves the same suspects, or a second repair, which withdraws the new diode's tests.
+- A test or a repair that's sent again under the same `Idempotency-Key`, from the same account and within a day, gets the first reply and does nothing more, so it doesn't bring back a test that was withdrawn. A different request under that key gets 409. With no key, a repeat is a second test, which leaves the same suspects, or a second repair, which withdraws the new diode's tests.
 
 ### Accounts
 - One service is one workshop. Everyone with an account sees all of its machines and tests.

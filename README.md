@@ -193,7 +193,7 @@ These hold for every grid, menu, rest and list of tests. `stet prove --list-clai
 - **Predictions.** A switch is predicted to register exactly when some path carries current from its column to its row, so a healthy grid has no phantom. The menu is predicted to show all that registers, except on crossings that it hides.
 - **Suspects.** They're exactly those that reproduce every test of the machine that you named, and each is listed once, by name. They don't depend on its rest, or on the tests' order or repeats. So the real fault is never ruled out. After a repair, the tests that stay never rule out the new diode's true state, if the other diodes were good all along.
 - **Proposals.** A proposed test would look different in the menu for at least two suspects, and its `outcomes` count what they predict. It holds up to `max_held` fitted switches that are open at rest. It opens up to two from the rest's `closed`, and only if no hold would help. Proposals stop only when no test could help.
-- **Verdicts.** It's `keep_testing` exactly when there's a proposal, `found` when just one fault is left, and `nothing_fits` when no suspect is. Otherwise no test had a phantom or missed a switch, and any fault that's listed is a short that can't show. With `found`, `phantoms` has just the logged ones, once each, with a path that carried the current in every test that showed it.
+- **Verdicts.** The verdict is `keep_testing` exactly when there's a proposal, `found` when a fault is the one suspect left, and `nothing_fits` when none is. Otherwise it's `no_fault_shows`, which means that no test had a phantom or missed a switch, and any fault that's listed is a short that can't show. With `found`, `phantoms` has just the logged ones, once each, with a path that carried the current in every test that showed it.
 - **Machines and rests.** A machine is stored only with at least one switch, all at different positions in its grid, and with `hides_unfitted` if it has a gap. A rest is stored as it was sent, and keeps an `always_closed` that was left out. It has only fitted switches, none in both fields, and no always-closed one that a test had open. These checks refuse nothing else.
 - **Tests and repairs.** A test is stored as it was sent, plus the resting switches that it didn't open. Its check passes exactly when it holds only fitted switches, opens only ones from `closed` that it doesn't hold, and registers only crossings that the menu shows. Logging or withdrawing makes at most one write. A repair needs a fitted switch, and lists and asks to delete just the tests in which that was closed.
 - **Access.** Every route but `/healthz` asks for a token. Apprentices can write only by logging, withdrawing and repairing, and can't take away someone else's test. Only `ADMIN_TOKEN` manages accounts, and no issued token counts as that one. Only the eight functions that src/main.stet lists write to the database.
@@ -202,7 +202,7 @@ The proofs stop at the database and at the JSON. They take the machine, its test
 
 ### Checked at run time
 
-The database refuses a switch outside its grid, a resting switch that isn't fitted, a second always-closed switch and a machine's 1,001st test. It refuses a test that has an unfitted switch closed or the always-closed one open, or that registers a crossing that's hidden or outside the grid. It never lets a test be updated, though another program could delete one and reuse its id. Each diagnosis checks the closed and resting switches again, since its proof relies on them.
+The database refuses a switch outside its grid, a resting switch that isn't fitted, a second always-closed switch and a machine's 1,001st test. It refuses a test that has an unfitted switch closed or the always-closed one open, or that registers a crossing that's hidden or outside the grid. It never lets a test be updated, though another program could delete one and reuse its id. Each diagnosis checks again that only fitted switches were closed, and the always-closed one always was, since its proof relies on that.
 
 ### Only tested
 
